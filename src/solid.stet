@@ -1,0 +1,204 @@
+// The convex pieces that tanks and obstructions are built from. Lengths are in millimeters.
+//
+// Points are in the tank's own frame: x runs along it from the drain end, y across it, and z up.
+import math { pi, tau }
+import vectors { Vec3, vec3 }
+
+pub type Point = Vec3<F64>
+
+// `direction` has length 1, so a distance along the line is in millimeters.
+pub data Line { origin: Point, direction: Point }
+
+pub fn Line.at(self, distance: F64) -> Point { @origin + @direction.scale(distance) }
+
+// A stretch of a line, or any other range of numbers.
+pub data Span { from: F64, to: F64 }
+
+pub fn Span.length(self) -> F64 { @to - @from }
+
+pub fn Span.middle(self) -> F64 { (@from + @to) / 2.0 }
+
+pub fn Span.has(self, value: F64) -> Bool { @from <= value <= @to }
+
+// Narrows a span to where `start + rate * distance` is at most `limit`.
+fn Span.where_at_most(self, start: F64, rate: F64, limit: F64) -> Span? {
+  if rate == 0.0 {
+    return if start <= limit { self } else { none }
+  }
+
+  crossing = (limit - start) / rate
+  narrowed = if rate > 0.0 {
+    Span { from: @from, to: min(@to, crossing) }
+  } else {
+    Span { from: max(@from, crossing), to: @to }
+  }
+
+  if narrowed.from < narrowed.to { narrowed } else { none }
+}
+
+// Narrows a span to where `start + rate * distance` is in `range`.
+fn Span.where_within(self, start: F64, rate: F64, range: Span) -> Span? {
+  below_top = try @where_at_most(start, rate, range.to)
+  below_top.where_at_most(-start, -rate, -range.from)
+}
+
+// Far longer than any tank. It's finite so that every part of it has a middle.
+const whole_line = Span { from: -1e9, to: 1e9 }
+
+pub type Solid = block(Block) | turned(Turned)
+
+// Returns the stretch of the line that's inside the solid.
+pub fn Solid.span(self, line: Line) -> Span? {
+  match self {
+    :block(block) => block.span(line)
+    :turned(turned) => turned.span(line)
+  }
+}
+
+// Returns points on the surface, with every corner, and enough of the curves to outline them.
+pub fn Solid.surface(self) -> List<Point> {
+  match self {
+    :block(block) => block.corners()
+    :turned(turned) => turned.rings()
+  }
+}
+
+// A box whose two long sides may lean, as a trough's do.
+pub data Block { along: Span, up: Span, center_across: F64, bottom_width: F64, top_width: F64 }
+
+// Returns the box that has these opposite corners.
+pub fn box(first: Point, second: Point) -> Solid {
+  low = first.min(second)
+  high = first.max(second)
+  :block(Block {
+    along: Span { from: low.x, to: high.x },
+    up: Span { from: low.z, to: high.z },
+    center_across: (low.y + high.y) / 2.0,
+    bottom_width: high.y - low.y,
+    top_width: high.y - low.y,
+  })
+}
+
+fn Block.span(self, line: Line) -> Span? {
+  Line { origin, direction } = line
+  between_ends = try whole_line.where_within(origin.x, direction.x, @along)
+  between_floors = try between_ends.where_within(origin.z, direction.z, @up)
+
+  flare = (@top_width - @bottom_width) / 2.0 / @up.length()
+  half_width = @bottom_width / 2.0 + flare * (origin.z - @up.from)
+  offset = origin.y - @center_across
+  one_side = try between_floors.where_at_most(offset, direction.y - flare * direction.z, half_width)
+  one_side.where_at_most(-offset, -direction.y - flare * direction.z, half_width)
+}
+
+fn Block.corners(self) -> List<Point> {
+  var corners = List<Point>()
+  for x in [@along.from, @along.to] {
+    for (z, width) in [(@up.from, @bottom_width), (@up.to, @top_width)] {
+      for side in [-0.5, 0.5] { corners.push(vec3(x, @center_across + side * width, z)) }
+    }
+  }
+
+  corners
+}
+
+// The polynomial `constant + linear * t + square * t * t`.
+pub data Quadratic { constant: F64, linear: F64, square: F64 }
+
+fn Quadratic.at(self, t: F64) -> F64 { @constant + t * (@linear + t * @square) }
+
+// Returns where the sign changes, in order. Those that don't exist are infinite or not a number.
+fn Quadratic.roots(self) -> (F64, F64) {
+  // This form stays accurate when `square` is at or near zero, as it is for a line along a pipe.
+  root = (@linear * @linear - 4.0 * @square * @constant).sqrt()
+  half_sum = -(@linear + root.copysign(@linear)) / 2.0
+  first = half_sum / @square
+  second = @constant / half_sum
+  if second < first { (second, first) } else { (first, second) }
+}
+
+// A round or oval solid, such as a cylinder, a cone or a dome. It's a stack of rings, from `base`
+// at t = 0 to `base + axis` at t = 1. A ring's half-axes are `first` and `second`, both scaled by
+// the square root of `profile` at t. The three vectors are at right angles to each other.
+pub data Turned { base: Point, axis: Point, first: Point, second: Point, profile: Quadratic }
+
+// Returns a cylinder between two points, or a cone's frustum if the diameters differ.
+pub fn pipe(from: Point, to: Point, from_diameter: F64, to_diameter: F64) -> Solid {
+  axis = to - from
+  first = axis.unit_perpendicular() else panic("a pipe's ends are apart")
+  second = axis.cross(first).scale(1.0 / axis.length())
+  radius = from_diameter / 2.0
+  growth = to_diameter / 2.0 - radius
+  profile = Quadratic {
+    constant: radius * radius,
+    linear: 2.0 * radius * growth,
+    square: growth * growth,
+  }
+
+  :turned(Turned { base: from, axis, first, second, profile })
+}
+
+pub fn ball(center: Point, diameter: F64) -> Solid {
+  :turned(Turned {
+    base: center - vec3(0.0, 0.0, diameter / 2.0),
+    axis: vec3(0.0, 0.0, diameter),
+    first: vec3(diameter, 0.0, 0.0),
+    second: vec3(0.0, diameter, 0.0),
+    profile: Quadratic { constant: 0.0, linear: 1.0, square: -1.0 },
+  })
+}
+
+// Returns a vector's parts as multiples of `first`, `second` and `axis`.
+fn Turned.local(self, vector: Point) -> Point {
+  vec3(
+    vector.dot(@first) / @first.length_squared(),
+    vector.dot(@second) / @second.length_squared(),
+    vector.dot(@axis) / @axis.length_squared(),
+  )
+}
+
+fn Turned.span(self, line: Line) -> Span? {
+  start = @local(line.origin - @base)
+  rate = @local(line.direction)
+  between_ends = try whole_line.where_within(start.z, rate.z, Span { from: 0.0, to: 1.0 })
+
+  // At each distance along the line, this is positive outside the ring there, and negative inside.
+  excess = Quadratic {
+    constant: start.xy().length_squared() - @profile.at(start.z),
+    linear: 2.0 * start.xy().dot(rate.xy())
+      - rate.z * (@profile.linear + 2.0 * @profile.square * start.z),
+    square: rate.xy().length_squared() - @profile.square * rate.z * rate.z,
+  }
+
+  // The roots cut the line into as many as three parts. The solid is convex, so those that are
+  // inside it adjoin.
+  (low_root, high_root) = excess.roots()
+  var inside: Span? = none, from = between_ends.from
+  for to in [low_root, high_root, between_ends.to] {
+    if not (from < to <= between_ends.to) { continue }
+    if excess.at((from + to) / 2.0) <= 0.0 { inside = Span { from: inside?.from else from, to } }
+    from = to
+  }
+
+  inside
+}
+
+const points_per_ring = 256
+const rings_per_curve = 48
+
+fn Turned.rings(self) -> List<Point> {
+  // Only a profile that bulges needs rings between its ends. They're closest near the ends.
+  gaps = if @profile.square < 0.0 { rings_per_curve } else { 1 }
+  var points = List<Point>()
+  for ring in 0..=gaps {
+    t = (1.0 - (pi * F64(ring) / F64(gaps)).cos()) / 2.0
+    size = max(@profile.at(t), 0.0).sqrt()  // Rounding can take a tip just below zero.
+    for index in 0..points_per_ring {
+      angle = tau * F64(index) / F64(points_per_ring)
+      spoke = @first.scale(angle.cos()) + @second.scale(angle.sin())
+      points.push(@base + @axis.scale(t) + spoke.scale(size))
+    }
+  }
+
+  points
+}
