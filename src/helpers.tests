@@ -1,0 +1,4 @@
+// Whether a measured amount is within a hundredth of a percent of the exact one.
+pub fn is_close(measured: F64, exact: F64) -> Bool {
+  (measured - exact).abs() <= exact.abs() * 1e-4
+}
