@@ -1,0 +1,100 @@
+// Puts a stick into a tank: where it comes to rest, and the level at which the opening overflows.
+import math { tau }
+import vectors { vec3 }
+import ./solid { Line, Point, Solid }
+import ./tank { Tank, spans_inside, tolerance }
+
+// A round hole in the top of the tank. Its rim is `neck` above the wall at the hole's center.
+pub data Opening { along: F64, across: F64, diameter: F64, neck: F64 }
+
+// A plumb stick hangs straight down. A square one is held at right angles to the tank's floor.
+pub type Aim = plumb | square
+
+pub table Problem  | message: Str {
+  opening_off_tank | "the opening isn't wholly on top of the tank"
+  blocked          | "the stick can't get in, because the opening is blocked"
+  jammed_in_neck   | "the stick hits the neck before it reaches the tank; try \"stick square\""
+  always_dry       | "the opening would overflow before the liquid reached the stick"
+}
+
+// A stick at rest in a tank.
+pub data Dip {
+  tank: Tank,        // The neck is one of its spaces.
+  stick: Line,       // From the tip, upward.
+  length: F64,       // From the tip to the center of the rim.
+  spill_level: F64,  // The level of the rim's lowest point.
+  rests_on_obstruction: Bool,
+}
+
+// Returns the level of the point that's this far up the stick.
+pub fn Dip.level_at(self, distance: F64) -> F64 { @tank.attitude.level(@stick.at(distance)) }
+
+// Returns how much of the stick is wet when the opening is about to overflow.
+pub fn Dip.wet_length(self) -> F64 {
+  (@spill_level - @level_at(0.0)) / @stick.direction.dot(@tank.attitude.up)
+}
+
+// Lowers the stick through the center of the opening, until its tip touches something.
+pub fn Dip.of(body: Tank, opening: Opening, aim: Aim) -> Dip {
+  mouth = Mouth(body, opening)
+  var tank = copy body
+  if mouth.neck is some(neck) { tank.spaces.push(neck) }
+
+  upward = match aim {
+    :plumb => tank.attitude.up
+    :square => vertical
+  }
+
+  descent = Line { origin: mouth.center, direction: -upward }
+  open = tank.open_spans(descent)
+  way_in = open.first_where(span => span.from <= tolerance < span.to) else fail Problem.blocked
+  length = way_in.to
+  rests_on_obstruction =
+    spans_inside(tank.obstructions, descent).any(span => { span.has(length + tolerance) })
+
+  if not spans_inside(body.spaces, descent).any(span => span.from < length and span.to > 0.0) {
+    fail if rests_on_obstruction { Problem.blocked } else { Problem.jammed_in_neck }
+  }
+
+  spill_level =
+    mouth.rim.map(point => tank.attitude.level(point)).min() else panic("a rim has points")
+  stick = Line { origin: descent.at(length), direction: upward }
+  dip = Dip { tank, stick, length, spill_level, rests_on_obstruction }
+  if dip.wet_length() <= tolerance { fail Problem.always_dry }
+  dip
+}
+
+const vertical: Point = vec3(0.0, 0.0, 1.0)
+const points_per_rim = 720
+
+// An opening, fitted to the tank's wall.
+type Mouth { center: Point, rim: List<Point>, neck: Solid? }
+
+fn Mouth.new(body: Tank, opening: Opening) -> Mouth {
+  center = top_of(body, opening.along, opening.across) + vertical.scale(opening.neck)
+  radius = opening.diameter / 2.0 - tolerance  // So that an opening may be as wide as its tank.
+  var hole = List<Point>()
+  for index in 0..points_per_rim {
+    angle = tau * F64(index) / F64(points_per_rim)
+    hole.push(top_of(body, center.x + radius * angle.cos(), center.y + radius * angle.sin()))
+  }
+
+  // With no neck, the rim follows the wall, and so it dips at the sides of a round tank.
+  if opening.neck == 0.0 { return Mouth { center, rim: hole, neck: none } }
+
+  foot = hole.map(point => point.z).min() else panic("a hole has points")
+  base = vec3(center.x, center.y, min(foot, center.z - opening.neck))
+  Mouth {
+    center,
+    rim: hole.map(point => vec3(point.x, point.y, max(point.z, center.z))),
+    neck: solid.pipe(base, center, opening.diameter, opening.diameter),
+  }
+}
+
+// Returns the highest point of the tank's wall at this place in its plan.
+fn top_of(body: Tank, along: F64, across: F64) -> Point {
+  line = Line { origin: vec3(along, across, 0.0), direction: vertical }
+  spans = spans_inside(body.spaces, line)
+  highest = spans.last() else fail Problem.opening_off_tank
+  line.at(highest.to)
+}

@@ -1,0 +1,66 @@
+import ./bodies { End }
+import ./helpers { is_close }
+import ./tank { tilted }
+
+// It's 2000 long and 1000 in diameter.
+fn cylinder(tilt: F64 = 0.0, obstructions: List<Solid> = [], ends: End? = none) -> Tank {
+  spaces = bodies.lying(2000.0, 1000.0, 1000.0, ends, ends)
+  Tank { spaces, obstructions, attitude: tilted(tilt, 0.0) }
+}
+
+fn hole(along: F64 = 1500.0, across: F64 = 0.0, diameter: F64 = 100.0, neck: F64 = 0.0) -> Opening {
+  Opening { along, across, diameter, neck }
+}
+
+fn shelf(top: F64) -> Solid {
+  solid.box(vec3(1400.0, -100.0, 100.0), vec3(1600.0, 100.0, top))
+}
+
+test "in a level tank, the stick runs from the floor to the top of the neck" {
+  dip = Dip.of(cylinder(), hole(neck: 80.0), each(Aim.all))
+  expect is_close(dip.length, 1080.0) and is_close(dip.wet_length(), 1080.0)
+  expect not dip.rests_on_obstruction
+}
+
+test "in a tilted tank, a plumb stick is longer than a square one, and lands nearer the drain" {
+  tilt = 10.0.to_radians()
+  plumb = Dip.of(cylinder(10.0), hole(), :plumb)
+  expect is_close(plumb.length, 1000.0 / tilt.cos())
+  expect is_close(plumb.stick.origin.x, 1500.0 - 1000.0 * tilt.tan())
+
+  square = Dip.of(cylinder(10.0), hole(), :square)
+  expect is_close(square.length, 1000.0) and is_close(square.stick.origin.x, 1500.0)
+}
+
+test "off center, the stick lands on the curve of the wall" {
+  expect is_close(Dip.of(cylinder(), hole(across: 300.0), :plumb).length, 800.0)
+}
+
+test "the stick passes from an end into the body, and along the seam between them" {
+  domes = End { shape: :dome, depth: 200.0 }
+  expect Dip.of(cylinder(10.0, ends: domes), hole(along: 2050.0), :plumb).stick.origin.x < 1900.0
+  expect is_close(Dip.of(cylinder(ends: domes), hole(along: 0.0), :plumb).length, 1000.0)
+}
+
+test "a hole with no neck overflows at its sides" {
+  expect is_close(Dip.of(cylinder(), hole(diameter: 600.0), :plumb).wet_length(), 900.0)
+}
+
+test "a tilted neck overflows at the low side of its rim" {
+  dip = Dip.of(cylinder(10.0), hole(diameter: 400.0, neck: 100.0), :square)
+  expect is_close(dip.wet_length(), 1100.0 - 200.0 * 10.0.to_radians().tan())
+}
+
+test "the stick rests on an obstruction that's in its way" {
+  dip = Dip.of(cylinder(0.0, [shelf(250.0)]), hole(), :plumb)
+  expect is_close(dip.length, 750.0) and dip.rests_on_obstruction
+}
+
+test "a stick that can't measure anything is refused" {
+  expect Dip.of(cylinder(), hole(along: 2500.0), :plumb) fails :opening_off_tank
+  expect Dip.of(cylinder(), hole(across: 480.0), :plumb) fails :opening_off_tank
+  expect Dip.of(cylinder(0.0, [shelf(1100.0)]), hole(), :plumb) fails :blocked
+  expect Dip.of(cylinder(0.0, [shelf(1050.0)]), hole(neck: 100.0), :plumb) fails :blocked
+  expect Dip.of(cylinder(20.0), hole(neck: 300.0), :plumb) fails :jammed_in_neck
+  expect Dip.of(cylinder(0.0, [shelf(950.0)]), hole(diameter: 600.0), :plumb) fails :always_dry
+}
