@@ -1,0 +1,196 @@
+// Reads the text that describes a tank. README.md gives the format.
+import ./bodies { Station }
+import ./fields { Fields, Mistake, min_size_mm }
+import ./solid { Solid }
+import ./stick { Aim, Opening }
+import ./tank { Attitude, Tank, tilted }
+
+pub data Description { name: Text, tank: Tank, opening: Opening, aim: Aim }
+
+pub table Keyword | may_repeat: Bool {
+  name            | false
+  body            | false
+  extra           | true
+  obstruction     | true
+  tilt            | false
+  opening         | false
+  stick           | false
+}
+
+// Fails with the first Mistake, whose message begins with its line number if it has one.
+pub fn parse(text: Str) -> Description {
+  var draft = Draft {}
+  for index, line in text.trim_prefix("\u{feff}").lines() {
+    draft.add(line) catch Mistake { message } {
+      fail Mistake { message: "line {index + 1}: {message}" }
+    }
+  }
+
+  if not draft.seen.has(:body) { fail Mistake { message: "there's no body line" } }
+  opening = draft.opening else fail Mistake { message: "there's no opening line" }
+  tank = Tank { spaces: draft.spaces, obstructions: draft.obstructions, attitude: draft.attitude }
+  Description { name: draft.name, tank, opening, aim: draft.aim }
+}
+
+// What the lines so far have said.
+type Draft {
+  seen: List<Keyword> = [],
+  name: Text = "Tank",
+  spaces: List<Solid> = [],
+  obstructions: List<Solid> = [],
+  attitude: Attitude = tilted(0.0, 0.0),
+  opening: Opening? = none,
+  aim: Aim = :plumb,
+}
+
+fn Draft.add(edit self, line: Str) {
+  words = line.cut('#').0.words().list()
+  first = words.first() else return
+  keyword = Keyword.from_name(first) else {
+    known = Keyword.all.map(each_one => each_one.name).join(", ")
+    fail Mistake { message: "\"{first}\" isn't one of {known}" }
+  }
+
+  if @seen.has(keyword) and not keyword.may_repeat {
+    fail Mistake { message: "there's already a line for {first}" }
+  }
+
+  @seen.push_unique(keyword)
+  rest = words[1..]
+  match keyword {
+    :name => @name = parse_name(line)
+    :body => @spaces.append(parse_body(rest))
+    :extra => @spaces.push(parse_solid(rest))
+    :obstruction => @obstructions.push(parse_solid(rest))
+    :tilt => @attitude = parse_tilt(rest)
+    :opening => @opening = parse_opening(rest)
+    :stick => @aim = parse_aim(rest)
+  }
+}
+
+// A name is all the rest of its line, so that it can be "Tank #2".
+fn parse_name(line: Str) -> Text {
+  name = line.words().list()[1..].join(" ")
+  if name.is_empty() { fail Mistake { message: "the name is missing" } }
+  if name.chars.any(char => char.is_unsafe_to_print()) {
+    fail Mistake { message: "the name has a character that can't be printed" }
+  }
+
+  name
+}
+
+fn parse_body(words: [Str]) -> List<Solid> {
+  match words {
+    ["cylinder", ..] => {
+      given = Fields(words[1..], ["length", "diameter", "ends", "drain-end", "far-end"])
+      parse_lying(given, given.size("diameter"), given.size("diameter"))
+    }
+    ["oval", ..] => {
+      given = Fields(words[1..], ["length", "width", "height", "ends", "drain-end", "far-end"])
+      parse_lying(given, given.size("width"), given.size("height"))
+    }
+    ["box", ..] => {
+      given = Fields(words[1..], ["length", "width", "height"])
+      bodies.trough(given.size("length"), straight_walls(given.size("width"), given.size("height")))
+    }
+    ["trough", ..] => {
+      given = Fields(words[1..], ["length", "widths"])
+      bodies.trough(given.size("length"), given.stations("widths", may_be_pointed: true))
+    }
+    ["upright", ..] => {
+      given = Fields(words[1..], ["height", "diameter", "bottom", "top"])
+      parse_upright(given, straight_walls(given.size("diameter"), given.size("height")))
+    }
+    ["barrel", ..] => {
+      given = Fields(words[1..], ["diameters", "bottom", "top"])
+      parse_upright(given, given.stations("diameters", may_be_pointed: false))
+    }
+    else => fail Mistake { message: "expected cylinder, oval, box, trough, upright or barrel" }
+  }
+}
+
+fn straight_walls(width: F64, height: F64) -> List<Station> {
+  [Station { height: 0.0, width }, Station { height, width }]
+}
+
+fn parse_lying(given: Fields, width: F64, height: F64) -> List<Solid> {
+  if given.has("ends") and (given.has("drain-end") or given.has("far-end")) {
+    fail Mistake { message: "ends can't be given along with drain-end or far-end" }
+  }
+
+  both = given.end("ends", height)
+  drain_end = given.end("drain-end", height) else both
+  far_end = given.end("far-end", height) else both
+  bodies.lying(given.size("length"), width, height, drain_end, far_end)
+}
+
+fn parse_upright(given: Fields, stations: [Station]) -> List<Solid> {
+  bottom = given.end("bottom", stations[0].width)
+  top = given.end("top", stations[stations.size - 1].width)
+  bodies.upright(stations, bottom, top)
+}
+
+fn parse_solid(words: [Str]) -> Solid {
+  match words {
+    ["box", ..] => {
+      given = Fields(words[1..], ["from", "to"])
+      (from, to) = (given.point("from"), given.point("to"))
+      extent = (to - from).abs()
+      if not [extent.x, extent.y, extent.z].all(is_apart) {
+        fail Mistake { message: "a box's corners have to differ along, across and up" }
+      }
+
+      solid.box(from, to)
+    }
+    ["pipe", ..] => {
+      given = Fields(words[1..], ["from", "to", "diameter", "to-diameter"])
+      (from, to) = (given.point("from"), given.point("to"))
+      if not is_apart((to - from).length()) {
+        fail Mistake { message: "a pipe's ends have to be apart" }
+      }
+
+      diameter = given.size("diameter")
+      to_diameter = if given.has("to-diameter") {
+        given.size_or_zero("to-diameter")
+      } else {
+        diameter
+      }
+
+      solid.pipe(from, to, diameter, to_diameter)
+    }
+    ["ball", ..] => {
+      given = Fields(words[1..], ["center", "diameter"])
+      solid.ball(given.point("center"), given.size("diameter"))
+    }
+    else => fail Mistake { message: "expected box, pipe or ball" }
+  }
+}
+
+// A difference of two numbers may be rounded to just under the smallest size.
+fn is_apart(distance: F64) -> Bool { distance >= min_size_mm / 2.0 }
+
+fn parse_tilt(words: [Str]) -> Attitude {
+  if words.is_empty() {
+    fail Mistake { message: "expected toward-drain or to-right" }
+  }
+
+  given = Fields(words, ["toward-drain", "to-right"])
+  toward_drain = if given.has("toward-drain") { given.slope("toward-drain") } else { 0.0 }
+  to_right = if given.has("to-right") { given.slope("to-right") } else { 0.0 }
+  tilted(toward_drain, to_right)
+}
+
+fn parse_opening(words: [Str]) -> Opening {
+  given = Fields(words, ["along", "across", "diameter", "neck"])
+  Opening {
+    along: given.position("along"),
+    across: if given.has("across") { given.position("across") } else { 0.0 },
+    diameter: given.size("diameter"),
+    neck: if given.has("neck") { given.size_or_zero("neck") } else { 0.0 },
+  }
+}
+
+fn parse_aim(words: [Str]) -> Aim {
+  if words is [word] and Aim.from_name(word) is some(aim) { return aim }
+  fail Mistake { message: "expected plumb or square" }
+}
