@@ -1,0 +1,79 @@
+// Works out everything that goes on a stick, from the description of its tank.
+import ./description { Description }
+import ./fields { Mistake }
+import ./marks { Chart, Mark, Milliliters, Step, Tenths }
+import ./slices { Slices }
+import ./stick { Dip }
+import ./tank { tolerance }
+
+// Marks this far apart all have room for their numbers.
+pub const label_gap: Tenths = 50
+
+// Marks any closer than this are hard to tell apart on a stick.
+pub const legible_gap: Tenths = 10
+
+pub type Gauge {
+  pub readonly name: Text,
+  pub readonly dip: Dip,
+  pub readonly chart: Chart,
+  pub readonly step: Step,
+  pub readonly marks: List<Mark>,
+}
+
+// If no step is chosen, this picks one that gives every mark room for its number.
+pub fn Gauge.of(description: Description, chosen_step: Step?) -> Gauge {
+  dip = Dip.of(description.tank, description.opening, description.aim) catch problem {
+    fail Mistake { message: problem.message }
+  }
+
+  chart = chart_of(dip)
+  step = chosen_step else marks.step_for_gap(chart, label_gap)
+  placed = marks.place(chart, step) else {
+    advice = "try --step {marks.step_for_gap(chart, legible_gap)}"
+    fail Mistake { message: "with a step of {step} L, two marks would be in one place; {advice}" }
+  }
+
+  if placed.is_empty() {
+    range = "{liters_text(chart[0])} to {liters_text(chart[chart.size - 1])}"
+    fail Mistake { message: "the stick reads from {range}, which has no multiple of {step} L" }
+  }
+
+  Gauge { name: description.name, dip, chart, step, marks: placed }
+}
+
+fn chart_of(dip: Dip) -> Chart {
+  slices = Slices.of(dip.tank)
+
+  // This rounds down, so that no reading is above the level where the opening overflows.
+  last = ((dip.wet_length() + tolerance) * 10.0).floor().to_int() else panic("a stick is finite")
+  List.filled_by(last + 1, at => {
+    cubic_mm = slices.volume_at(dip.level_at(F64(at) / 10.0))
+    Milliliters((cubic_mm / 1000.0).round().to_int() else panic("a tank is finite"))
+  })
+}
+
+// Returns what the tank holds when the liquid just reaches the stick's tip.
+pub fn Gauge.undetected(self) -> Milliliters { @chart[0] }
+
+// Returns what the tank holds just before its opening overflows.
+pub fn Gauge.capacity(self) -> Milliliters { @chart[@overflow_at()] }
+
+pub fn Gauge.overflow_at(self) -> Tenths { @chart.size - 1 }
+
+// Returns where the stick passes the center of the opening's rim.
+pub fn Gauge.rim_at(self) -> Tenths {
+  (@dip.length * 10.0).round().to_int() else panic("a stick is finite")
+}
+
+// Returns a distance in millimeters, such as "1,204.5".
+pub fn mm_text(distance: Tenths) -> Text {
+  require distance >= 0
+
+  "{(distance / 10).with_commas()}.{distance % 10}"
+}
+
+// Returns a volume to the nearest tenth of a liter, such as "1,204.5 L".
+pub fn liters_text(volume: Milliliters) -> Text {
+  tenths = (volume + 50) / 100
+  "{(tenths / 10).with_commas()}.{tenths % 10} L"
+}

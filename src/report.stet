@@ -1,0 +1,35 @@
+// What the command says about a gauge.
+import ./gauge { Gauge, legible_gap, liters_text, mm_text }
+import ./marks
+
+// Returns a summary and a table of the marks, which is enough to mark a stick with a tape measure.
+pub fn table_of(gauge: Gauge) -> Text {
+  var text = """
+    {gauge.name}
+    The stick is {mm_text(gauge.rim_at())} mm from its tip to the rim of the opening.
+    It can't detect the lowest {liters_text(gauge.undetected())}.
+    The opening overflows above {liters_text(gauge.capacity())}, at {mm_text(gauge.overflow_at())} mm.
+
+
+    """
+  text.add(row("Liters", "mm from tip"))
+  for mark in gauge.marks { text.add(row(mark.liters.with_commas(), mm_text(mark.at))) }
+  text
+}
+
+fn row(liters: Str, distance: Str) -> Text { "{liters.pad_start(10)}  {distance.pad_start(11)}\n" }
+
+// Returns what the user may not have intended.
+pub fn warnings(gauge: Gauge) -> List<Text> {
+  var found = List<Text>()
+  if gauge.dip.rests_on_obstruction {
+    found.push("the stick rests on an obstruction, and not on the floor")
+  }
+
+  if any i in 1..gauge.marks.size { gauge.marks[i].at - gauge.marks[i - 1].at < legible_gap } {
+    step = marks.step_for_gap(gauge.chart, legible_gap)
+    found.push("some marks are under {mm_text(legible_gap)} mm apart; try --step {step}")
+  }
+
+  found
+}
