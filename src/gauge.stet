@@ -3,7 +3,7 @@ import ./description { Description }
 import ./fields { Mistake }
 import ./marks { Chart, Mark, Milliliters, Step, Tenths }
 import ./slices { Slices }
-import ./stick { Dip }
+import ./stick { Aim, Dip }
 import ./tank { tolerance }
 
 // Marks this far apart all have room for their numbers.
@@ -14,6 +14,7 @@ pub const legible_gap: Tenths = 10
 
 pub type Gauge {
   pub readonly name: Text,
+  pub readonly aim: Aim,
   pub readonly dip: Dip,
   pub readonly chart: Chart,
   pub readonly step: Step,
@@ -38,7 +39,7 @@ pub fn Gauge.of(description: Description, chosen_step: Step?) -> Gauge {
     fail Mistake { message: "the stick reads from {range}, which has no multiple of {step} L" }
   }
 
-  Gauge { name: description.name, dip, chart, step, marks: placed }
+  Gauge { name: description.name, aim: description.aim, dip, chart, step, marks: placed }
 }
 
 fn chart_of(dip: Dip) -> Chart {
