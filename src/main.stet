@@ -1,4 +1,4 @@
-// The command: reads a tank's description, and prints where its marks go.
+// The command: reads a tank's description, saves its pictures, and prints where its marks go.
 import cli
 import io
 import system
@@ -7,14 +7,19 @@ import ./fields { Mistake }
 import ./gauge { Gauge }
 import ./marks { Step }
 import ./report
+import ./sheets { Paper }
 
-// Works out the marks for a tank's dipstick.
+// Draws the strips for a tank's dipstick, and prints a table of its marks.
 data Options {
-  tank: cli.File,  // the tank's description
-  step: Step?,     // liters from one mark to the next (chosen to fit if it's left out)
+  tank: cli.File,    // the tank's description
+  folder: cli.File,  // where to save the SVG files
+  step: Step?,       // liters from one mark to the next (chosen to fit if it's left out)
+  paper: Paper = :a4,
 }
 
-Options is cli.Cli { tank as "TANK", step as "-s --step LITERS" }
+Options is cli.Cli {
+  tank as "TANK", folder as "FOLDER", step as "-s --step LITERS", paper as "-p --paper"
+}
 
 // The ways that a run can fail. Each one holds the message for the user.
 type Failure = refused(Text) | read_failed(Text) | write_failed(Text)
@@ -25,11 +30,35 @@ fn run(options: Options) {
     fail Failure.refused("{options.tank.text()}: {message}")
   }
 
+  save_pictures(options.folder.path(), gauge, options.paper) catch e {
+    fail Failure.write_failed("the pictures are incomplete: {e}")
+  }
+
   io.write_stdout(report.table_of(gauge)) catch e {
     fail Failure.write_failed("the table is incomplete: {e}")
   }
 
   for warning in report.warnings(gauge) { io.print_error("dipstick: warning: {warning}") }
+}
+
+fn sheet_name(number: Int) -> Text { "strips-{number}.svg" }
+
+// Whether this is a name that `sheet_name` gives.
+fn is_sheet(name: Str) -> Bool {
+  digits = name.trim_prefix("strips-").trim_suffix(".svg")
+  digits.to_int() is some(number) and number > 0 and name == sheet_name(number)
+}
+
+fn save_pictures(folder: Path, gauge: Gauge, paper: Paper) {
+  drawn = sheets.draw(gauge, paper)
+  io.make_folders(folder)
+
+  // An earlier run's sheets go first. If one were left, it could be joined to the new ones.
+  for name in io.list_names(folder) {
+    if is_sheet(name) { io.remove("{folder}/{name}") }
+  }
+
+  for index, sheet in drawn { io.save("{folder}/{sheet_name(index + 1)}", sheet) }
 }
 
 fn report_error(exit_code: u8, message: Str) -> u8 {

@@ -1,5 +1,5 @@
 // These tests run the real main on a simulated machine.
-import server/scenarios { CommandResult, run_command }
+import server/scenarios { CommandResult, read_file, run_command, write_file }
 
 // Each millimeter of depth is half a liter.
 const box_tank = """
@@ -33,7 +33,7 @@ test "a level box is marked evenly, up to its brim" with scenarios {
 
     """
   with_tank(box_tank, () => {
-    expect run_command("tank --step 50") == CommandResult { stdout }
+    expect run_command("tank out --step 50") == CommandResult { stdout }
   })
 }
 
@@ -55,11 +55,11 @@ test "a sloping box has no marks where the stick is dry or the opening overflows
 
     """
   with_tank("{box_tank}tilt toward-drain=1/10\nstick square", () => {
-    expect run_command("tank --step 50") == CommandResult { stdout }
+    expect run_command("tank out --step 50") == CommandResult { stdout }
 
     // Before the floor is covered, the liquid is a wedge, and holds 2500 * (80 + reading)² cubic
     // mm.
-    rows = run_command("tank").stdout.lines()[6..].map(row => row.words().list().join(" "))
+    rows = run_command("tank out").stdout.lines()[6..].map(row => row.words().list().join(" "))
     expect rows[..3] == ["20 9.5", "25 20.0", "30 30.0"] and rows[rows.size - 1] == "195 375.3"
   })
 }
@@ -67,7 +67,7 @@ test "a sloping box has no marks where the stick is dry or the opening overflows
 test "the user is warned of a stick on an obstruction, and of crowded marks" with scenarios {
   wide = "body box length=2000 width=1000 height=50\nopening along=100 diameter=50\n"
   with_tank("{wide}obstruction box from=0,-50,0 to=200,50,10", () => {
-    result = run_command("tank --step 1")
+    result = run_command("tank out --step 1")
     expect result.exit_code == 0
     expect result.stderr.lines() == [
       "dipstick: warning: the stick rests on an obstruction, and not on the floor",
@@ -78,9 +78,9 @@ test "the user is warned of a stick on an obstruction, and of crowded marks" wit
 
 test "a step that gives no marks, or two in one place, is refused" with scenarios {
   with_tank("body box length=8000 width=5000 height=50\nopening along=100 diameter=50", () => {
-    expect run_command("tank --step 1")
+    expect run_command("tank out --step 1")
       == refusal("with a step of 1 L, two marks would be in one place; try --step 50")
-    expect run_command("tank --step 2001")
+    expect run_command("tank out --step 2001")
       == refusal("the stick reads from 0.0 L to 2,000.0 L, which has no multiple of 2001 L")
   })
 }
@@ -91,13 +91,44 @@ test "a mistake in the description is refused" with scenarios {
     (box_tank.replace("800", "990"), "the opening isn't wholly on top of the tank"),
   )
 
-  with_tank(text, () => { expect run_command("tank") == refusal(message) })
+  with_tank(text, () => { expect run_command("tank out") == refusal(message) })
 }
 
 test "a wrong command line or a missing file exits with 2" with scenarios {
   with_tank(box_tank, () => {
-    expect run_command("x")
+    expect run_command("x out")
       == CommandResult { exit_code: 2, stderr: "dipstick: \"x\": no such file or folder\n" }
-    for step in ["0", "-5", "2.5"] { expect run_command("tank --step {step}").exit_code == 2 }
+    for step in ["0", "-5", "2.5"] { expect run_command("tank out --step {step}").exit_code == 2 }
+  })
+}
+
+test "a new run leaves none of the old sheets, and keeps other files" with scenarios {
+  with_tank(box_tank.replace("400", "1500"), () => {
+    expect run_command("tank out").exit_code == 0
+    expect read_file("out/strips-2.svg") is some(sheet) and sheet.contains("Sheet 2 of 2")
+
+    others = ["out/strips-2.svg.bak", "out/strips-02.svg", "out/strips-old.svg", "out/2.svg"]
+    for name in others { write_file(name, "mine") }
+    expect run_command("tank out --paper roll").exit_code == 0
+    expect read_file("out/strips-1.svg") is some(roll) and roll.contains("Sheet 1 of 1")
+    expect read_file("out/strips-2.svg") is none
+    for name in others { expect read_file(name) == "mine" }
+  })
+}
+
+test "a run that's refused leaves the old sheets alone" with scenarios {
+  with_tank(box_tank, () => {
+    expect run_command("tank out").exit_code == 0
+    before = read_file("out/strips-1.svg")
+    expect run_command("tank out --step 999").exit_code == 1
+    expect before is not none and read_file("out/strips-1.svg") == before
+  })
+}
+
+test "a folder that can't be written exits with 3, and prints no table" with scenarios {
+  with_tank(box_tank, () => {
+    result = run_command("tank tank")
+    expect result.exit_code == 3 and result.stdout == ""
+    expect result.stderr.starts_with("dipstick: the pictures are incomplete: ")
   })
 }

@@ -24,13 +24,15 @@ opening along=1000 diameter=100 neck=50
 END
 
 # It holds 1,570.8 L, and so is half full at 500 mm.
-expect_exit 0 "$PROGRAM" tank --step 785
+expect_exit 0 "$PROGRAM" tank pictures --step 785
 expect_text out '785        499.9'
+expect_text pictures/strips-1.svg '>785</text>'
+expect_text pictures/strips-2.svg '>1,570</text>'
 
-expect_exit 1 "$PROGRAM" tank --step 5000
+expect_exit 1 "$PROGRAM" tank pictures --step 5000
 expect_text err 'no multiple of 5000 L'
 
-expect_exit 2 "$PROGRAM" missing
+expect_exit 2 "$PROGRAM" missing pictures
 expect_text err 'no such file or folder'
 
 expect_exit 0 "$PROGRAM" --help
