@@ -7,6 +7,7 @@ import ./fields { Mistake }
 import ./gauge { Gauge }
 import ./marks { Step }
 import ./report
+import ./section
 import ./sheets { Paper }
 
 // Draws the strips for a tank's dipstick, and prints a table of its marks.
@@ -59,6 +60,7 @@ fn save_pictures(folder: Path, gauge: Gauge, paper: Paper) {
   }
 
   for index, sheet in drawn { io.save("{folder}/{sheet_name(index + 1)}", sheet) }
+  io.save("{folder}/section.svg", section.draw(gauge))
 }
 
 fn report_error(exit_code: u8, message: Str) -> u8 {

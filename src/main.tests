@@ -112,6 +112,7 @@ test "a new run leaves none of the old sheets, and keeps other files" with scena
     expect run_command("tank out --paper roll").exit_code == 0
     expect read_file("out/strips-1.svg") is some(roll) and roll.contains("Sheet 1 of 1")
     expect read_file("out/strips-2.svg") is none
+    expect read_file("out/section.svg") is some(picture) and picture.contains("up to 750.0 L")
     for name in others { expect read_file(name) == "mine" }
   })
 }

@@ -1,3 +1,5 @@
+import ./gauge { label_gap }
+
 type Gap = Int where 1 <= it <= 60
 
 // The marks are 10 liters apart.
@@ -14,7 +16,7 @@ fn spaced(first: Int, gaps: [Gap]) -> List<Mark> {
 fn numbered(marks: [Mark]) -> List<Mark> {
   var found = List<Mark>()
   for index, mark in marks {
-    if is_numbered(marks, index, 10) { found.push(mark) }
+    if is_numbered(marks, index, 10, label_gap) { found.push(mark) }
   }
 
   found

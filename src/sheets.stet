@@ -1,6 +1,6 @@
 // Draws the strips, at full size, on sheets of paper.
 import markup
-import ./gauge { Gauge }
+import ./gauge { Gauge, label_gap }
 import ./marks { Tenths }
 import ./numbering
 import ./strips { Strip, Tick, tab }
@@ -125,7 +125,9 @@ fn draw_joint(strip: Strip, height: Tenths) -> Html {
 fn draw_tick(gauge: Gauge, tick: Tick) -> Html {
   mark = gauge.marks[tick.mark]
   y = -tick.height
-  if not numbering.is_numbered(gauge.marks, tick.mark, gauge.step) { return tick_line(y, 55) }
+  if not numbering.is_numbered(gauge.marks, tick.mark, gauge.step, label_gap) {
+    return tick_line(y, 55)
+  }
 
   is_major = numbering.rank(mark, gauge.step) > 1
   (reach, weight) = if is_major { (115, "bold") } else { (85, "normal") }

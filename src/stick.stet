@@ -19,9 +19,10 @@ pub table Problem  | message: Str {
 
 // A stick at rest in a tank.
 pub data Dip {
-  tank: Tank,        // The neck is one of its spaces.
-  stick: Line,       // From the tip, upward.
-  length: F64,       // From the tip to the center of the rim.
+  tank: Tank,   // The neck is one of its spaces.
+  stick: Line,  // From the tip, upward.
+  length: F64,  // From the tip to the center of the rim.
+  rim: List<Point>,
   spill_level: F64,  // The level of the rim's lowest point.
   rests_on_obstruction: Bool,
 }
@@ -59,7 +60,7 @@ pub fn Dip.of(body: Tank, opening: Opening, aim: Aim) -> Dip {
   spill_level =
     mouth.rim.map(point => tank.attitude.level(point)).min() else panic("a rim has points")
   stick = Line { origin: descent.at(length), direction: upward }
-  dip = Dip { tank, stick, length, spill_level, rests_on_obstruction }
+  dip = Dip { tank, stick, length, rim: mouth.rim, spill_level, rests_on_obstruction }
   if dip.wet_length() <= tolerance { fail Problem.always_dry }
   dip
 }
