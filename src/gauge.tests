@@ -1,0 +1,216 @@
+// Compares gauges with a slow model, which shares no code with them. It only knows whether a point
+// is in the tank, and it finds a volume by counting points.
+import ./helpers { gauge_of }
+
+type Size300 = Int where 300 <= it <= 500
+type Depth = Int where 20 <= it <= 150
+type Degrees = Int where -15 <= it <= 15
+type Offset = Int where -60 <= it <= 60
+type Neck = Int where 0 <= it <= 40
+type Cap = flat | dome | ellipsoid | cone
+type Form = cylinder | oval | trough | upright
+
+data Sample {
+  form: Form,
+  length: Size300,
+  width: Size300,
+  near_cap: Cap,
+  far_cap: Cap,
+  depth: Depth,
+  toward_drain: Degrees,
+  to_right: Degrees,
+  along: Offset,
+  across: Offset,
+  neck: Neck,
+  is_plumb: Bool,
+  ball_at: Offset,
+  has_sump: Bool,
+}
+
+data Place { x: F64, y: F64, z: F64 }
+
+fn Sample.middle(self) -> Int {
+  if @form == :upright { 0 } else { @length / 2 }
+}
+
+fn Sample.cap_text(self, cap: Cap) -> Text {
+  if cap == :flat { "flat" } else { "{cap.name}:{@depth}" }
+}
+
+fn Sample.text(self) -> Text {
+  (near, far) = (@cap_text(@near_cap), @cap_text(@far_cap))
+  body = match @form {
+    :cylinder => "length={@length} diameter={@width} drain-end={near} far-end={far}"
+    :oval => "length={@length} width={@width} height=300 drain-end={near} far-end={far}"
+    :trough => "length={@length} widths=0:100,200:{@width},300:{@width}"
+    :upright => "height={@length} diameter={@width} bottom={near} top={far}"
+  }
+
+  x = @middle()
+  sump = if @has_sump { "extra box from={x - 140},-40,-70 to={x - 70},40,60" } else { "" }
+  """
+    body {@form.name} {body}
+    {sump}
+    obstruction ball center={x + @ball_at},70,60 diameter=160
+    obstruction pipe from={x - 110},-400,120 to={x - 110},400,120 diameter=70
+    tilt toward-drain={@toward_drain} to-right={@to_right}
+    opening along={x + @along} across={@across} diameter=80 neck={@neck}
+    stick {if @is_plumb { "plumb" } else { "square" }}
+    """
+}
+
+// `beyond` is how far the point is past the end of the body, and `off_axis` is a share of `radius`.
+fn Sample.cap_has(self, cap: Cap, beyond: F64, off_axis: F64, radius: F64) -> Bool {
+  depth = F64(@depth)
+  match cap {
+    :flat => false
+    :cone => off_axis + beyond / depth <= 1.0
+    :ellipsoid => off_axis.hypot(beyond / depth) <= 1.0
+    :dome => {
+      sphere = (radius * radius + depth * depth) / (2.0 * depth)
+      (off_axis * radius).hypot(beyond + sphere - depth) <= sphere
+    }
+  }
+}
+
+fn Sample.round_has(self, on_axis: F64, off_axis: F64, radius: F64) -> Bool {
+  if on_axis < 0.0 { return @cap_has(@near_cap, -on_axis, off_axis, radius) }
+  if on_axis <= F64(@length) { return off_axis <= 1.0 }
+  @cap_has(@far_cap, on_axis - F64(@length), off_axis, radius)
+}
+
+fn Sample.body_has(self, place: Place) -> Bool {
+  Place { x, y, z } = place
+  half = F64(@width) / 2.0
+  match @form {
+    :cylinder => @round_has(x, y.hypot(z - half) / half, half)
+    :oval => @round_has(x, (y / half).hypot(z / 150.0 - 1.0), 150.0)
+    :upright => @round_has(z, x.hypot(y) / half, half)
+    :trough => 0.0 <= x <= F64(@length)
+      and 0.0 <= z <= 300.0
+      and y.abs() <= min(half, 50.0 + (half - 50.0) * z / 200.0)
+  }
+}
+
+// Returns the point of the wall that's above this spot, by creeping down to it.
+fn Sample.roof(self, x: F64, y: F64) -> Place {
+  var z = 700.0
+  for stride in [1.0, 0.01] {
+    while not @body_has(Place { x, y, z: z - stride }) { z -= stride }
+  }
+
+  Place { x, y, z: z - 0.01 }
+}
+
+fn Sample.rim_center(self) -> Place {
+  roof = @roof(F64(@middle() + @along), F64(@across))
+  Place { ..roof, z: roof.z + F64(@neck) }
+}
+
+fn Sample.holds_liquid_at(self, place: Place, rim: Place) -> Bool {
+  Place { x, y, z } = place
+  from_middle = x - F64(@middle())
+  in_neck = @neck > 0 and (x - rim.x).hypot(y - rim.y) <= 40.0 and 200.0 <= z <= rim.z
+  in_sump = @has_sump and -140.0 <= from_middle <= -70.0 and y.abs() <= 40.0 and -70.0 <= z <= 60.0
+  in_ball = (from_middle - F64(@ball_at)).hypot(y - 70.0).hypot(z - 60.0) < 80.0
+  in_pipe = (from_middle + 110.0).hypot(z - 120.0) < 35.0
+  (@body_has(place) or in_neck or in_sump) and not in_ball and not in_pipe
+}
+
+// Rolls the tank to its right, and then lifts its far end. Returns the height that a point has
+// then.
+fn Sample.height_of(self, place: Place) -> F64 {
+  (roll, pitch) = (F64(@to_right).to_radians(), F64(@toward_drain).to_radians())
+  rolled = place.z * roll.cos() - place.y * roll.sin()
+  rolled * pitch.cos() + place.x * pitch.sin()
+}
+
+// Returns the point that's this far down the stick from the rim.
+fn Sample.down_stick(self, rim: Place, distance: F64) -> Place {
+  if not @is_plumb { return Place { ..rim, z: rim.z - distance } }
+  Place {
+    x: rim.x - @height_of(Place { x: distance, y: 0.0, z: 0.0 }),
+    y: rim.y - @height_of(Place { x: 0.0, y: distance, z: 0.0 }),
+    z: rim.z - @height_of(Place { x: 0.0, y: 0.0, z: distance }),
+  }
+}
+
+fn Sample.spill_height(self, rim: Place) -> F64 {
+  heights = List.filled_by(120, index => {
+    angle = F64(3 * index).to_radians()
+    edge = @roof(rim.x + 40.0 * angle.cos(), rim.y + 40.0 * angle.sin())
+    @height_of(if @neck > 0 { Place { ..edge, z: max(edge.z, rim.z) } } else { edge })
+  })
+
+  heights.min() else panic("there are heights")
+}
+
+const points = 300_000
+const liters_per_point = 0.8 * 0.5 * 0.85 * 1000.0 / F64(points)
+
+// Spreads points evenly through a box around the tank. Returns the heights of those in it, sorted.
+fn Sample.heights_inside(self, rim: Place) -> List<F64> {
+  var heights = List<F64>()
+  for index in 0..points {
+    n = F64(index)
+    place = Place {
+      x: F64(@middle()) - 400.0 + 800.0 * (n * 0.8191725133961645).floor_mod(1.0),
+      y: -250.0 + 500.0 * (n * 0.6710436067037893).floor_mod(1.0),
+      z: -150.0 + 850.0 * (n * 0.5497004779019703).floor_mod(1.0),
+    }
+
+    if @holds_liquid_at(place, rim) { heights.push(@height_of(place)) }
+  }
+
+  heights.sorted_by(height => height)
+}
+
+// The model's own count is off by as much as this, in tanks of 20 to 120 liters.
+const counting_error_liters = 0.15
+
+test "each mark holds its volume, between the tip and the overflow" (sample: Sample) {
+  set_time_limit(120s)
+  gauge = gauge_of(sample.text(), 1)
+
+  rim = sample.rim_center()
+  var length = 0.0
+  while sample.holds_liquid_at(sample.down_stick(rim, length + 0.02), rim) { length += 0.02 }
+  expect (F64(gauge.rim_at()) / 10.0 - length).abs() < 0.1
+
+  heights = sample.heights_inside(rim)
+  readings = [
+    (0, F64(gauge.undetected()) / 1000.0),
+    (gauge.overflow_at(), F64(gauge.capacity()) / 1000.0),
+  ] + gauge.marks.map(mark => (mark.at, F64(mark.liters)))
+  spill = sample.spill_height(rim)
+  for (at, liters) in readings {
+    level = sample.height_of(sample.down_stick(rim, length - F64(at) / 10.0))
+    counted = F64(heights.partition_point(height => height < level)) * liters_per_point
+    expect (counted - liters).abs() < counting_error_liters
+    expect level < spill + 0.1
+    if at == gauge.overflow_at() { expect level > spill - 0.2 }
+  }
+}
+
+const whole_format = """
+  name A
+  body oval length=300 width=200 height=150 drain-end=dome:40 far-end=cone:30
+  extra pipe from=50,0,-20 to=50,0,20 diameter=30 to-diameter=40
+  obstruction box from=10,-20,0 to=40,20,50
+  obstruction ball center=90,0,60 diameter=30
+  tilt toward-drain=3/100 to-right=2
+  opening along=200 across=10 diameter=40 neck=15
+  stick plumb
+  """
+
+test "a damaged description is gauged or refused, and never panics" (position: u16, byte: u8?) {
+  var text = copy whole_format.bytes
+  index = Int(position) % text.size
+  if byte is some(new_byte) { text[index] = new_byte } else { _ = text.remove(index) }
+  gauge = gauge_of(text.utf8_lossy()) catch Mistake { message } {
+    expect not message.is_empty()
+    return
+  }
+
+  expect not gauge.marks.is_empty()
+}
