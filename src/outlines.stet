@@ -1,5 +1,4 @@
 // Flattens solids into the outlines that a section is drawn from.
-import math { tau }
 import vectors { Vec2, vec2 }
 import ./solid { Line, Point, Solid }
 
@@ -8,6 +7,20 @@ pub type Spot = Vec2<F64>
 
 // The corners of a convex shape, counterclockwise.
 pub type Outline = List<Spot>
+
+pub data Bounds { low: Spot, high: Spot }
+
+pub fn Bounds.of(spots: [Spot]) -> Bounds {
+  var low = spots[0], high = spots[0]
+  for spot in spots {
+    low = low.min(spot)
+    high = high.max(spot)
+  }
+
+  Bounds { low, high }
+}
+
+pub fn Bounds.size(self) -> Spot { @high - @low }
 
 // A level look at the tank. It's cut by the plane that holds both the stick and `right`.
 pub data View { right: Point, up: Point, stick: Line }
@@ -23,14 +36,10 @@ const scan_lines = 1000
 
 // Returns the outline of the part of a solid that the plane cuts, which is empty if it misses.
 pub fn View.cut(self, solid: Solid) -> Outline {
-  places = @silhouette(solid).map(spot => @place_in_plane(spot))
-  var low = places[0], high = places[0], edge = List<Spot>()
-  for place in places {
-    low = low.min(place)
-    high = high.max(place)
-  }
+  Bounds { low, high } = Bounds.of(@silhouette(solid).map(spot => @place_in_plane(spot)))
 
   // Scanning both ways finds the sides that either way alone would run along.
+  var edge = List<Spot>()
   for index in 0..scan_lines {
     place = low.mix(high, (F64(index) + 0.5) / F64(scan_lines))
     origin = @stick.at(place.y) + @right.scale(place.x)
@@ -53,18 +62,33 @@ fn View.place_in_plane(self, spot: Spot) -> Vec2<F64> {
   vec2(from_tip.x - up_stick * slant.x, up_stick)
 }
 
-const directions = 360
+// A corner is left out if that changes the area by less than this share of the outline's bounds.
+const negligible_area = 1e-6
 
-// Keeps the spot that's furthest in each direction. The directions are half a degree off
-// the axes, so that a level or upright side gives its corners and nothing between them.
+// Returns the convex hull, by Andrew's monotone chain.
 fn outline_of(spots: [Spot]) -> Outline {
-  var corners = List<Spot>()
-  for index in 0..directions {
-    angle = tau * (F64(index) + 0.5) / F64(directions)
-    outward = vec2(angle.cos(), angle.sin())
-    furthest = spots.max_by(spot => spot.dot(outward)) else return []
-    if corners.last() != furthest { corners.push(furthest) }
+  if spots.is_empty() { return [] }
+  size = Bounds.of(spots).size()
+  least_turn = 2.0 * negligible_area * size.x * size.y
+  from_left = spots.sorted_by(spot => (spot.x, spot.y))
+  lower = chain(from_left, 0.0)
+  upper = chain(from_left.reversed(), 0.0)
+  closed = chain(lower + upper[1..], least_turn)
+  closed[..closed.size - 1]
+}
+
+// Follows the spots in order, and keeps those where the way turns left by more than `least_turn`.
+fn chain(spots: [Spot], least_turn: F64) -> List<Spot> {
+  var kept = List<Spot>()
+  for spot in spots {
+    while kept.size >= 2 {
+      before = kept[kept.size - 2]
+      if (kept[kept.size - 1] - before).cross(spot - before) > least_turn { break }
+      _ = kept.pop()
+    }
+
+    kept.push(spot)
   }
 
-  corners
+  kept
 }

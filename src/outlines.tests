@@ -31,3 +31,9 @@ test "a long, thin plate keeps its shape" {
   expect has_area(side_view(0.0).cut(plate), 8000.0)
   expect side_view(0.0).silhouette(plate).size == 4
 }
+
+test "a very shallow cone keeps its top" {
+  cone = solid.pipe(vec3(0.0, 0.0, 0.0), vec3(0.0, 0.0, 50.0), 20_000.0, 300.0)
+  expect has_area(side_view(0.0).silhouette(cone), 50.0 * 10_150.0)
+  expect has_area(side_view(0.0).cut(cone), 50.0 * 10_150.0)
+}

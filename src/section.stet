@@ -5,8 +5,7 @@ import vectors { vec2 }
 import ./gauge { Gauge, liters_text, mm_text }
 import ./marks { Milliliters, Tenths }
 import ./numbering
-import ./outlines { Outline, Spot, View }
-import ./solid { Solid }
+import ./outlines { Bounds, Outline, Spot, View }
 import ./svg { margin }
 
 // The page is A4, on its side.
@@ -31,27 +30,13 @@ const overflow_color = "#b3261e"
 // A view, and where it is on the page. `origin` is where the tank's own origin falls.
 type Panel { view: View, bounds: Bounds, origin: Spot, scale: F64 }
 
-type Bounds { low: Spot, high: Spot }
-
-fn Bounds.size(self) -> Spot { @high - @low }
-
-fn bounds_of(view: View, solids: [Solid]) -> Bounds {
-  tip = view.spot(view.stick.origin)
-  var bounds = Bounds { low: tip, high: tip }
-  for spot in solids.flat_map(solid => view.silhouette(solid)) {
-    bounds = Bounds { low: bounds.low.min(spot), high: bounds.high.max(spot) }
-  }
-
-  bounds
-}
-
 // Returns the side view and the end view, as large as will fit beside each other.
 fn lay_out(gauge: Gauge) -> (Panel, Panel) {
   tank = gauge.dip.tank
   side = View { right: tank.attitude.lengthwise, up: tank.attitude.up, stick: gauge.dip.stick }
   end = View { ..side, right: tank.attitude.sideways }
-  side_bounds = bounds_of(side, tank.spaces)
-  end_bounds = bounds_of(end, tank.spaces)
+  side_bounds = Bounds.of(tank.spaces.flat_map(solid => side.silhouette(solid)))
+  end_bounds = Bounds.of(tank.spaces.flat_map(solid => end.silhouette(solid)))
 
   total_width = side_bounds.size().x + end_bounds.size().x
   scale = min(views_width / total_width, views_height / side_bounds.size().y)
