@@ -54,7 +54,7 @@ fn instructions(
   }
 
   joining = if all.size > 1 {
-    "Glue each strip over the tab of the one before, up to the line. "
+    "Cut each strip along its lower line, and glue it over the tab before, line to line. "
   } else {
     ""
   }
@@ -62,7 +62,7 @@ fn instructions(
   lines = [
     "{title}. A mark every {gauge.step.with_commas()} liters. Hold the stick {aim}, in the center of the opening.",
     "Print at 100%, not \"fit to page\". Between its two end lines, each strip must measure {length / 10} mm.",
-    "{joining}Put the line at 0 mm on the stick's tip.",
+    "{joining}0 mm goes at the stick's tip.",
   ]
 
   var parts: List<Html> = [
@@ -125,11 +125,11 @@ fn draw_joint(strip: Strip, height: Tenths) -> Html {
 fn draw_tick(gauge: Gauge, tick: Tick) -> Html {
   mark = gauge.marks[tick.mark]
   y = -tick.height
+  is_major = numbering.rank(mark, gauge.step) > 1
   if not numbering.is_numbered(gauge.marks, tick.mark, gauge.step, label_gap) {
-    return tick_line(y, 55)
+    return tick_line(y, if is_major { 80 } else { 55 })
   }
 
-  is_major = numbering.rank(mark, gauge.step) > 1
   (reach, weight) = if is_major { (115, "bold") } else { (85, "normal") }
   number = mark.liters.with_commas()
   size = svg.size_to_fit(number, if is_major { 42 } else { 34 }, 160)
