@@ -1,0 +1,28 @@
+#!/bin/sh
+# Runs the built program, $PROGRAM, on the largest tank and on the most marks.
+set -eu
+
+# Every size is at its limit. The ends make an ellipsoid, so it holds 1,832,595,714.6 L without its
+# neck, which the overflow is well above.
+cat > huge <<'END'
+body cylinder length=100000 diameter=100000 ends=ellipsoid:100000
+tilt toward-drain=10 to-right=45
+opening along=100000 diameter=100 neck=100000
+stick square
+END
+"$PROGRAM" huge pictures > table
+grep -q 'The stick is 200,000.0 mm' table
+grep -Eq 'overflows above 1,832,(5[7-9]|6[01])[0-9],' table
+test -s pictures/strips-228.svg
+
+# Each tenth of a millimeter holds a liter, and so has a mark.
+cat > tall <<'END'
+body box length=100000 width=100 height=100000
+opening along=500 diameter=50
+END
+"$PROGRAM" tall pictures --step 1 > table 2> warnings
+test "$(wc -l < table)" -eq 1000006
+grep -q ' 1,000,000    100,000.0$' table
+grep -q 'under 1.0 mm apart' warnings
+test -s pictures/strips-114.svg
+test ! -e pictures/strips-115.svg
