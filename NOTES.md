@@ -12,4 +12,19 @@
    between those two is missing.
 4. Once the strips are joined, every mark is at its true distance from the tip, across every joint.
 5. The section shows the liquid that the stick can't detect, and says how much it is.
-6. A description that makes no sense is refused with the reason, and never becomes a wrong stick.
+6. A misspelled word or an impossible number is refused with the reason, and is never ignored.
+
+## Other rules
+- The stick is a line with no thickness. It goes through the center of the opening, and stays where
+  it first touches a wall or an obstruction, without sliding. Resting on an obstruction gets a warning.
+- The opening overflows at the lowest point of its rim. With no neck, the rim follows the wall.
+- A neck is square to the tank's floor, and the liquid in it counts.
+- A stick that's blocked, that hits the neck, or that would still be dry at overflow is refused.
+- A volume that only just reaches the tip isn't marked, and so 0 never is.
+- A mark's distance is rounded up to a tenth of a millimeter.
+- A step is refused if it gives no marks, or puts two on one tenth of a millimeter. Marks under 1 mm
+  apart get a warning. Where marks are under 5 mm apart, all are drawn but only the roundest numbered.
+- A tank's strips are all the same whole number of centimeters, and go at least 15 mm past the rim.
+- An `extra` is counted even if it doesn't touch the tank. Nothing checks that, but the section shows it.
+- An oval's dome is spherical as seen from the side, and stretched to the tank's width.
+- `#` begins a comment, except in a name.
