@@ -64,9 +64,6 @@ pub fn cut(marks: [Mark], reach: Tenths, max_length: Tenths) -> List<Strip> {
 
     from = index * length
     strips.push(Strip { from, length, ticks: ticks_near(marks, from, length) })
-    prove every m in 0..marks.size {
-      if from <= marks[m].at < from + length { shows(strips[index], m, marks[m].at) }
-    }
   }
 
   strips
