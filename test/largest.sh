@@ -2,8 +2,8 @@
 # Runs the built program, $PROGRAM, on the largest tank and on the most marks.
 set -eu
 
-# Every size is at its limit. The ends make an ellipsoid, so it holds 1,832,595,714.6 L without its
-# neck, which the overflow is well above.
+# The body and the neck are at the largest size allowed. The tank fills before its neck overflows,
+# and by the formulas for a cylinder and an ellipsoid it then holds about 1,832,596,000 L.
 cat > huge <<'END'
 body cylinder length=100000 diameter=100000 ends=ellipsoid:100000
 tilt toward-drain=10 to-right=45
