@@ -1,7 +1,7 @@
 // Works out everything that goes on a stick, from the description of its tank.
 import ./description { Description }
 import ./fields { Mistake }
-import ./marks { Chart, Mark, Milliliters, Step, Tenths }
+import ./marks { Chart, Mark, Milliliters, Step, Tenths, is_readable, is_true }
 import ./slices { Slices }
 import ./stick { Aim, Dip }
 import ./tank { tolerance }
@@ -20,9 +20,25 @@ pub type Gauge {
   pub readonly step: Step,
   pub readonly marks: List<Mark>,
 }
+  // The marks are those of this gauge's own chart and step.
+  claim @marks.size > 0
+  claim every mark in @marks { mark.liters % @step == 0 and is_true(@chart, mark) }
+  claim every i in 1..@marks.size {
+    @marks[i].liters == @marks[i - 1].liters + @step and @marks[i].at > @marks[i - 1].at
+  }
+
+  // None is where the stick is dry or past the chart's end, and none between those is left out.
+  claim every mark in @marks { mark.liters * 1000 > @chart[0] and 0 < mark.at < @chart.size }
+  claim every count: Int {
+    if is_readable(@chart, count * @step) {
+      any mark in @marks { mark.liters == count * @step }
+    }
+  }
 
 // If no step is chosen, this picks one that gives every mark room for its number.
 pub fn Gauge.of(description: Description, chosen_step: Step?) -> Gauge {
+  claim if succeeds and chosen_step is some(chosen) { result.step == chosen }
+
   dip = Dip.of(description.tank, description.opening, description.aim) catch problem {
     fail Mistake { message: problem.message }
   }

@@ -15,12 +15,12 @@ pub type Chart = List<Milliliters> where it.size > 0
 pub data Mark { liters: Int, at: Tenths }
 
 // Whether the stick is wet at this volume, and the opening doesn't overflow.
-spec fn is_readable(chart: [Milliliters], liters: Int) -> Bool {
+pub spec fn is_readable(chart: [Milliliters], liters: Int) -> Bool {
   chart.size > 0 and chart[0] < liters * 1000 <= chart[chart.size - 1]
 }
 
 // Whether the mark is at the tenth of a millimeter where the tank comes to hold its volume.
-spec fn is_true(chart: [Milliliters], mark: Mark) -> Bool {
+pub spec fn is_true(chart: [Milliliters], mark: Mark) -> Bool {
   0 < mark.at < chart.size and chart[mark.at - 1] < mark.liters * 1000 <= chart[mark.at]
 }
 
