@@ -20,6 +20,8 @@ pub type Gauge {
   pub readonly step: Step,
   pub readonly marks: List<Mark>,
 }
+  claim ends_at_overflow(@chart, @dip)
+
   // The marks are those of this gauge's own chart and step.
   claim @marks.size > 0
   claim every mark in @marks { mark.liters % @step == 0 and is_true(@chart, mark) }
@@ -34,6 +36,14 @@ pub type Gauge {
       any mark in @marks { mark.liters == count * @step }
     }
   }
+
+// Whether the chart's last reading is the last whole tenth of a millimeter before the opening
+// overflows, give or take 0.0001 mm for rounding. No tank that can be described needs a kilometer
+// of stick.
+spec fn ends_at_overflow(chart: [Milliliters], dip: Dip) -> Bool {
+  wet_mm = dip.wet_length()
+  if 0.0 <= wet_mm <= 1e6 { -0.0001 <= wet_mm - F64(chart.size - 1) / 10.0 <= 0.1001 } else { true }
+}
 
 // If no step is chosen, this picks one that gives every mark room for its number.
 pub fn Gauge.of(description: Description, chosen_step: Step?) -> Gauge {
@@ -59,6 +69,8 @@ pub fn Gauge.of(description: Description, chosen_step: Step?) -> Gauge {
 }
 
 fn chart_of(dip: Dip) -> Chart {
+  claim ends_at_overflow(result, dip)
+
   slices = Slices.of(dip.tank)
 
   // This rounds down, so that no reading is above the level where the opening overflows.

@@ -192,6 +192,22 @@ test "each mark holds its volume, between the tip and the overflow" (sample: Sam
   }
 }
 
+// The opening's low edge is 50.3 mm down a slope of 1 in 10, so it overflows at 394.97 mm. The tank
+// would hold 31,750 L at 395 mm, which is its 32,000 less a wedge of air 25 mm deep.
+test "a round volume that's a hair above the overflow isn't marked" {
+  gauge = gauge_of(
+    """
+      body box length=1000 width=80000 height=400
+      tilt toward-drain=1/10
+      opening along=800 diameter=100.6
+      stick square
+      """,
+    250,
+  )
+
+  expect gauge.overflow_at() == 3949 and gauge.marks.last()?.liters == 31_500
+}
+
 const whole_format = """
   name A
   body oval length=300 width=200 height=150 drain-end=dome:40 far-end=cone:30
