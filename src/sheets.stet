@@ -3,7 +3,7 @@ import markup
 import ./gauge { Gauge, label_gap }
 import ./marks { Tenths }
 import ./numbering
-import ./strips { Strip, Tick, tab }
+import ./strips { Strip, Tick, joined_below, shows, tab }
 import ./svg { margin }
 
 // A roll is as long as it needs to be, and so has one strip with no joints.
@@ -22,11 +22,40 @@ const footer: Tenths = 290
 // The strips go on this far past the rim, to leave room for what's written there.
 const headroom: Tenths = 150
 
-// Returns an SVG file for each sheet, beginning at the stick's tip.
-pub fn draw(gauge: Gauge, paper: Paper) -> List<Text> {
+// Returns the strips for a gauge, and the height of the sheets that they go on.
+fn lay_out(gauge: Gauge, paper: Paper) -> (List<Strip>, Tenths) {
+  // Each of the gauge's marks is on a strip, and each tick is at its mark once they're joined.
+  claim every m in 0..gauge.marks.size {
+    any strip in result.0 { shows(strip, m, gauge.marks[m].at) }
+  }
+
+  claim every i in 0..result.0.size {
+    result.0[i].from == joined_below(result.0, i) and every tick in result.0[i].ticks {
+      0 <= tick.mark < gauge.marks.size
+        and joined_below(result.0, i) + tick.height == gauge.marks[tick.mark].at
+    }
+  }
+
+  // They go at least 15 mm past both the rim and the overflow.
+  claim result.0.sum(strip => strip.length) >= max(gauge.rim_at(), gauge.chart.size - 1) + 150
+
+  // They're all the same whole number of centimeters, and fit the paper with their tabs.
+  claim every strip in result.0 {
+    strip.length == result.0[0].length
+      and strip.length % 100 == 0
+      and header + tab + strip.length + footer <= result.1
+  }
+
+  claim if paper.height is some(height) { result.1 == height } else { result.0.size == 1 }
+
   reach = max(gauge.rim_at(), gauge.overflow_at()) + headroom
   height = paper.height else header + tab + reach.round_up(100) + footer
-  all = strips.cut(gauge.marks, reach, (height - header - tab - footer) / 100 * 100)
+  (strips.cut(gauge.marks, reach, (height - header - tab - footer) / 100 * 100), height)
+}
+
+// Returns an SVG file for each sheet, beginning at the stick's tip.
+pub fn draw(gauge: Gauge, paper: Paper) -> List<Text> {
+  (all, height) = lay_out(gauge, paper)
   count = all.size.ceil_div(strips_per_sheet)
   List.filled_by(count, sheet => {
     var parts = instructions(gauge, paper, "Sheet {sheet + 1} of {count}", all, height)

@@ -17,12 +17,12 @@ pub data Tick { mark: Int, height: Tenths }
 pub data Strip { from: Tenths, length: Tenths, ticks: List<Tick> }
 
 // The distance from the tip to a strip's bottom joint, once the strips below it are joined.
-spec fn joined_below(strips: [Strip], index: Int) -> Int {
+pub spec fn joined_below(strips: [Strip], index: Int) -> Int {
   strips.first_items(max(index, 0)).sum(strip => strip.length)
 }
 
 // Whether the mark with this index and distance from the tip has a tick between the strip's joints.
-spec fn shows(strip: Strip, mark: Int, at: Tenths) -> Bool {
+pub spec fn shows(strip: Strip, mark: Int, at: Tenths) -> Bool {
   any tick in strip.ticks {
     tick.mark == mark and strip.from + tick.height == at and 0 <= tick.height < strip.length
   }
@@ -31,8 +31,14 @@ spec fn shows(strip: Strip, mark: Int, at: Tenths) -> Bool {
 // Returns as few equal strips as will reach `reach`, from the tip upward.
 pub fn cut(marks: [Mark], reach: Tenths, max_length: Tenths) -> List<Strip> {
   require reach > 0, max_length > 0, max_length % centimeter == 0
+  proved require every mark in marks { 0 <= mark.at < reach }
 
   claim every strip in result { 0 < strip.length <= max_length }
+  claim every strip in result {
+    strip.length == result[0].length and strip.length % centimeter == 0
+  }
+
+  claim result.size == reach.ceil_div(max_length)
   claim result.sum(strip => strip.length) >= reach
   claim every i in 0..result.size { result[i].from == joined_below(result, i) }
 
@@ -45,9 +51,7 @@ pub fn cut(marks: [Mark], reach: Tenths, max_length: Tenths) -> List<Strip> {
 
   // No mark is lost at a joint.
   claim every m in 0..marks.size {
-    if 0 <= marks[m].at < reach {
-      any strip in result { shows(strip, m, marks[m].at) }
-    }
+    any strip in result { shows(strip, m, marks[m].at) }
   }
 
   count = reach.ceil_div(max_length)
