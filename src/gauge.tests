@@ -4,11 +4,13 @@ import ./helpers { gauge_of }
 
 type Size300 = Int where 300 <= it <= 500
 type Depth = Int where 20 <= it <= 150
-type Degrees = Int where -15 <= it <= 15
+type Degrees = Int where -45 <= it <= 45
 type Offset = Int where -60 <= it <= 60
 type Neck = Int where 0 <= it <= 40
+type Taper = Int where -70 <= it <= 50
+type Shortfall = Int where 0 <= it <= 450
 type Cap = flat | dome | ellipsoid | cone
-type Form = cylinder | oval | trough | upright
+type Form = cylinder | oval | box | trough | upright | barrel
 
 data Sample {
   form: Form,
@@ -25,12 +27,16 @@ data Sample {
   is_plumb: Bool,
   ball_at: Offset,
   has_sump: Bool,
+  pipe: Pipe,
 }
+
+// How a pipe differs from a straight brace that runs from side to side.
+data Pipe { along: Offset, up: Offset, shortfall: Shortfall, taper: Taper }
 
 data Place { x: F64, y: F64, z: F64 }
 
 fn Sample.middle(self) -> Int {
-  if @form == :upright { 0 } else { @length / 2 }
+  if @form is :upright | :barrel { 0 } else { @length / 2 }
 }
 
 fn Sample.cap_text(self, cap: Cap) -> Text {
@@ -42,17 +48,20 @@ fn Sample.text(self) -> Text {
   body = match @form {
     :cylinder => "length={@length} diameter={@width} drain-end={near} far-end={far}"
     :oval => "length={@length} width={@width} height=300 drain-end={near} far-end={far}"
+    :box => "length={@length} width={@width} height=300"
     :trough => "length={@length} widths=0:100,200:{@width},300:{@width}"
     :upright => "height={@length} diameter={@width} bottom={near} top={far}"
+    :barrel => "diameters=0:300,150:{@width},{@length}:340 bottom={near} top={far}"
   }
 
   x = @middle()
   sump = if @has_sump { "extra box from={x - 140},-40,-70 to={x - 70},40,60" } else { "" }
+  pipe_end = "{x - 110 + @pipe.along},{400 - @pipe.shortfall},{120 + @pipe.up}"
   """
     body {@form.name} {body}
     {sump}
     obstruction ball center={x + @ball_at},70,60 diameter=160
-    obstruction pipe from={x - 110},-400,120 to={x - 110},400,120 diameter=70
+    obstruction pipe from={x - 110},-400,120 to={pipe_end} diameter=70 to-diameter={70 + @pipe.taper}
     tilt toward-drain={@toward_drain} to-right={@to_right}
     opening along={x + @along} across={@across} diameter=80 neck={@neck}
     stick {if @is_plumb { "plumb" } else { "square" }}
@@ -86,6 +95,16 @@ fn Sample.body_has(self, place: Place) -> Bool {
     :cylinder => @round_has(x, y.hypot(z - half) / half, half)
     :oval => @round_has(x, (y / half).hypot(z / 150.0 - 1.0), 150.0)
     :upright => @round_has(z, x.hypot(y) / half, half)
+    :barrel => {
+      radius = if z < 150.0 {
+        150.0 + (half - 150.0) * max(z, 0.0) / 150.0
+      } else {
+        half + (170.0 - half) * min((z - 150.0) / F64(@length - 150), 1.0)
+      }
+
+      @round_has(z, x.hypot(y) / radius, radius)
+    }
+    :box => 0.0 <= x <= F64(@length) and 0.0 <= z <= 300.0 and y.abs() <= half
     :trough => 0.0 <= x <= F64(@length)
       and 0.0 <= z <= 300.0
       and y.abs() <= min(half, 50.0 + (half - 50.0) * z / 200.0)
@@ -95,7 +114,7 @@ fn Sample.body_has(self, place: Place) -> Bool {
 // Returns the point of the wall that's above this spot, by creeping down to it.
 fn Sample.roof(self, x: F64, y: F64) -> Place {
   var z = 700.0
-  for stride in [1.0, 0.01] {
+  for stride in [10.0, 1.0, 0.1, 0.01] {
     while not @body_has(Place { x, y, z: z - stride }) { z -= stride }
   }
 
@@ -107,13 +126,22 @@ fn Sample.rim_center(self) -> Place {
   Place { ..roof, z: roof.z + F64(@neck) }
 }
 
+// The place is measured from the center of the pipe's fixed end.
+fn Pipe.has(self, place: Place) -> Bool {
+  Place { x, y, z } = place
+  (along, across, up) = (F64(@along), F64(800 - @shortfall), F64(@up))
+  share = (x * along + y * across + z * up) / (along * along + across * across + up * up)
+  off_axis = (x - share * along).hypot(y - share * across).hypot(z - share * up)
+  0.0 < share < 1.0 and off_axis < 35.0 + share * F64(@taper) / 2.0
+}
+
 fn Sample.holds_liquid_at(self, place: Place, rim: Place) -> Bool {
   Place { x, y, z } = place
   from_middle = x - F64(@middle())
   in_neck = @neck > 0 and (x - rim.x).hypot(y - rim.y) <= 40.0 and 200.0 <= z <= rim.z
   in_sump = @has_sump and -140.0 <= from_middle <= -70.0 and y.abs() <= 40.0 and -70.0 <= z <= 60.0
   in_ball = (from_middle - F64(@ball_at)).hypot(y - 70.0).hypot(z - 60.0) < 80.0
-  in_pipe = (from_middle + 110.0).hypot(z - 120.0) < 35.0
+  in_pipe = @pipe.has(Place { x: from_middle + 110.0, y: y + 400.0, z: z - 120.0 })
   (@body_has(place) or in_neck or in_sump) and not in_ball and not in_pipe
 }
 
@@ -135,9 +163,11 @@ fn Sample.down_stick(self, rim: Place, distance: F64) -> Place {
   }
 }
 
+// The rim has corners where a short neck meets a sloping wall, so it takes many points to find the
+// lowest.
 fn Sample.spill_height(self, rim: Place) -> F64 {
-  heights = List.filled_by(120, index => {
-    angle = F64(3 * index).to_radians()
+  heights = List.filled_by(3600, index => {
+    angle = (F64(index) / 10.0).to_radians()
     edge = @roof(rim.x + 40.0 * angle.cos(), rim.y + 40.0 * angle.sin())
     @height_of(if @neck > 0 { Place { ..edge, z: max(edge.z, rim.z) } } else { edge })
   })
@@ -145,7 +175,22 @@ fn Sample.spill_height(self, rim: Place) -> F64 {
   heights.min() else panic("there are heights")
 }
 
-const points = 300_000
+// Returns how far the stick goes in before it touches something.
+fn Sample.stick_length(self, rim: Place) -> F64 {
+  var length = 0.0
+  while @holds_liquid_at(@down_stick(rim, length + 0.02), rim) { length += 0.02 }
+  length
+}
+
+// Whether the stick gets into the body, and far enough down to be wet before the opening overflows.
+fn Sample.can_be_gauged(self, rim: Place) -> Bool {
+  length = @stick_length(rim)
+  var entry = 0.02
+  while entry <= length and not @body_has(@down_stick(rim, entry)) { entry += 0.02 }
+  entry <= length and @height_of(@down_stick(rim, length)) < @spill_height(rim)
+}
+
+const points = 1_000_000
 const liters_per_point = 0.8 * 0.5 * 0.85 * 1000.0 / F64(points)
 
 // Spreads points evenly through a box around the tank. Returns the heights of those in it, sorted.
@@ -165,16 +210,18 @@ fn Sample.heights_inside(self, rim: Place) -> List<F64> {
   heights.sorted_by(height => height)
 }
 
-// The model's own count is off by as much as this, in tanks of 20 to 120 liters.
+// The model's own count is off by as much as this, in tanks of 20 to 140 liters.
 const counting_error_liters = 0.15
 
-test "each mark holds its volume, between the tip and the overflow" (sample: Sample) {
-  set_time_limit(120s)
-  gauge = gauge_of(sample.text(), 1)
-
+fn expect_true_gauge(sample: Sample) {
   rim = sample.rim_center()
-  var length = 0.0
-  while sample.holds_liquid_at(sample.down_stick(rim, length + 0.02), rim) { length += 0.02 }
+  if not sample.can_be_gauged(rim) {
+    expect gauge_of(sample.text(), 1) fails Mistake { .. }
+    return
+  }
+
+  gauge = gauge_of(sample.text(), 1)
+  length = sample.stick_length(rim)
   expect (F64(gauge.rim_at()) / 10.0 - length).abs() < 0.1
 
   heights = sample.heights_inside(rim)
@@ -190,6 +237,36 @@ test "each mark holds its volume, between the tip and the overflow" (sample: Sam
     expect level < spill + 0.1
     if at == gauge.overflow_at() { expect level > spill - 0.2 }
   }
+}
+
+test "each mark holds its volume, between the tip and the overflow" (sample: Sample) {
+  set_time_limit(120s)
+  expect_true_gauge(sample)
+}
+
+test "so it does in each body at the steepest tilt, unless the stick jams in the neck" {
+  set_time_limit(120s)
+  (neck, is_plumb, can_be_gauged) = each((15, true, true), (40, false, true), (40, true, false))
+  sample = Sample {
+    form: each(Form.all),
+    length: 420,
+    width: 380,
+    near_cap: :cone,
+    far_cap: :dome,
+    depth: 30,
+    toward_drain: 45,
+    to_right: -45,
+    along: 25,
+    across: 10,
+    neck,
+    is_plumb,
+    ball_at: 50,
+    has_sump: true,
+    pipe: Pipe { along: 40, up: -50, shortfall: 350, taper: -45 },
+  }
+
+  expect sample.can_be_gauged(sample.rim_center()) == can_be_gauged
+  expect_true_gauge(sample)
 }
 
 // The opening's low edge is 50.3 mm down a slope of 1 in 10, so it overflows at 394.97 mm. The tank
