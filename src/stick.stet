@@ -57,8 +57,7 @@ pub fn Dip.of(body: Tank, opening: Opening, aim: Aim) -> Dip {
     fail if rests_on_obstruction { Problem.blocked } else { Problem.jammed_in_neck }
   }
 
-  spill_level =
-    mouth.rim.map(point => tank.attitude.level(point)).min() else panic("a rim has points")
+  spill_level = lowest_around(angle => tank.attitude.level(rim_point(body, opening, angle)))
   stick = Line { origin: descent.at(length), direction: upward }
   dip = Dip { tank, stick, length, rim: mouth.rim, spill_level, rests_on_obstruction }
   if dip.wet_length() <= tolerance { fail Problem.always_dry }
@@ -67,29 +66,70 @@ pub fn Dip.of(body: Tank, opening: Opening, aim: Aim) -> Dip {
 
 const vertical: Point = vec3(0.0, 0.0, 1.0)
 const points_per_rim = 720
+const angle_tolerance = 1e-10  // In radians. On the widest rim, that's less than `tolerance`.
 
 // An opening, fitted to the tank's wall.
 type Mouth { center: Point, rim: List<Point>, neck: Solid? }
 
 fn Mouth.new(body: Tank, opening: Opening) -> Mouth {
-  center = top_of(body, opening.along, opening.across) + vertical.scale(opening.neck)
-  radius = opening.diameter / 2.0 - tolerance  // So that an opening may be as wide as its tank.
-  var hole = List<Point>()
-  for index in 0..points_per_rim {
-    angle = tau * F64(index) / F64(points_per_rim)
-    hole.push(top_of(body, center.x + radius * angle.cos(), center.y + radius * angle.sin()))
-  }
+  center = rim_center(body, opening)
+  rim = rim_angles().map(angle => rim_point(body, opening, angle))
+  if opening.neck == 0.0 { return Mouth { center, rim, neck: none } }
 
-  // With no neck, the rim follows the wall, and so it dips at the sides of a round tank.
-  if opening.neck == 0.0 { return Mouth { center, rim: hole, neck: none } }
-
+  hole = rim_angles().map(angle => hole_point(body, opening, angle))
   foot = hole.map(point => point.z).min() else panic("a hole has points")
   base = vec3(center.x, center.y, min(foot, center.z - opening.neck))
-  Mouth {
-    center,
-    rim: hole.map(point => vec3(point.x, point.y, max(point.z, center.z))),
-    neck: solid.pipe(base, center, opening.diameter, opening.diameter),
+  Mouth { center, rim, neck: solid.pipe(base, center, opening.diameter, opening.diameter) }
+}
+
+fn rim_angles() -> List<F64> {
+  List.filled_by(points_per_rim, index => tau * F64(index) / F64(points_per_rim))
+}
+
+fn rim_center(body: Tank, opening: Opening) -> Point {
+  top_of(body, opening.along, opening.across) + vertical.scale(opening.neck)
+}
+
+// Returns where the hole's edge meets the wall, at this angle around it.
+fn hole_point(body: Tank, opening: Opening, angle: F64) -> Point {
+  radius = opening.diameter / 2.0 - tolerance  // So that an opening may be as wide as its tank.
+  top_of(body, opening.along + radius * angle.cos(), opening.across + radius * angle.sin())
+}
+
+// With no neck, the rim follows the wall, and so it dips at the sides of a round tank.
+fn rim_point(body: Tank, opening: Opening, angle: F64) -> Point {
+  point = hole_point(body, opening, angle)
+  if opening.neck == 0.0 { return point }
+  vec3(point.x, point.y, max(point.z, rim_center(body, opening).z))
+}
+
+// Returns the lowest level of a rim. That may be at a corner between two of its points, as where a
+// short neck meets a sloping wall, so this looks closer wherever the points turn upward.
+fn lowest_around<E>(level_at: fn(F64) -> F64 fails E) -> F64 {
+  angles = rim_angles()
+  levels = angles.map(angle => level_at(angle))
+  var lowest = levels[0]
+  for index, level in levels {
+    before = levels[(index - 1).floor_mod(points_per_rim)]
+    after = levels[(index + 1) % points_per_rim]
+    if not (level < before and level <= after) { continue }
+
+    var best = angles[index], best_level = level, stride = tau / F64(points_per_rim)
+    while stride > angle_tolerance {
+      stride /= 2.0
+      for angle in [best - stride, best + stride] {
+        found = level_at(angle)
+        if found < best_level {
+          best = angle
+          best_level = found
+        }
+      }
+    }
+
+    lowest = min(lowest, best_level)
   }
+
+  lowest
 }
 
 // Returns the highest point of the tank's wall at this place in its plan.

@@ -51,6 +51,28 @@ test "a tilted neck overflows at the low side of its rim" {
   expect is_close(dip.wet_length(), 1100.0 - 200.0 * 10.0.to_radians().tan())
 }
 
+// The tank leans to its left, where the wall rises above the neck. So the rim is lowest at the
+// corner where the two meet.
+test "a short neck on a sloping wall overflows where it meets the wall" {
+  neck = F64(each(1..=20))
+  tank = Tank { ..cylinder(), attitude: tilted(0.0, -10.0) }
+  dip = Dip.of(tank, hole(across: 300.0, diameter: 380.0, neck: neck), :square)
+
+  above_axis = 400.0 + neck
+  corner_across = (500.0 * 500.0 - above_axis * above_axis).sqrt()
+  wet = 800.0 + neck - (300.0 - corner_across) * 10.0.to_radians().tan()
+  expect (dip.wet_length() - wet).abs() < 1e-4
+}
+
+// The hatch's box stands 50 above the wall, and its edge crosses the hole 30 from the center.
+test "a hole that crosses a step overflows at the foot of the step" {
+  body = solid.box(vec3(0.0, -500.0, 0.0), vec3(2000.0, 500.0, 1000.0))
+  hatch = solid.box(vec3(1000.0, -300.0, 900.0), vec3(1530.0, 300.0, 1050.0))
+  tank = Tank { spaces: [body, hatch], obstructions: [], attitude: tilted(5.0, 0.0) }
+  dip = Dip.of(tank, hole(diameter: 400.0), :square)
+  expect (dip.wet_length() - (1000.0 + 30.0 * 5.0.to_radians().tan())).abs() < 1e-4
+}
+
 test "the stick rests on an obstruction that's in its way" {
   dip = Dip.of(cylinder(0.0, [shelf(250.0)]), hole(), :plumb)
   expect is_close(dip.length, 750.0) and dip.rests_on_obstruction
