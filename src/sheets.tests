@@ -1,37 +1,108 @@
 // These tests read the SVG files back, and measure them as someone with a ruler would.
+import vectors { vec2 }
 import ./helpers { between, gauge_of }
 import ./marks { Mark }
+import ./pictures { Dot, Picture, Shape }
 
 fn attribute(element: Str, name: Str) -> Int {
   between(element, " {name}=\"", "\"").to_int() else panic("{name} is a whole number")
 }
 
-// Joins the strips end line to end line. Returns each tick's distance from the tip, and its number.
-fn join_strips(sheets: [Text]) -> List<(Tenths, Int?)> {
-  var found = List<(Tenths, Int?)>(), joined = 0
-  for sheet in sheets {
-    for strip in sheet.split_text("class=\"strip\"").list()[1..] {
-      lines = strip.lines()
-      [bottom, top] = lines
-          .filter(line => line.contains("\"joint\""))
-          .map(line => attribute(line, "y1"))
-        else panic("a strip has two end lines")
-      for index, line in lines {
-        if not line.contains("class=\"mark\"") { continue }
-        y = attribute(line, "y1")
-        if not (top < y <= bottom) { continue }  // It's cut off, or the next strip covers it.
-        next = lines[index + 1]
-        number = if next.contains("\"liters\"") {
-          between(next, ">", "<").replace(",", "").to_int()
-        } else {
-          none
-        }
+// A strip that's been cut out, and glued `from` the tip. Its end lines were at `bottom` and `top`.
+data Cutout { shapes: List<Shape>, from: F64, bottom: F64, top: F64, left: F64, right: F64 }
 
-        found.push((joined + bottom - y, number))
+// Joins the strips end line to end line.
+fn cut_out(sheets: [Text]) -> List<Cutout> {
+  var cutouts = List<Cutout>(), from = 0.0
+  for shapes in sheets.flat_map(sheet => Picture.of(sheet).groups()) {
+    [bottom, top] =
+      of_class(shapes, "joint").map(line => line.start().y) else panic("a strip has two end lines")
+    edge =
+      shapes.first_where(shape => shape.get("fill") == "none") else panic("a strip has an edge")
+    (left, right) = (edge.top_left().x, edge.bottom_right().x)
+    cutouts.push(Cutout { shapes, from, bottom, top, left, right })
+    from += bottom - top
+  }
+
+  cutouts
+}
+
+fn of_class(shapes: [Shape], class: Str) -> List<Shape> {
+  shapes.filter(shape => shape.get("class") == class)
+}
+
+fn whole(length: F64) -> Tenths { length.round().to_int() else panic("a length is finite") }
+
+// Returns how far from the tip this dot of a shape ends up. Returns none if it can't be seen there,
+// because it's cut off, under the next strip, clipped or painted over.
+fn Cutout.distance(self, shape: Shape, dot: Dot) -> Tenths? {
+  if not (@top < dot.y <= @bottom and @left <= dot.x <= @right) { return none }
+  index = @shapes.find(shape) else panic("the shape is on this strip")
+  if shape.is_clipped_at(dot) or @shapes[index + 1..].any(over => over.fills(dot)) { return none }
+  whole(@from + @bottom - dot.y)
+}
+
+data SeenTick { at: Tenths, length: F64 }
+
+// `foot` and `head` are from the tip, and `left` is from the strip's edge.
+data SeenNumber { liters: Int, foot: Tenths, head: Tenths, left: F64 }
+
+fn ticks_on(cutouts: [Cutout]) -> List<SeenTick> {
+  cutouts.flat_map(cutout => of_class(cutout.shapes, "mark").filter_map(line => {
+    [start, end] = line.dots() else panic("a line has two ends")
+    at = try cutout.distance(line, start)
+    expect start.x == cutout.left and cutout.distance(line, end) == at
+    expect line.get("stroke") == "black" and line.number("stroke-width") >= 1.0
+    SeenTick { at, length: end.x - start.x }
+  }))
+}
+
+// The size of a digit in Helvetica, as a share of the font's size.
+const digit_size = vec2(0.56, 0.72)
+
+// A joint may run through a number. Then it takes both strips to show all of it.
+fn numbers_on(cutouts: [Cutout]) -> List<SeenNumber> {
+  var feet = List<SeenNumber>(), heads = List<SeenNumber>()
+  for cutout in cutouts {
+    for text in of_class(cutout.shapes, "liters") {
+      size = digit_size.scale(text.number("font-size"))
+      start = text.start()
+      end = start + vec2(size.x * F64(text.words.size), -size.y)
+      seen = SeenNumber {
+        liters: text.words.replace(",", "").to_int() else panic("a volume is a whole number"),
+        foot: whole(cutout.from + cutout.bottom - start.y),
+        head: whole(cutout.from + cutout.bottom - end.y),
+        left: start.x - cutout.left,
       }
 
-      joined += bottom - top
+      if cutout.distance(text, start) is not none { feet.push(seen) }
+      if cutout.distance(text, end) is not none { heads.push(seen) }
     }
+  }
+
+  expect feet == heads
+  feet
+}
+
+// Returns each tick's distance from the tip once the strips are joined, and the number beside it.
+fn join_strips(sheets: [Text]) -> List<(Tenths, Int?)> {
+  cutouts = cut_out(sheets)
+  ticks = ticks_on(cutouts)
+  var found: List<(Tenths, Int?)> = ticks.map(tick => (tick.at, none))
+  numbers = numbers_on(cutouts)
+  for index, number in numbers {
+    if index > 0 { expect numbers[index - 1].head < number.foot }
+
+    // A number belongs to the one tick that comes up to it, and is centered on that tick unless it
+    // has been moved up to clear the tip.
+    beside = ticks.filter(tick => {
+      number.foot - 4 <= tick.at <= number.head and tick.length > number.left - 10.0
+    })
+
+    expect beside.size == 1 and beside[0].length < number.left
+    off_center = (number.foot + number.head) / 2 - beside[0].at
+    expect off_center.abs() <= 1 or (off_center > 0 and number.foot <= 4)
+    found[ticks.find(beside[0]) else panic("it's one of the ticks")].1 = number.liters
   }
 
   found
@@ -67,6 +138,16 @@ test "joined strips have all the marks of a tilted tank, even if there's no room
   for (at, number) in found {
     if number is some(liters) { expect gauge.marks.has(Mark { liters, at }) }
   }
+}
+
+// The marks are 5 mm apart, and the sump moves them all down by a tenth at a time. So in one tank
+// or another, a joint cuts through each part of a number.
+test "without a chosen step, every mark has all of its number, even at a joint or the tip" {
+  first_at = each(1..=50)
+  sump = "extra box from=0,200,{first_at - 100} to=1000,300,0"
+  gauge = gauge_of("{box_of_height(400)}{sump}")
+  expect gauge.marks[0] == Mark { liters: 10, at: first_at } and gauge.step == 5
+  expect join_strips(draw(gauge, :a4)) == gauge.marks.map(mark => (mark.at, some(mark.liters)))
 }
 
 test "a sheet is drawn at full size, and its strips are inside its margins" {

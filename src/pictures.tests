@@ -1,0 +1,189 @@
+// Reads an SVG file as a printer would, so that tests can measure what ends up on the paper. It
+// knows only the parts of SVG that we draw with, and panics at the rest.
+import vectors { Vec2, vec2 }
+import xml
+
+// A place on the paper, in tenths of a millimeter from its top left corner.
+pub type Dot = Vec2<F64>
+
+pub data Shape {
+  name: Text,
+  attributes: Map<Text, Text>,  // Its own, and those of the groups that it's in.
+  group: Int?,                  // Which of the page's outermost groups it's in.
+  outlines: List<List<Dot>>,    // For a text, this is just the point that it's written at.
+  clip: List<List<Dot>>?,
+  words: Text = "",
+}
+
+// The shapes are in the order that they're painted.
+pub data Picture { size: Dot, shapes: List<Shape> }
+
+pub fn number(text: Str) -> F64 { text.to_float() else panic("{text} is a number") }
+
+pub fn Shape.get(self, name: Str) -> Text { @attributes.get(name) else "" }
+
+// A number that's left out is 0 in SVG.
+pub fn Shape.number(self, name: Str) -> F64 {
+  if @attributes.has(name) { number(@get(name)) } else { 0.0 }
+}
+
+pub fn Shape.dots(self) -> List<Dot> { @outlines.join([]) }
+
+pub fn Shape.start(self) -> Dot { @outlines[0][0] }
+
+pub fn Shape.top_left(self) -> Dot {
+  var corner = @start()
+  for dot in @dots() { corner = corner.min(dot) }
+  corner
+}
+
+pub fn Shape.bottom_right(self) -> Dot {
+  var corner = @start()
+  for dot in @dots() { corner = corner.max(dot) }
+  corner
+}
+
+// Whether the dot is inside this convex outline, or on its edge.
+fn encloses(outline: [Dot], dot: Dot) -> Bool {
+  turns = List.filled_by(outline.size, index => {
+    (outline[(index + 1) % outline.size] - outline[index]).cross(dot - outline[index])
+  })
+
+  turns.any(turn => turn > 0.0) != turns.any(turn => turn < 0.0)
+}
+
+pub fn Shape.is_clipped_at(self, dot: Dot) -> Bool {
+  @clip is some(outlines) and not outlines.any(outline => encloses(outline, dot))
+}
+
+pub fn Shape.fills(self, dot: Dot) -> Bool {
+  @get("fill") != "none"
+    and @outlines.any(outline => encloses(outline, dot))
+    and not @is_clipped_at(dot)
+}
+
+pub fn Picture.texts(self) -> List<Text> {
+  @shapes.filter(shape => shape.name == "text").map(shape => shape.words)
+}
+
+pub fn Picture.groups(self) -> List<List<Shape>> {
+  @shapes.filter(shape => shape.group is not none).group_by(shape => shape.group).values()
+}
+
+pub fn Picture.of(svg: Str) -> Picture {
+  var shapes = List<Shape>(), open = List<Element>(), clips = Map<Text, List<List<Dot>>>()
+  var size = Dot.zero(), groups = 0
+  for event in xml.read_all(svg, xml.Limits {}) {
+    match event {
+      :open(tag) => {
+        own = Map.of(tag.attributes, attribute => (attribute.name, attribute.value))
+        if tag.name == "svg" {
+          size = paper_size(own)
+          open.push(Element {})
+          continue
+        }
+
+        element = open[open.size - 1].child(tag.name, own, clips, groups)
+        if tag.name == "g" and open.size == 1 { groups += 1 }
+        open.push(element)
+      }
+      :text(words) => open[open.size - 1].shape.words.add(words)
+      :close => {
+        element = open.pop() else panic("a tag was opened")
+        if open.last() is some(parent) and parent.shape.name == "clipPath" {
+          clips["url(#{parent.shape.get("id")})"] = element.shape.outlines
+        } else if element.shape.name is not "svg" | "g" | "clipPath" | "title" {
+          shapes.push(element.shape)
+        }
+      }
+    }
+  }
+
+  Picture { size, shapes }
+}
+
+fn paper_size(svg: Map<Text, Text>) -> Dot {
+  [width, height] = ["width", "height"].map(name => {
+    (number(svg[name].strip_suffix("mm") else panic("the {name} is in mm")) * 10.0).round()
+  }) else panic("there are two sides")
+
+  if svg["viewBox"] != "0 0 {width} {height}" { panic("one unit is a tenth of a millimeter") }
+  vec2(width, height)
+}
+
+// A tag that's being read. `origin` is where its own 0,0 is on the paper.
+type Element {
+  shape: Shape = Shape { name: "svg", attributes: Map(), group: none, outlines: [], clip: none },
+  origin: Dot = vec2(0.0, 0.0),
+}
+
+fn Element.child(
+  self,
+  name: Str,
+  own: Map<Text, Text>,
+  clips: Map<Text, List<List<Dot>>>,
+  next_group: Int,
+) -> Element {
+  var shape = Shape { ..@shape, name, words: "" }, origin = @origin
+  for key, value in own { shape.attributes[key] = value }
+  if name == "g" and shape.group is none { shape.group = next_group }
+  if own.get("transform") is some(transform) {
+    // Turning a text doesn't move the point that it's written at.
+    move = if name == "text" { transform.trim_suffix(" rotate(-90)") } else { transform[..] }
+    [x, y] = move.trim_prefix("translate(").trim_suffix(")").words().map(number)
+      else panic("{transform} only moves")
+    origin += vec2(x, y)
+  }
+
+  if own.get("clip-path") is some(id) { shape.clip = moved(clips[id], origin) }
+  shape.outlines = moved(outlines_of(shape), origin)
+  Element { shape, origin }
+}
+
+fn moved(outlines: [List<Dot>], by: Dot) -> List<List<Dot>> {
+  outlines.map(outline => outline.map(dot => dot + by))
+}
+
+fn outlines_of(shape: Shape) -> List<List<Dot>> {
+  at = vec2(shape.number("x"), shape.number("y"))
+  match shape.name[..] {
+    "g" | "clipPath" | "title" | "stop" => []
+    "path" => trace_path(shape.get("d"))
+    "text" => [[at + vec2(shape.number("dx"), shape.number("dy"))]]
+    "line" | "linearGradient" => [
+      [vec2(shape.number("x1"), shape.number("y1")), vec2(shape.number("x2"), shape.number("y2"))],
+    ]
+    "rect" => {
+      far = at + vec2(shape.number("width"), shape.number("height"))
+      [[at, vec2(far.x, at.y), far, vec2(at.x, far.y)]]
+    }
+    else => panic("<{shape.name}> is a known shape")
+  }
+}
+
+fn trace_path(path: Str) -> List<List<Dot>> {
+  var spaced = path.replace(",", " ")
+  for letter in ["M", "m", "l", "h", "v", "z", "Z"] {
+    spaced = spaced.replace(letter, ";{letter} ")
+  }
+
+  var outlines = List<List<Dot>>(), pen = Dot.zero()
+  for command in spaced.split(';').list()[1..] {
+    (letter, numbers) = (command[0], command[1..].words().map(number))
+    if letter is 'M' | 'm' { outlines.push([]) }
+    edit outline = outlines.last() else panic("a path begins with a move")
+    match letter {
+      'h' => outline.push(pen + vec2(numbers[0], 0.0))
+      'v' => outline.push(pen + vec2(0.0, numbers[0]))
+      'z' | 'Z' => outline.push(outline[0])
+      else => for pair in numbers.chunks(2) {
+        pen = vec2(pair[0], pair[1]) + if letter == 'M' { Dot.zero() } else { pen }
+        outline.push(pen)
+      }
+    }
+
+    pen = outline[outline.size - 1]
+  }
+
+  outlines
+}
