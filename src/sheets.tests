@@ -2,7 +2,7 @@
 import vectors { vec2 }
 import ./helpers { between, gauge_of }
 import ./marks { Mark }
-import ./pictures { Dot, Picture, Shape }
+import ./pictures { Dot, Picture, Shape, number }
 
 fn attribute(element: Str, name: Str) -> Int {
   between(element, " {name}=\"", "\"").to_int() else panic("{name} is a whole number")
@@ -90,19 +90,19 @@ fn join_strips(sheets: [Text]) -> List<(Tenths, Int?)> {
   ticks = ticks_on(cutouts)
   var found: List<(Tenths, Int?)> = ticks.map(tick => (tick.at, none))
   numbers = numbers_on(cutouts)
-  for index, number in numbers {
-    if index > 0 { expect numbers[index - 1].head < number.foot }
+  for index, seen in numbers {
+    if index > 0 { expect numbers[index - 1].head < seen.foot }
 
     // A number belongs to the one tick that comes up to it, and is centered on that tick unless it
     // has been moved up to clear the tip.
     beside = ticks.filter(tick => {
-      number.foot - 4 <= tick.at <= number.head and tick.length > number.left - 10.0
+      seen.foot - 4 <= tick.at <= seen.head and tick.length > seen.left - 10.0
     })
 
-    expect beside.size == 1 and beside[0].length < number.left
-    off_center = (number.foot + number.head) / 2 - beside[0].at
-    expect off_center.abs() <= 1 or (off_center > 0 and number.foot <= 4)
-    found[ticks.find(beside[0]) else panic("it's one of the ticks")].1 = number.liters
+    expect beside.size == 1 and beside[0].length < seen.left
+    off_center = (seen.foot + seen.head) / 2 - beside[0].at
+    expect off_center.abs() <= 1 or (off_center > 0 and seen.foot <= 4)
+    found[ticks.find(beside[0]) else panic("it's one of the ticks")].1 = seen.liters
   }
 
   found
@@ -148,6 +148,161 @@ test "without a chosen step, every mark has all of its number, even at a joint o
   gauge = gauge_of("{box_of_height(400)}{sump}")
   expect gauge.marks[0] == Mark { liters: 10, at: first_at } and gauge.step == 5
   expect join_strips(draw(gauge, :a4)) == gauge.marks.map(mark => (mark.at, some(mark.liters)))
+}
+
+// The floor slopes 1 in 10, so the opening overflows `drop` mm below the center of its rim.
+fn sloping_box(height: Int, drop: Int) -> Gauge {
+  gauge_of("""
+    body box length=1000 width=1000 height={height}
+    tilt toward-drain=1/10
+    opening along=500 diameter={20 * drop}
+    stick square
+    """)
+}
+
+fn of_color(shapes: [Shape], name: Str, color: Str) -> List<Shape> {
+  shapes.filter(shape => shape.name == name and shape.get("fill") == color)
+}
+
+// Returns the stretches of the joined strips that are shaded.
+fn shading_on(cutouts: [Cutout]) -> List<(Tenths, Tenths)> {
+  var stretches = List<(Tenths, Tenths)>()
+  for cutout in cutouts {
+    for shade in of_color(cutout.shapes, "rect", "#fbdad5") {
+      for height in 0..whole(cutout.bottom - cutout.top) {
+        if not shade.fills(vec2(cutout.left + 10.0, cutout.bottom - F64(height) - 0.5)) { continue }
+        at = whole(cutout.from) + height
+        if edit stretches.last() is some(last) and last.1 == at {
+          last.1 += 1
+        } else {
+          stretches.push((at, at + 1))
+        }
+      }
+    }
+  }
+
+  stretches
+}
+
+fn expect_true_opening(height: Int, drop: Int, paper: Paper) {
+  cutouts = cut_out(draw(sloping_box(height, drop), paper))
+  end = whole(cutouts.sum(cutout => cutout.bottom - cutout.top))
+  expect end >= (height + 15) * 10
+  expect shading_on(cutouts) == [((height - drop) * 10, end)]
+
+  // An arrow's path begins at its point.
+  arrows = cutouts.flat_map(cutout => {
+    of_color(cutout.shapes, "path", "#b3261e")
+      .filter_map(arrow => { cutout.distance(arrow, arrow.start()) })
+  })
+
+  expect arrows == [height * 10]
+
+  words = cutouts.flat_map(cutout => {
+    of_color(cutout.shapes, "text", "#b3261e")
+      .filter(text => cutout.distance(text, text.start()) is some(at) and at > height * 10)
+      .map(text => text.words)
+  })
+
+  expect words.sorted() == ["OVERFLOW", "rim"]
+}
+
+type Drop = Int where 1 <= it <= 45
+
+test "the arrow is at the rim, and the shading begins at the overflow" (
+  height: Height,
+  drop: Drop,
+  paper: Paper,
+) {
+  expect_true_opening(height, drop, paper)
+}
+
+// This stick takes 26 strips of 220 mm, so the last joint is at 5,500 mm.
+test "so they are where the rim or the overflow is below a joint, on it or above it" {
+  expect_true_opening(each(5486, 5499, 5500, 5501, 5520), each(1, 20), :a4)
+}
+
+test "what a sheet says to measure is what a ruler finds" (height: Height, paper: Paper) {
+  sheets = draw(gauge_of(box_of_height(height)), paper)
+  cutouts = cut_out(sheets)
+  for sheet in sheets {
+    picture = Picture.of(sheet)
+    said = picture.texts().join("\n")
+    [bar] = picture.shapes.filter(shape => shape.name == "path" and shape.group is none)
+      else panic("a sheet has one bar")
+    expect bar.bottom_right().x - bar.top_left().x == 1000.0
+    expect said.contains("This bar must measure 100 mm.")
+
+    length = number(between(said, "each strip must measure ", " mm.")) * 10.0
+    for cutout in cutouts { expect cutout.bottom - cutout.top == length }
+  }
+
+  // Each end line says how far it is from the tip, just above itself.
+  for cutout in cutouts {
+    labels = of_color(cutout.shapes, "text", "#1769aa")
+    expect labels.size == 2
+    for index, y in [cutout.bottom, cutout.top] {
+      expect labels[index].words == "{(cutout.from + cutout.bottom - y) / 10.0} mm"
+      expect 0.0 < y - labels[index].start().y < 20.0
+    }
+  }
+}
+
+test "the strips say what order they go in, and each but the last has a tab" {
+  cutouts = cut_out(draw(gauge_of("name Big\n{box_of_height(1000)}"), :a4))
+  captions = cutouts.map(cutout => of_color(cutout.shapes, "text", "#555").map(text => text.words))
+  expect captions == [
+    ["Tab for strip 2", "Tip of the stick"],
+    ["Tab for strip 3", "Goes on strip 1"],
+    ["Tab for strip 4", "Goes on strip 2"],
+    ["Tab for strip 5", "Goes on strip 3"],
+    ["Goes on strip 4"],
+  ]
+
+  for index, cutout in cutouts {
+    expect cutout.shapes.any(shape => shape.words == "Strip {index + 1} of 5 · liters · Big")
+    tabs = of_color(cutout.shapes, "rect", "#e4e4e4").map(rect => {
+      (cutout.top - rect.bottom_right().y, cutout.top - rect.top_left().y)
+    })
+
+    expect tabs == if index < 4 { [(0.0, 100.0)] } else { [] }
+  }
+}
+
+test "every sheet gives the step, and says to hold the stick as it was gauged" {
+  (line, held) =
+    each(("", "plumb"), ("stick plumb", "plumb"), ("stick square", "square to the tank's floor"))
+
+  sheets = draw(gauge_of("{box_of_height(1000)}tilt toward-drain=2\n{line}", 25), :a4)
+  expect sheets.size == 2
+  for index, sheet in sheets {
+    expect Picture.of(sheet)
+      .texts()
+      .has(
+        "Sheet {index + 1} of 2. A mark every 25 liters. Hold the stick {held}, in the center of the opening."
+      )
+  }
+}
+
+test "nothing is drawn where a printer can't reach, and no strip runs into another" (
+  height: Height,
+  paper: Paper,
+) {
+  for sheet in draw(gauge_of(box_of_height(height)), paper) {
+    picture = Picture.of(sheet)
+    for shape in picture.shapes[1..] {  // The first is the paper itself.
+      // An end line stands out 1 mm past its strip, and that part isn't needed.
+      right = picture.size.x - if shape.get("class") == "joint" { 140.0 } else { 150.0 }
+      for dot in shape.dots().filter(dot => not shape.is_clipped_at(dot)) {
+        expect 150.0 <= dot.x <= right and 150.0 <= dot.y <= picture.size.y - 150.0
+      }
+    }
+
+    cutouts = cut_out([sheet])
+    for index in 1..cutouts.size {
+      expect cutouts[index - 1].right + 100.0 <= cutouts[index].left
+    }
+  }
 }
 
 test "a sheet is drawn at full size, and its strips are inside its margins" {
