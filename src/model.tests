@@ -1,0 +1,213 @@
+// A slow model of a tank, which shares no code with the program. It only knows whether a point is
+// in the tank, and it finds a volume by counting points.
+
+pub type Size300 = Int where 300 <= it <= 500
+pub type Depth = Int where 20 <= it <= 150
+pub type Degrees = Int where -45 <= it <= 45
+pub type Offset = Int where -60 <= it <= 60
+pub type Neck = Int where 0 <= it <= 40
+pub type Taper = Int where -70 <= it <= 50
+pub type Shortfall = Int where 0 <= it <= 450
+pub type Cap = flat | dome | ellipsoid | cone
+pub type Form = cylinder | oval | box | trough | upright | barrel
+
+pub data Sample {
+  form: Form,
+  length: Size300,
+  width: Size300,
+  near_cap: Cap,
+  far_cap: Cap,
+  depth: Depth,
+  toward_drain: Degrees,
+  to_right: Degrees,
+  along: Offset,
+  across: Offset,
+  neck: Neck,
+  is_plumb: Bool,
+  ball_at: Offset,
+  has_sump: Bool,
+  pipe: Pipe,
+}
+
+// How a pipe differs from a straight brace that runs from side to side.
+pub data Pipe { along: Offset, up: Offset, shortfall: Shortfall, taper: Taper }
+
+pub data Place { x: F64, y: F64, z: F64 }
+
+fn Sample.middle(self) -> Int {
+  if @form is :upright | :barrel { 0 } else { @length / 2 }
+}
+
+fn Sample.cap_text(self, cap: Cap) -> Text {
+  if cap == :flat { "flat" } else { "{cap.name}:{@depth}" }
+}
+
+pub fn Sample.text(self) -> Text {
+  (near, far) = (@cap_text(@near_cap), @cap_text(@far_cap))
+  body = match @form {
+    :cylinder => "length={@length} diameter={@width} drain-end={near} far-end={far}"
+    :oval => "length={@length} width={@width} height=300 drain-end={near} far-end={far}"
+    :box => "length={@length} width={@width} height=300"
+    :trough => "length={@length} widths=0:100,200:{@width},300:{@width}"
+    :upright => "height={@length} diameter={@width} bottom={near} top={far}"
+    :barrel => "diameters=0:300,150:{@width},{@length}:340 bottom={near} top={far}"
+  }
+
+  x = @middle()
+  sump = if @has_sump { "extra box from={x - 140},-40,-70 to={x - 70},40,60" } else { "" }
+  pipe_end = "{x - 110 + @pipe.along},{400 - @pipe.shortfall},{120 + @pipe.up}"
+  """
+    body {@form.name} {body}
+    {sump}
+    obstruction ball center={x + @ball_at},70,60 diameter=160
+    obstruction pipe from={x - 110},-400,120 to={pipe_end} diameter=70 to-diameter={70 + @pipe.taper}
+    tilt toward-drain={@toward_drain} to-right={@to_right}
+    opening along={x + @along} across={@across} diameter=80 neck={@neck}
+    stick {if @is_plumb { "plumb" } else { "square" }}
+    """
+}
+
+// `beyond` is how far the point is past the end of the body, and `off_axis` is a share of `radius`.
+fn Sample.cap_has(self, cap: Cap, beyond: F64, off_axis: F64, radius: F64) -> Bool {
+  depth = F64(@depth)
+  match cap {
+    :flat => false
+    :cone => off_axis + beyond / depth <= 1.0
+    :ellipsoid => off_axis.hypot(beyond / depth) <= 1.0
+    :dome => {
+      sphere = (radius * radius + depth * depth) / (2.0 * depth)
+      (off_axis * radius).hypot(beyond + sphere - depth) <= sphere
+    }
+  }
+}
+
+fn Sample.round_has(self, on_axis: F64, off_axis: F64, radius: F64) -> Bool {
+  if on_axis < 0.0 { return @cap_has(@near_cap, -on_axis, off_axis, radius) }
+  if on_axis <= F64(@length) { return off_axis <= 1.0 }
+  @cap_has(@far_cap, on_axis - F64(@length), off_axis, radius)
+}
+
+fn Sample.body_has(self, place: Place) -> Bool {
+  Place { x, y, z } = place
+  half = F64(@width) / 2.0
+  match @form {
+    :cylinder => @round_has(x, y.hypot(z - half) / half, half)
+    :oval => @round_has(x, (y / half).hypot(z / 150.0 - 1.0), 150.0)
+    :upright => @round_has(z, x.hypot(y) / half, half)
+    :barrel => {
+      radius = if z < 150.0 {
+        150.0 + (half - 150.0) * max(z, 0.0) / 150.0
+      } else {
+        half + (170.0 - half) * min((z - 150.0) / F64(@length - 150), 1.0)
+      }
+
+      @round_has(z, x.hypot(y) / radius, radius)
+    }
+    :box => 0.0 <= x <= F64(@length) and 0.0 <= z <= 300.0 and y.abs() <= half
+    :trough => 0.0 <= x <= F64(@length)
+      and 0.0 <= z <= 300.0
+      and y.abs() <= min(half, 50.0 + (half - 50.0) * z / 200.0)
+  }
+}
+
+// Returns the point of the wall that's above this spot, by creeping down to it.
+fn Sample.roof(self, x: F64, y: F64) -> Place {
+  var z = 700.0
+  for stride in [10.0, 1.0, 0.1, 0.01] {
+    while not @body_has(Place { x, y, z: z - stride }) { z -= stride }
+  }
+
+  Place { x, y, z: z - 0.01 }
+}
+
+pub fn Sample.rim_center(self) -> Place {
+  roof = @roof(F64(@middle() + @along), F64(@across))
+  Place { ..roof, z: roof.z + F64(@neck) }
+}
+
+// The place is measured from the center of the pipe's fixed end.
+fn Pipe.has(self, place: Place) -> Bool {
+  Place { x, y, z } = place
+  (along, across, up) = (F64(@along), F64(800 - @shortfall), F64(@up))
+  share = (x * along + y * across + z * up) / (along * along + across * across + up * up)
+  off_axis = (x - share * along).hypot(y - share * across).hypot(z - share * up)
+  0.0 < share < 1.0 and off_axis < 35.0 + share * F64(@taper) / 2.0
+}
+
+pub fn Sample.holds_liquid_at(self, place: Place, rim: Place) -> Bool {
+  Place { x, y, z } = place
+  from_middle = x - F64(@middle())
+  in_neck = @neck > 0 and (x - rim.x).hypot(y - rim.y) <= 40.0 and 200.0 <= z <= rim.z
+  in_sump = @has_sump and -140.0 <= from_middle <= -70.0 and y.abs() <= 40.0 and -70.0 <= z <= 60.0
+  in_ball = (from_middle - F64(@ball_at)).hypot(y - 70.0).hypot(z - 60.0) < 80.0
+  in_pipe = @pipe.has(Place { x: from_middle + 110.0, y: y + 400.0, z: z - 120.0 })
+  (@body_has(place) or in_neck or in_sump) and not in_ball and not in_pipe
+}
+
+// Rolls the tank to its right, and then lifts its far end. Returns the height that a point has
+// then.
+pub fn Sample.height_of(self, place: Place) -> F64 {
+  (roll, pitch) = (F64(@to_right).to_radians(), F64(@toward_drain).to_radians())
+  rolled = place.z * roll.cos() - place.y * roll.sin()
+  rolled * pitch.cos() + place.x * pitch.sin()
+}
+
+// Returns the point that's this far down the stick from the rim.
+pub fn Sample.down_stick(self, rim: Place, distance: F64) -> Place {
+  if not @is_plumb { return Place { ..rim, z: rim.z - distance } }
+  Place {
+    x: rim.x - @height_of(Place { x: distance, y: 0.0, z: 0.0 }),
+    y: rim.y - @height_of(Place { x: 0.0, y: distance, z: 0.0 }),
+    z: rim.z - @height_of(Place { x: 0.0, y: 0.0, z: distance }),
+  }
+}
+
+// The rim has corners where a short neck meets a sloping wall, so it takes many points to find the
+// lowest.
+pub fn Sample.spill_height(self, rim: Place) -> F64 {
+  heights = List.filled_by(3600, index => {
+    angle = (F64(index) / 10.0).to_radians()
+    edge = @roof(rim.x + 40.0 * angle.cos(), rim.y + 40.0 * angle.sin())
+    @height_of(if @neck > 0 { Place { ..edge, z: max(edge.z, rim.z) } } else { edge })
+  })
+
+  heights.min() else panic("there are heights")
+}
+
+// Returns how far the stick goes in before it touches something.
+pub fn Sample.stick_length(self, rim: Place) -> F64 {
+  var length = 0.0
+  while @holds_liquid_at(@down_stick(rim, length + 0.02), rim) { length += 0.02 }
+  length
+}
+
+// Whether the stick gets into the body, and far enough down to be wet before the opening overflows.
+pub fn Sample.can_be_gauged(self, rim: Place) -> Bool {
+  length = @stick_length(rim)
+  var entry = 0.02
+  while entry <= length and not @body_has(@down_stick(rim, entry)) { entry += 0.02 }
+  entry <= length and @height_of(@down_stick(rim, length)) < @spill_height(rim)
+}
+
+const points = 1_000_000
+pub const liters_per_point = 0.8 * 0.5 * 0.85 * 1000.0 / F64(points)
+
+// Spreads points evenly through a box around the tank. Returns the heights of those in it, sorted.
+pub fn Sample.heights_inside(self, rim: Place) -> List<F64> {
+  var heights = List<F64>()
+  for index in 0..points {
+    n = F64(index)
+    place = Place {
+      x: F64(@middle()) - 400.0 + 800.0 * (n * 0.8191725133961645).floor_mod(1.0),
+      y: -250.0 + 500.0 * (n * 0.6710436067037893).floor_mod(1.0),
+      z: -150.0 + 850.0 * (n * 0.5497004779019703).floor_mod(1.0),
+    }
+
+    if @holds_liquid_at(place, rim) { heights.push(@height_of(place)) }
+  }
+
+  heights.sorted_by(height => height)
+}
+
+// The model's own count is off by as much as this, in tanks of 20 to 140 liters.
+pub const counting_error_liters = 0.15
