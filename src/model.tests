@@ -135,22 +135,48 @@ fn Pipe.has(self, place: Place) -> Bool {
 }
 
 pub fn Sample.holds_liquid_at(self, place: Place, rim: Place) -> Bool {
+  @is_inside(place, rim) and not @is_obstructed(place)
+}
+
+pub fn Sample.is_inside(self, place: Place, rim: Place) -> Bool {
   Place { x, y, z } = place
   from_middle = x - F64(@middle())
   in_neck = @neck > 0 and (x - rim.x).hypot(y - rim.y) <= 40.0 and 200.0 <= z <= rim.z
   in_sump = @has_sump and -140.0 <= from_middle <= -70.0 and y.abs() <= 40.0 and -70.0 <= z <= 60.0
-  in_ball = (from_middle - F64(@ball_at)).hypot(y - 70.0).hypot(z - 60.0) < 80.0
-  in_pipe = @pipe.has(Place { x: from_middle + 110.0, y: y + 400.0, z: z - 120.0 })
-  (@body_has(place) or in_neck or in_sump) and not in_ball and not in_pipe
+  @body_has(place) or in_neck or in_sump
 }
 
-// Rolls the tank to its right, and then lifts its far end. Returns the height that a point has
-// then.
-pub fn Sample.height_of(self, place: Place) -> F64 {
+pub fn Sample.is_obstructed(self, place: Place) -> Bool {
+  Place { x, y, z } = place
+  from_middle = x - F64(@middle())
+  in_ball = (from_middle - F64(@ball_at)).hypot(y - 70.0).hypot(z - 60.0) < 80.0
+  in_pipe = @pipe.has(Place { x: from_middle + 110.0, y: y + 400.0, z: z - 120.0 })
+  in_ball or in_pipe
+}
+
+// Rolls the tank to its right, and then lifts its far end. Returns where a point is then.
+pub fn Sample.tilted(self, place: Place) -> Place {
   (roll, pitch) = (F64(@to_right).to_radians(), F64(@toward_drain).to_radians())
   rolled = place.z * roll.cos() - place.y * roll.sin()
-  rolled * pitch.cos() + place.x * pitch.sin()
+  Place {
+    x: place.x * pitch.cos() - rolled * pitch.sin(),
+    y: place.y * roll.cos() + place.z * roll.sin(),
+    z: rolled * pitch.cos() + place.x * pitch.sin(),
+  }
 }
+
+// Undoes `tilted`.
+pub fn Sample.leveled(self, place: Place) -> Place {
+  (roll, pitch) = (F64(@to_right).to_radians(), F64(@toward_drain).to_radians())
+  rolled = place.z * pitch.cos() - place.x * pitch.sin()
+  Place {
+    x: place.x * pitch.cos() + place.z * pitch.sin(),
+    y: place.y * roll.cos() - rolled * roll.sin(),
+    z: rolled * roll.cos() + place.y * roll.sin(),
+  }
+}
+
+pub fn Sample.height_of(self, place: Place) -> F64 { @tilted(place).z }
 
 // Returns the point that's this far down the stick from the rim.
 pub fn Sample.down_stick(self, rim: Place, distance: F64) -> Place {
@@ -164,14 +190,16 @@ pub fn Sample.down_stick(self, rim: Place, distance: F64) -> Place {
 
 // The rim has corners where a short neck meets a sloping wall, so it takes many points to find the
 // lowest.
-pub fn Sample.spill_height(self, rim: Place) -> F64 {
-  heights = List.filled_by(3600, index => {
+pub fn Sample.around_rim(self, rim: Place) -> List<Place> {
+  List.filled_by(3600, index => {
     angle = (F64(index) / 10.0).to_radians()
     edge = @roof(rim.x + 40.0 * angle.cos(), rim.y + 40.0 * angle.sin())
-    @height_of(if @neck > 0 { Place { ..edge, z: max(edge.z, rim.z) } } else { edge })
+    if @neck > 0 { Place { ..edge, z: max(edge.z, rim.z) } } else { edge }
   })
+}
 
-  heights.min() else panic("there are heights")
+pub fn Sample.spill_height(self, rim: Place) -> F64 {
+  @around_rim(rim).map(place => @height_of(place)).min() else panic("there are heights")
 }
 
 // Returns how far the stick goes in before it touches something.
@@ -192,21 +220,22 @@ pub fn Sample.can_be_gauged(self, rim: Place) -> Bool {
 const points = 1_000_000
 pub const liters_per_point = 0.8 * 0.5 * 0.85 * 1000.0 / F64(points)
 
-// Spreads points evenly through a box around the tank. Returns the heights of those in it, sorted.
-pub fn Sample.heights_inside(self, rim: Place) -> List<F64> {
-  var heights = List<F64>()
-  for index in 0..points {
+// Spreads points evenly through a box around the tank.
+pub fn Sample.spread(self, count: Int) -> List<Place> {
+  List.filled_by(count, index => {
     n = F64(index)
-    place = Place {
+    Place {
       x: F64(@middle()) - 400.0 + 800.0 * (n * 0.8191725133961645).floor_mod(1.0),
       y: -250.0 + 500.0 * (n * 0.6710436067037893).floor_mod(1.0),
       z: -150.0 + 850.0 * (n * 0.5497004779019703).floor_mod(1.0),
     }
+  })
+}
 
-    if @holds_liquid_at(place, rim) { heights.push(@height_of(place)) }
-  }
-
-  heights.sorted_by(height => height)
+// Returns the heights of the points that are in the tank, sorted.
+pub fn Sample.heights_inside(self, rim: Place) -> List<F64> {
+  inside = @spread(points).filter(place => @holds_liquid_at(place, rim))
+  inside.map(place => @height_of(place)).sorted_by(height => height)
 }
 
 // The model's own count is off by as much as this, in tanks of 20 to 140 liters.

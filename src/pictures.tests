@@ -43,23 +43,56 @@ pub fn Shape.bottom_right(self) -> Dot {
   corner
 }
 
-// Whether the dot is inside this convex outline, or on its edge.
-fn encloses(outline: [Dot], dot: Dot) -> Bool {
-  turns = List.filled_by(outline.size, index => {
-    (outline[(index + 1) % outline.size] - outline[index]).cross(dot - outline[index])
-  })
+// Whether the dot is on an edge, or the outlines wind around it.
+fn encloses(outlines: [List<Dot>], dot: Dot) -> Bool {
+  var winding = 0
+  for outline in outlines {
+    for index, corner in outline {
+      (from, to) = (corner - dot, outline[(index + 1) % outline.size] - dot)
+      turn = from.cross(to)
+      if turn == 0.0 and from.dot(to) <= 0.0 { return true }
+      if from.y <= 0.0 < to.y and turn > 0.0 { winding += 1 }
+      if to.y <= 0.0 < from.y and turn < 0.0 { winding -= 1 }
+    }
+  }
 
-  turns.any(turn => turn > 0.0) != turns.any(turn => turn < 0.0)
+  winding != 0
 }
 
 pub fn Shape.is_clipped_at(self, dot: Dot) -> Bool {
-  @clip is some(outlines) and not outlines.any(outline => encloses(outline, dot))
+  @clip is some(outlines) and not encloses(outlines, dot)
 }
 
 pub fn Shape.fills(self, dot: Dot) -> Bool {
-  @get("fill") != "none"
-    and @outlines.any(outline => encloses(outline, dot))
+  @name[..] is "rect" | "path"
+    and @get("fill") != "none"
+    and encloses(@outlines, dot)
     and not @is_clipped_at(dot)
+}
+
+// Returns the color of the topmost fill at a dot. A fill that shows what's under it doesn't count.
+pub fn Picture.color_at(self, dot: Dot) -> Text {
+  top = @shapes.last_where(shape => {
+    not shape.attributes.has("opacity")
+      and not shape.attributes.has("fill-opacity")
+      and shape.fills(dot)
+  })
+
+  if top is some(shape) { @paint_at(shape, dot) } else { "white" }
+}
+
+// A picture has one gradient at most, whose colors change sharply and only with height.
+pub fn Picture.paint_at(self, shape: Shape, dot: Dot) -> Text {
+  if not shape.get("fill").starts_with("url(") { return shape.get("fill") }
+  gradient =
+    @shapes.first_where(other => other.name == "linearGradient") else panic("there's a gradient")
+  if shape.get("fill") != "url(#{gradient.get("id")})" { panic("the fill is that gradient") }
+  [from, to] = gradient.dots() else panic("a gradient has two ends")
+  if from.x != to.x or gradient.get("gradientUnits") != "userSpaceOnUse" { panic("it's upright") }
+
+  stops = @shapes.filter(other => other.name == "stop")
+  share = (dot.y - from.y) / (to.y - from.y)
+  (stops.last_where(stop => stop.number("offset") <= share) else stops[0]).get("stop-color")
 }
 
 pub fn Picture.texts(self) -> List<Text> {

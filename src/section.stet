@@ -71,17 +71,13 @@ fn Panel.path(self, outlines: [Outline]) -> Text {
 
 pub fn draw(gauge: Gauge) -> Text {
   (side, end) = lay_out(gauge)
-  spaces = gauge.dip.tank.spaces
-  side_walls = side.path(spaces.map(solid => side.view.silhouette(solid)))
-  end_walls = end.path(spaces.map(solid => end.view.silhouette(solid)))
   subtitle = "The tank as it stands, cut through the stick. What's in front of the cut or behind it is paler."
   svg.page("{gauge.name}: section", page_width, page_height, [
     liquid_paint(gauge, side),
-    "<clipPath id='tank'><path d='{side_walls}{end_walls}'/></clipPath>\n",
     svg.heading(gauge.name, 190, page_width - 2 * margin),
     svg.note(subtitle, margin, 245),
-    draw_panel(gauge, side, side_walls, "From the side, with the drain end at the left"),
-    draw_panel(gauge, end, end_walls, "From the drain end"),
+    draw_panel(gauge, side, "side", "From the side, with the drain end at the left"),
+    draw_panel(gauge, end, "end", "From the drain end"),
     draw_legend(gauge),
   ])
 }
@@ -106,21 +102,24 @@ fn liquid_paint(gauge: Gauge, panel: Panel) -> Html {
 }
 
 // Each wall is stroked first and filled afterward, which hides the seams between a tank's pieces.
-fn draw_panel(gauge: Gauge, panel: Panel, walls: Str, caption: Str) -> Html {
+// Each view has its own clip, or an obstruction that sticks out of one would be drawn in the other.
+fn draw_panel(gauge: Gauge, panel: Panel, id: Literal, caption: Str) -> Html {
   tank = gauge.dip.tank
+  walls = panel.path(tank.spaces.map(solid => panel.view.silhouette(solid)))
   cut_walls = panel.path(tank.spaces.map(solid => panel.view.cut(solid)))
   obstructions = panel.path(tank.obstructions.map(solid => panel.view.silhouette(solid)))
   cut_obstructions = panel.path(tank.obstructions.map(solid => panel.view.cut(solid)))
   rim = panel.path([gauge.dip.rim.map(point => panel.view.spot(point))])
   middle = panel.x((panel.bounds.low.x + panel.bounds.high.x) / 2.0)
   """
+    <clipPath id="{id}"><path d="{walls}"/></clipPath>
     <g class="view" stroke-linejoin="round">
     <path d="{walls}" fill="none" stroke="#8a949c" stroke-width="9"/>
     <path d="{walls}" fill="white" stroke="white" stroke-width="3"/>
     <path d="{walls}" fill="url(#liquid)" opacity="0.55"/>
     <path d="{cut_walls}" fill="none" stroke="#22303a" stroke-width="15"/>
     <path class="cut" d="{cut_walls}" fill="url(#liquid)" stroke="url(#liquid)" stroke-width="4"/>
-    <g clip-path="url(#tank)" fill="{obstruction_color}">
+    <g clip-path="url(#{id})" fill="{obstruction_color}">
     <path d="{obstructions}" fill-opacity="0.3"/>
     <path d="{cut_obstructions}"/>
     </g>

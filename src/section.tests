@@ -1,8 +1,8 @@
 import ./helpers { between, gauge_of }
+import ./model { Place, Sample }
+import ./pictures { Dot, Picture, Shape, number }
 
 const box_tank = "body box length=1000 width=500 height=400\nopening along=800 diameter=100\n"
-
-fn number(text: Str) -> F64 { text.to_float() else panic("{text} is a number") }
 
 // Returns the corners of what's cut in each view, on the page.
 fn cuts(picture: Str) -> List<List<Spot>> {
@@ -56,4 +56,185 @@ test "both views are on the page, side by side, whatever the tank's proportions"
   }
 
   expect side.all(left => end.all(right => left.x + F64(label_width) < right.x))
+}
+
+// Returns the height on the page of each dashed line in a view, and the volume that's beside it.
+fn levels_in(view: [Shape]) -> List<(F64, Text)> {
+  view.filter(shape => shape.get("class") == "level").map(line => {
+    expect line.top_left().y == line.bottom_right().y
+    label = view.first_where(shape => {
+      shape.name == "text"
+        and (shape.start() - line.start()).length() < 15.0
+        and shape.get("fill") == line.get("stroke")
+    })
+
+    (line.start().y, label?.words else panic("a level has a label"))
+  })
+}
+
+fn stroked(view: [Shape], color: Str) -> Shape {
+  view.first_where(shape => shape.name == "path" and shape.get("stroke") == color)
+    else panic("a path is stroked in {color}")
+}
+
+// The stick's path begins at its tip.
+fn stick_in(view: [Shape]) -> Shape { stroked(view, "#e3c07f") }
+
+test "the line at the tip has the undetected volume, and the one above it has the capacity" {
+  picture = Picture.of(draw(gauge_of("{box_tank}tilt toward-drain=1/10\nstick square")))
+  expect picture.groups().size == 2
+  for view in picture.groups() {
+    [(spill, full), (tip, hidden)] = levels_in(view) else panic("there are two levels")
+    expect tip == stick_in(view).start().y and hidden == "16.0 L"
+    expect spill < tip and full == "198.4 L"
+  }
+}
+
+test "the legend says what each color is, and how much of it there is" {
+  pump = "obstruction box from=700,-50,0 to=900,50,100"
+  picture = Picture.of(draw(gauge_of("{box_tank}{pump}")))
+  rows = picture.shapes
+    .filter(shape => shape.name == "text" and shape.start().y > views_top + views_height + 150.0)
+    .map(text => (picture.color_at(text.start() - vec2(50.0, 10.0)), text.words))
+  expect rows == [
+    (
+      "#f28c1e",
+      "The stick can't detect the lowest 48.0 L. With that much or less in the tank, it comes out dry.",
+    ),
+    ("#a6d4f2", "It measures from there up to 198.0 L."),
+    (
+      "#b3261e",
+      "Any more overflows at the opening. Its rim is 300.0 mm from the stick's tip, where it rests on an obstruction.",
+    ),
+    ("#767f87", "Obstructions, which hold no liquid."),
+  ]
+}
+
+// The stick is 800 of the 1000 mm along, and 100 mm to the right of the middle of the 500.
+test "the drain end is at the left of one view, and the tank's right is at the right of the other" {
+  tank = box_tank.replace("along=800", "along=800 across=100")
+  [side, end] = Picture.of(draw(gauge_of(tank))).groups() else panic("there are two views")
+  for (view, caption, share) in [
+    (side, "From the side, with the drain end at the left", 0.8),
+    (end, "From the drain end", 0.7),
+  ] {
+    expect view.any(shape => shape.words == caption)
+    walls = view[0]
+    (left, right) = (walls.top_left().x, walls.bottom_right().x)
+    expect ((stick_in(view).start().x - left) / (right - left) - share).abs() < 0.001
+  }
+}
+
+// The baffle is under the stick, and is given as far wider than the tank, which cuts it off.
+test "an obstruction that sticks out of one view doesn't hide the liquid in the other" {
+  baffle = "obstruction box from=780,-5000,0 to=820,5000,100"
+  picture = Picture.of(draw(gauge_of("{box_tank}{baffle}")))
+  tip = stick_in(picture.groups()[0]).start()
+  expect picture.color_at(tip + vec2(0.0, 50.0)) == obstruction_color
+  expect picture.color_at(tip + vec2(-200.0, 50.0)) == undetected_color
+}
+
+// One view of a modeled tank. Places are as the tank stands, with z straight up. `dot` is where the
+// stick's tip is on the page.
+data Sight { is_side: Bool, tip: Place, dot: Dot, scale: F64, bounds: Bounds }
+
+fn Sight.has(self, dot: Dot) -> Bool { dot.max(@bounds.low).min(@bounds.high) == dot }
+
+fn Sight.rightward(self, place: Place) -> F64 {
+  if @is_side { place.x } else { place.y }
+}
+
+fn Sight.dot_of(self, place: Place) -> Dot {
+  @dot + vec2(@rightward(place) - @rightward(@tip), @tip.z - place.z).scale(@scale)
+}
+
+fn Sight.to_the_right(self, place: Place, distance: F64) -> Place {
+  if @is_side {
+    Place { ..place, x: place.x + distance }
+  } else {
+    Place { ..place, y: place.y + distance }
+  }
+}
+
+// Takes the view's scale from the width of the rim, and its position from the stick's tip.
+fn Sight.of(view: [Shape], is_side: Bool, sample: Sample, rim: Place) -> Sight {
+  tip = sample.tilted(sample.down_stick(rim, sample.stick_length(rim)))
+  bounds = Bounds.of(view[0].dots())
+  sight = Sight { is_side, tip, dot: stick_in(view).start(), scale: 1.0, bounds }
+  around = sample.around_rim(rim).map(place => sight.dot_of(sample.tilted(place)))
+  drawn = stroked(view, overflow_color)
+  Sight { ..sight, scale: (drawn.bottom_right() - drawn.top_left()).x / Bounds.of(around).size().x }
+}
+
+// An edge may be drawn a millimeter or so from where it is, so each probe has a few tries.
+const nudges = [(0.0, 0.0), (1.5, 0.5), (-1.5, -0.5), (0.5, -1.5), (-0.5, 1.5)]
+
+// Probes the plane of the cut, down the stick and to each side of it.
+fn expect_true_cut(picture: Picture, sight: Sight, sample: Sample, rim: Place, spill: F64) {
+  for down in -200..900 by 37 {
+    for right in -600..600 by 37 {
+      expect nudges.any(((lower, further)) => {
+        on_stick = sample.tilted(sample.down_stick(rim, F64(down) + lower))
+        place = sight.to_the_right(on_stick, F64(right) + further)
+        seen = picture.color_at(sight.dot_of(place))
+        if not sample.is_inside(sample.leveled(place), rim) {
+          return not sight.has(sight.dot_of(place))
+            or (seen != undetected_color and seen != measured_color)
+        }
+
+        if sample.is_obstructed(sample.leveled(place)) { return seen == obstruction_color }
+        if place.z < sight.tip.z { return seen == undetected_color }
+        seen == if place.z < spill { measured_color } else { "white" }
+      })
+    }
+  }
+}
+
+// The cut may miss the undetected liquid altogether, so all of it has to be in the paler orange.
+fn expect_all_undetected(
+  picture: Picture,
+  view: [Shape],
+  sight: Sight,
+  sample: Sample,
+  rim: Place,
+) {
+  pale = view.first_where(shape => shape.number("opacity") >= 0.3) else panic("there's a pale fill")
+  for place in sample.spread(20_000).filter(place => sample.holds_liquid_at(place, rim)) {
+    standing = sample.tilted(place)
+    if standing.z > sight.tip.z - 3.0 { continue }
+    expect nudges.any(((right, down)) => {
+      dot = sight.dot_of(standing) + vec2(right, down).scale(sight.scale)
+      pale.fills(dot) and picture.paint_at(pale, dot) == undetected_color
+    })
+  }
+}
+
+fn expect_true_numbers(view: [Shape], sight: Sight, sample: Sample, rim: Place, gauge: Gauge) {
+  length = sample.stick_length(rim)
+  for text in view.filter(shape => shape.words.to_int() is not none) {
+    mark = gauge.marks.first_where(mark => mark.liters == text.words.to_int())
+      else panic("each number is a mark's")
+    on_stick = sample.tilted(sample.down_stick(rim, length - F64(mark.at) / 10.0))
+    middle = text.start() - vec2(24.0, 0.36 * text.number("font-size"))
+    expect (middle - sight.dot_of(on_stick)).length() < 1.5 * sight.scale
+  }
+}
+
+test "each view colors the model's liquid, and has the stick's numbers in place" (sample: Sample) {
+  set_time_limit(120s)
+  rim = sample.rim_center()
+  if not sample.can_be_gauged(rim) { return }
+  gauge = gauge_of(sample.text(), 1)
+  picture = Picture.of(draw(gauge))
+  spill = sample.spill_height(rim)
+  for index, view in picture.groups() {
+    sight = Sight.of(view, index == 0, sample, rim)
+    [(spill_y, _), (tip_y, _)] = levels_in(view) else panic("there are two levels")
+    expect tip_y == sight.dot.y
+    expect ((tip_y - spill_y) / sight.scale - (spill - sight.tip.z)).abs() < 1.5
+
+    expect_true_cut(picture, sight, sample, rim, spill)
+    expect_all_undetected(picture, view, sight, sample, rim)
+    expect_true_numbers(view, sight, sample, rim, gauge)
+  }
 }
