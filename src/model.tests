@@ -1,5 +1,6 @@
 // A slow model of a tank, which shares no code with the program. It only knows whether a point is
 // in the tank, and it finds a volume by counting points.
+import random
 
 pub type Size300 = Int where 300 <= it <= 500
 pub type Depth = Int where 20 <= it <= 150
@@ -217,24 +218,27 @@ pub fn Sample.can_be_gauged(self, rim: Place) -> Bool {
   entry <= length and @height_of(@down_stick(rim, length)) < @spill_height(rim)
 }
 
-const points = 1_000_000
-pub const liters_per_point = 0.8 * 0.5 * 0.85 * 1000.0 / F64(points)
+const cells_per_side = 100
+pub const liters_per_point = 0.8 * 0.5 * 0.85 * 1000.0 / F64(cells_per_side.pow(3))
 
-// Spreads points evenly through a box around the tank.
-pub fn Sample.spread(self, count: Int) -> List<Place> {
-  List.filled_by(count, index => {
-    n = F64(index)
+// Divides a box around the tank into cells, and returns a random point in each. A regular pattern
+// would line up with the liquid's surface at some tilts, and so be miscounted.
+pub fn Sample.spread(self, per_side: Int) -> List<Place> {
+  var rng = random.new(1)
+  List.filled_by(per_side.pow(3), index => {
+    (column, row, layer) =
+      (index % per_side, index / per_side % per_side, index / per_side / per_side)
     Place {
-      x: F64(@middle()) - 400.0 + 800.0 * (n * 0.8191725133961645).floor_mod(1.0),
-      y: -250.0 + 500.0 * (n * 0.6710436067037893).floor_mod(1.0),
-      z: -150.0 + 850.0 * (n * 0.5497004779019703).floor_mod(1.0),
+      x: F64(@middle()) - 400.0 + 800.0 * (F64(column) + rng.float()) / F64(per_side),
+      y: -250.0 + 500.0 * (F64(row) + rng.float()) / F64(per_side),
+      z: -150.0 + 850.0 * (F64(layer) + rng.float()) / F64(per_side),
     }
   })
 }
 
 // Returns the heights of the points that are in the tank, sorted.
 pub fn Sample.heights_inside(self, rim: Place) -> List<F64> {
-  inside = @spread(points).filter(place => @holds_liquid_at(place, rim))
+  inside = @spread(cells_per_side).filter(place => @holds_liquid_at(place, rim))
   inside.map(place => @height_of(place)).sorted_by(height => height)
 }
 

@@ -199,7 +199,7 @@ fn expect_all_undetected(
   rim: Place,
 ) {
   pale = view.first_where(shape => shape.number("opacity") >= 0.3) else panic("there's a pale fill")
-  for place in sample.spread(20_000).filter(place => sample.holds_liquid_at(place, rim)) {
+  for place in sample.spread(27).filter(place => sample.holds_liquid_at(place, rim)) {
     standing = sample.tilted(place)
     if standing.z > sight.tip.z - 3.0 { continue }
     expect nudges.any(((right, down)) => {
