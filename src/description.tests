@@ -88,3 +88,103 @@ test "a line that makes no sense is refused" {
 
   expect mistake(line).starts_with("line 1: ")
 }
+
+// These have every keyword but `name`, and every shape and field.
+const every_line: List<Text> = [
+  "body cylinder length=90 diameter=40 ends=dome:10",
+  "body cylinder length=90 diameter=40 drain-end=cone:10 far-end=flat",
+  "body oval length=90 width=50 height=40 ends=ellipsoid:10",
+  "body oval length=90 width=50 height=40 drain-end=flat far-end=dome:10",
+  "body box length=90 width=50 height=40",
+  "body trough length=90 widths=0:40,30:50,60:70",
+  "body upright height=90 diameter=40 bottom=cone:10 top=dome:12",
+  "body barrel diameters=0:40,30:50,60:70 bottom=dome:10 top=cone:12",
+  "extra box from=1,2,3 to=40,50,60",
+  "extra ball center=1,2,3 diameter=40",
+  "obstruction pipe from=1,2,3 to=40,50,60 diameter=20 to-diameter=10",
+  "tilt toward-drain=2 to-right=3/100",
+  "opening along=10 across=5 diameter=20 neck=30",
+  "stick square",
+]
+
+// Returns a whole description that begins with the line, which is a change to `original`.
+fn completed(line: Str, original: Str) -> Text {
+  others = ["body box length=9 width=9 height=9\n", opening_line]
+  "{line}\n{others.filter(other => other.cut(' ').0 != original.cut(' ').0).join("")}"
+}
+
+// Returns the line with each word or number changed in turn. `is_part` says what they're made of.
+fn with_each_changed(line: Str, is_part: fn(u8) -> Bool, change: fn(Str) -> Text) -> List<Text> {
+  var changed = List<Text>(), from = 0
+  for run in line.bytes.chunks_by(byte => is_part(byte)) {
+    to = from + run.size
+    if is_part(run[0]) {
+      changed.push("{line[..from]}{change(line[from..to])}{line[to..]}")
+    }
+
+    from = to
+  }
+
+  changed
+}
+
+test "any word that's misspelled is refused" {
+  line = each(every_line)
+  expect mistake(completed(line, line)) == "accepted"
+  longer = with_each_changed(line, byte => byte.is_letter(), word => "{word}x")
+  shorter = with_each_changed(line, byte => byte.is_letter(), word => word[..word.size - 1])
+  for changed in longer + shorter + ["{line} x", "{line} x=1"] {
+    expect mistake(completed(changed, line)).starts_with("line 1: ")
+  }
+}
+
+test "any number that's impossible is refused, with the field that it's in" {
+  (line, wrong) = (each(every_line), each("", "nan", "inf", "1e999", "100001", "-100001", "5mm"))
+  for changed in with_each_changed(line, byte => byte.is_digit(), _ => wrong) {
+    field =
+      changed.words().first_where(word => not line.words().has(word)) else panic("one changed")
+    expect mistake(completed(changed, line)).starts_with("line 1: {field} should be ")
+  }
+}
+
+test "no number is ignored" {
+  line = each(every_line)
+  for changed in with_each_changed(line, byte => byte.is_digit(), digits => "{digits}.5") {
+    if changed.contains("=0.5:") {  // The first station has to be on the floor.
+      expect mistake(completed(changed, line)).starts_with("line 1: ")
+    } else {
+      expect parse(completed(changed, line)) != parse(completed(line, line))
+    }
+  }
+}
+
+test "no size is negative or tiny, and only a neck or a pipe's far end can be zero" {
+  (line, size) = (each(every_line), each("0", "-5", "0.09"))
+  for word in line.words() {
+    name = word.cut('=').0
+    if name is not "length" | "width" | "height" | "diameter" | "to-diameter" | "neck" { continue }
+    found = mistake(completed(line.replace(" {word}", " {name}={size}"), line))
+    if size == "0" and name is "to-diameter" | "neck" {
+      expect found == "accepted"
+    } else {
+      expect found.starts_with("line 1: {name}={size} should be ")
+    }
+  }
+}
+
+test "a slope that's left out is level" {
+  (line, attitude) =
+    each(("tilt toward-drain=4", tilted(4.0, 0.0)), ("tilt to-right=4", tilted(0.0, 4.0)))
+  expect parse(completed(line, line)).tank.attitude == attitude
+}
+
+test "only extras and obstructions can be given twice" {
+  line = each(every_line + ["name A"])
+  keyword = line.cut(' ').0
+  expect mistake(completed("{line}\n{line}", line))
+    == if keyword is "extra" | "obstruction" {
+      "accepted"
+    } else {
+      "line 2: there's already a line for {keyword}"
+    }
+}
