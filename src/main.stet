@@ -54,9 +54,10 @@ fn save_pictures(folder: Path, gauge: Gauge, paper: Paper) {
   drawn = sheets.draw(gauge, paper)
   io.make_folders(folder)
 
-  // An earlier run's sheets go first. If one were left, it could be joined to the new ones.
+  // An earlier run's pictures go first. If one were left, it could be taken for one of the new
+  // ones.
   for name in io.list_names(folder) {
-    if is_sheet(name) { io.remove("{folder}/{name}") }
+    if is_sheet(name) or name == "section.svg" { io.remove("{folder}/{name}") }
   }
 
   for index, sheet in drawn { io.save("{folder}/{sheet_name(index + 1)}", sheet) }

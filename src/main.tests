@@ -1,5 +1,7 @@
 // These tests run the real main on a simulated machine.
+import system { FakeDisk }
 import server/scenarios { CommandResult, read_file, run_command, write_file }
+import ./helpers { between, gauge_of }
 
 // Each millimeter of depth is half a liter.
 const box_tank = """
@@ -102,6 +104,23 @@ test "a wrong command line or a missing file exits with 2" with scenarios {
   })
 }
 
+// The tests of the pictures measure what `draw` returns, so this ties them to the files.
+test "the files are the pictures for this tank, step and paper, in order" with scenarios {
+  tall = box_tank.replace("400", "1900")
+  (option, paper) =
+    each(("", Paper.a4), (" --paper letter", Paper.letter), (" -p roll", Paper.roll))
+  gauge = gauge_of(tall, 25)
+  drawn = sheets.draw(gauge, paper)
+  with_tank(tall, () => {
+    expect run_command("tank out -s 25{option}") == CommandResult { stdout: report.table_of(gauge) }
+    for index in 0..=drawn.size {
+      expect read_file("out/strips-{index + 1}.svg") == drawn.get(index)
+    }
+
+    expect read_file("out/section.svg") == section.draw(gauge)
+  })
+}
+
 test "a new run leaves none of the old sheets, and keeps other files" with scenarios {
   with_tank(box_tank.replace("400", "1500"), () => {
     expect run_command("tank out").exit_code == 0
@@ -132,4 +151,24 @@ test "a folder that can't be written exits with 3, and prints no table" with sce
     expect result.exit_code == 3 and result.stdout == ""
     expect result.stderr.starts_with("dipstick: the pictures are incomplete: ")
   })
+}
+
+// Returns the names of the tanks that the folder has pictures of.
+fn tanks_in(folder: Path) -> Set<Text> {
+  pictures = io.list_names(folder).filter(name => name.ends_with(".svg"))
+  Set.of(pictures.map(name => between(io.read_text("{folder}/{name}"), "<title>", ":")))
+}
+
+test "wherever the power fails, pictures of two tanks are never left together"
+    with Fs, Disk, FileInfo, FileControl = FakeDisk.new() {
+  save_pictures("out", gauge_of(box_tank.replace("400", "1900"), 100), :a4)
+  later = gauge_of(box_tank.replace("400", "1000").replace("Box", "Later"), 100)
+  changes = each(0..=30)
+  Disk.power_loss_after = changes
+  save_pictures("out", later, :a4) catch _ {
+    expect changes < 30  // So the last try is of a run that finishes.
+  }
+
+  Disk.restart(each(0..3))
+  expect tanks_in("out").size <= 1
 }
