@@ -188,3 +188,16 @@ test "only extras and obstructions can be given twice" {
       "line 2: there's already a line for {keyword}"
     }
 }
+
+test "a dome may be half a sphere on its own end of the body, and no more" {
+  (start, depth) = each(
+    ("oval length=90 width=80 height=40 ends", 20),
+    ("oval length=90 width=80 height=40 drain-end", 20),
+    ("oval length=90 width=80 height=40 far-end", 20),
+    ("barrel diameters=0:40,30:90,60:70 bottom", 20),
+    ("barrel diameters=0:40,30:90,60:70 top", 35),
+  )
+
+  expect mistake("{opening_line}body {start}=dome:{depth}") == "accepted"
+  expect mistake("{opening_line}body {start}=dome:{depth}.1").contains("deeper than half a sphere")
+}

@@ -1,5 +1,6 @@
 // Compares gauges with the slow model.
-import ./helpers { gauge_of }
+import math { pi }
+import ./helpers { gauge_of, is_close }
 import ./model { Form, Pipe, Sample, counting_error_liters, liters_per_point }
 
 fn expect_true_gauge(sample: Sample) {
@@ -58,6 +59,26 @@ test "so it does in each body at the steepest tilt, unless the stick jams in the
   expect_true_gauge(sample)
 }
 
+test "so it does where the stick only grazes an obstruction" {
+  expect_true_gauge(Sample {
+    form: :upright,
+    length: 300,
+    width: 380,
+    near_cap: :ellipsoid,
+    far_cap: :cone,
+    depth: 56,
+    toward_drain: 13,
+    to_right: 5,
+    along: 1,
+    across: 0,
+    neck: 1,
+    is_plumb: true,
+    ball_at: 0,
+    has_sump: false,
+    pipe: Pipe { along: 0, up: 0, shortfall: 0, taper: 0 },
+  })
+}
+
 // The opening's low edge is 50.3 mm down a slope of 1 in 10, so it overflows at 394.97 mm. The tank
 // would hold 31,750 L at 395 mm, which is its 32,000 less a wedge of air 25 mm deep.
 test "a round volume that's a hair above the overflow isn't marked" {
@@ -72,6 +93,21 @@ test "a round volume that's a hair above the overflow isn't marked" {
   )
 
   expect gauge.overflow_at() == 3949 and gauge.marks.last()?.liters == 31_500
+}
+
+test "the liquid in a neck counts" {
+  gauge =
+    gauge_of("body box length=1000 width=500 height=400\nopening along=500 diameter=400 neck=300")
+  expect is_close(F64(gauge.capacity()), 200_000.0 + pi * 20.0 * 20.0 * 30.0)
+}
+
+test "the rim and the volumes are given to the nearest tenth" {
+  for (height, rim) in [("400.04", 4000), ("400.06", 4001)] {
+    tank = "body box length=100 width=100 height={height}\nopening along=50 diameter=20"
+    expect gauge_of(tank).rim_at() == rim
+  }
+
+  expect liters_text(1_204_449) == "1,204.4 L" and liters_text(1_204_950) == "1,205.0 L"
 }
 
 const whole_format = """

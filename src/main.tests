@@ -78,6 +78,13 @@ test "the user is warned of a stick on an obstruction, and of crowded marks" wit
   })
 }
 
+test "the step that the warning suggests gets no warning" with scenarios {
+  with_tank("body box length=2000 width=1000 height=50\nopening along=100 diameter=50", () => {
+    result = run_command("tank out --step 2")
+    expect result.exit_code == 0 and result.stderr == ""
+  })
+}
+
 test "a step that gives no marks, or two in one place, is refused" with scenarios {
   with_tank("body box length=8000 width=5000 height=50\nopening along=100 diameter=50", () => {
     expect run_command("tank out --step 1")

@@ -114,11 +114,11 @@ fn Sample.body_has(self, place: Place) -> Bool {
 // Returns the point of the wall that's above this spot, by creeping down to it.
 fn Sample.roof(self, x: F64, y: F64) -> Place {
   var z = 700.0
-  for stride in [10.0, 1.0, 0.1, 0.01] {
+  for stride in [10.0, 1.0, 0.1, 0.01, 1e-3, 1e-4, 1e-5] {
     while not @body_has(Place { x, y, z: z - stride }) { z -= stride }
   }
 
-  Place { x, y, z: z - 0.01 }
+  Place { x, y, z: z - 1e-5 }
 }
 
 pub fn Sample.rim_center(self) -> Place {
@@ -206,7 +206,10 @@ pub fn Sample.spill_height(self, rim: Place) -> F64 {
 // Returns how far the stick goes in before it touches something.
 pub fn Sample.stick_length(self, rim: Place) -> F64 {
   var length = 0.0
-  while @holds_liquid_at(@down_stick(rim, length + 0.02), rim) { length += 0.02 }
+  for stride in [0.02, 0.001] {
+    while @holds_liquid_at(@down_stick(rim, length + stride), rim) { length += stride }
+  }
+
   length
 }
 

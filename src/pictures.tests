@@ -73,9 +73,8 @@ pub fn Shape.fills(self, dot: Dot) -> Bool {
 // Returns the color of the topmost fill at a dot. A fill that shows what's under it doesn't count.
 pub fn Picture.color_at(self, dot: Dot) -> Text {
   top = @shapes.last_where(shape => {
-    not shape.attributes.has("opacity")
-      and not shape.attributes.has("fill-opacity")
-      and shape.fills(dot)
+    is_pale = ["opacity", "fill-opacity"].any(name => 0.0 < shape.number(name) <= 0.6)
+    not is_pale and shape.fills(dot)
   })
 
   if top is some(shape) { @paint_at(shape, dot) } else { "white" }

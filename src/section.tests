@@ -41,6 +41,12 @@ test "a stick that reaches the bottom misses nothing" {
   expect not between(picture, "<linearGradient", "</linearGradient>").contains(undetected_color)
 }
 
+test "even a little undetected liquid is reported" {
+  picture = draw(gauge_of("{box_tank}extra box from=0,0,-10 to=100,100,0"))
+  expect picture.contains("can&#39;t detect the lowest 0.1 L")
+  expect between(picture, "<linearGradient", "</linearGradient>").contains(undetected_color)
+}
+
 test "both views are on the page, side by side, whatever the tank's proportions" {
   body = each(
     "box length=20000 width=300 height=200",
@@ -211,12 +217,22 @@ fn expect_all_undetected(
 
 fn expect_true_numbers(view: [Shape], sight: Sight, sample: Sample, rim: Place, gauge: Gauge) {
   length = sample.stick_length(rim)
-  for text in view.filter(shape => shape.words.to_int() is not none) {
+  stick = stick_in(view)
+  expect stick.top_left().y < sight.dot_of(sample.tilted(rim)).y
+
+  texts = view.filter(shape => shape.words.to_int() is not none)
+  ticks = view.filter(shape => shape.get("stroke") == "black")
+  expect texts.size == ticks.size > 0
+  for index, text in texts {
     mark = gauge.marks.first_where(mark => mark.liters == text.words.to_int())
       else panic("each number is a mark's")
     on_stick = sample.tilted(sample.down_stick(rim, length - F64(mark.at) / 10.0))
     middle = text.start() - vec2(24.0, 0.36 * text.number("font-size"))
     expect (middle - sight.dot_of(on_stick)).length() < 1.5 * sight.scale
+    expect (ticks[index].bottom_right().y - middle.y).abs() < 1.0
+    if index > 0 {
+      expect texts[index - 1].start().y - text.start().y >= text.number("font-size")
+    }
   }
 }
 

@@ -150,6 +150,13 @@ test "without a chosen step, every mark has all of its number, even at a joint o
   expect join_strips(draw(gauge, :a4)) == gauge.marks.map(mark => (mark.at, some(mark.liters)))
 }
 
+test "a long number is made small enough for its strip" {
+  gauge =
+    gauge_of("body box length=100000 width=100000 height=1200\nopening along=500 diameter=100")
+  expect join_strips(draw(gauge, :a4)) == gauge.marks.map(mark => (mark.at, some(mark.liters)))
+  expect gauge.marks.last()?.liters == 12_000_000
+}
+
 // The floor slopes 1 in 10, so the opening overflows `drop` mm below the center of its rim.
 fn sloping_box(height: Int, drop: Int) -> Gauge {
   gauge_of("""
@@ -184,11 +191,12 @@ fn shading_on(cutouts: [Cutout]) -> List<(Tenths, Tenths)> {
   stretches
 }
 
-fn expect_true_opening(height: Int, drop: Int, paper: Paper) {
-  cutouts = cut_out(draw(sloping_box(height, drop), paper))
+// `rim` and `overflow` are in millimeters from the tip.
+fn expect_true_opening(sheets: [Text], rim: Int, overflow: Int) {
+  cutouts = cut_out(sheets)
   end = whole(cutouts.sum(cutout => cutout.bottom - cutout.top))
-  expect end >= (height + 15) * 10
-  expect shading_on(cutouts) == [((height - drop) * 10, end)]
+  expect end >= (max(rim, overflow) + 15) * 10
+  expect shading_on(cutouts) == [(overflow * 10, end)]
 
   // An arrow's path begins at its point.
   arrows = cutouts.flat_map(cutout => {
@@ -196,15 +204,16 @@ fn expect_true_opening(height: Int, drop: Int, paper: Paper) {
       .filter_map(arrow => { cutout.distance(arrow, arrow.start()) })
   })
 
-  expect arrows == [height * 10]
+  expect arrows == [rim * 10]
 
   words = cutouts.flat_map(cutout => {
     of_color(cutout.shapes, "text", "#b3261e")
-      .filter(text => cutout.distance(text, text.start()) is some(at) and at > height * 10)
-      .map(text => text.words)
+      .filter_map(text => (text.words, try cutout.distance(text, text.start())))
   })
 
-  expect words.sorted() == ["OVERFLOW", "rim"]
+  [warning, label] = words.sorted() else panic("there are two words in red")
+  expect warning.0 == "OVERFLOW" and warning.1 > overflow * 10
+  expect label.0 == "rim" and rim * 10 < label.1 < rim * 10 + 30
 }
 
 type Drop = Int where 1 <= it <= 45
@@ -214,12 +223,28 @@ test "the arrow is at the rim, and the shading begins at the overflow" (
   drop: Drop,
   paper: Paper,
 ) {
-  expect_true_opening(height, drop, paper)
+  expect_true_opening(draw(sloping_box(height, drop), paper), height, height - drop)
 }
 
 // This stick takes 26 strips of 220 mm, so the last joint is at 5,500 mm.
 test "so they are where the rim or the overflow is below a joint, on it or above it" {
-  expect_true_opening(each(5486, 5499, 5500, 5501, 5520), each(1, 20), :a4)
+  (height, drop) = (each(5486, 5499, 5500, 5501, 5520), each(1, 20, 45))
+  expect_true_opening(draw(sloping_box(height, drop), :a4), height, height - drop)
+}
+
+// The hole's center is in a well 150 mm deep, and its edge is on the raised part around that.
+test "so they are where the overflow is above the center of the rim" {
+  var tank = "body box length=1000 width=1000 height=150\nopening along=500 diameter=300\n"
+  for (from, to) in [
+    ("0,-500", "450,500"),
+    ("550,-500", "1000,500"),
+    ("0,-500", "1000,-50"),
+    ("0,50", "1000,500"),
+  ] {
+    tank.add("extra box from={from},100 to={to},300\n")
+  }
+
+  expect_true_opening(draw(gauge_of(tank), :a4), 150, 300)
 }
 
 test "what a sheet says to measure is what a ruler finds" (height: Height, paper: Paper) {
@@ -232,6 +257,7 @@ test "what a sheet says to measure is what a ruler finds" (height: Height, paper
       else panic("a sheet has one bar")
     expect bar.bottom_right().x - bar.top_left().x == 1000.0
     expect said.contains("This bar must measure 100 mm.")
+    expect said.contains("glue it over the tab before, line to line") == (cutouts.size > 1)
 
     length = number(between(said, "each strip must measure ", " mm.")) * 10.0
     for cutout in cutouts { expect cutout.bottom - cutout.top == length }
