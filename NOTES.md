@@ -4,6 +4,9 @@
 - Is a tank that's exactly brim-full overflowing? We say no, so a round volume at the brim is marked.
 - Can air be trapped, or liquid held back behind an obstruction? We assume that the tank is vented
   and that the liquid finds one level throughout.
+- When a tank is tilted both ways, how is `to-right` measured? We take it as a roll about the tank's
+  own length. A level laid across the tank reads a little less: 0.1% less if it slopes 3 degrees
+  toward the drain, and about 14% less at 30.
 
 ## Rules that must always hold
 1. When the wet line is at a mark, the tank holds what the mark says.

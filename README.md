@@ -16,9 +16,9 @@ That prints a table of the marks, and saves these in the folder that you named:
 - `section.svg`, the tank cut through the stick, with the liquid that it can't detect in orange.
 
 `--step` is in whole liters. Without it, you get the smallest round step that leaves room to number
-every mark. `--paper` is `a4`, `letter`, or `roll` for one strip with no joints. A run replaces all
-the `strips-N.svg` files in its folder. It exits with 1 if it can't gauge the tank, 2 for a wrong
-command line or an unreadable file, and 3 if it can't write.
+every mark. `--paper` is `a4`, `letter`, or `roll` for one strip with no joints. A run replaces
+`section.svg` and all the `strips-N.svg` files in its folder. It exits with 1 if it can't gauge the
+tank, 2 for a wrong command line or an unreadable file, and 3 if it can't write.
 
 ## Describing a tank
 
@@ -60,17 +60,37 @@ See examples/ for a hopper and a boat's tank.
 
 ## What's proved, and what's tested
 
-The program first works out a chart: what the tank holds at each tenth of a millimeter of the stick,
-from the tip to the overflow. Given that chart, it's proved that:
+The program first works out where the stick's tip rests, where the opening overflows, and a chart of
+what the tank holds at each tenth of a millimeter of the stick. Given those, it's proved of every
+gauge that the program makes that:
 
-- Every marked volume is a whole multiple of the step, and both volume and distance rise from each
-  mark to the next.
+- It has at least one mark, and uses your step if you gave one. Every marked volume is a whole
+  multiple of the step, and both volume and distance rise from each mark to the next.
 - Each mark is at the tenth of a millimeter where the chart reaches its volume.
+- The chart ends at the last whole tenth of a millimeter before the overflow, give or take 0.0001 mm.
+  (The proof covers up to a kilometer of stick, which is more than any description needs.)
 - No mark is at the tip or past the chart's end, and no round volume between them is left out.
-- When the strips are laid end to end, every tick is at its mark's distance from the tip, and no mark
-  is lost at a joint.
+- Every mark is on a strip, and when the strips are laid end to end, every tick is at its mark's
+  distance from the tip.
+- The strips are all the same whole number of centimeters, fit the height of the paper, and go at
+  least 15 mm past both the rim and the overflow.
 
-The chart itself is only tested, and that includes where the tip rests and where the opening
-overflows. Volumes are compared with formulas from geometry, to 0.01%, and whole gauges of generated
-tanks with a separate model that counts points. Drawing is only tested too: the tests read the SVG
-files back, join the strips and measure them. So is reading and refusing descriptions.
+The proofs stop at the list of strips and ticks, before anything is drawn or printed. They don't say
+that a tank is accepted, or that a run can't panic. The rest is only tested:
+
+- **The volumes, the tip and the overflow.** Volumes are compared with formulas from geometry, to
+  0.01%. Whole gauges are compared, to 0.15 L, with a separate model that counts points. Its tanks
+  are about half a meter across, and have every body and end, a sump, a ball, a slanting or tapered
+  pipe, and tilts up to 45 degrees. The model also says which of them have to be refused.
+- **The strips as drawn.** The tests read the SVG files back, join the strips and measure what can be
+  seen: each tick and its number, the rim arrow, the overflow shading, the 100 mm bar, and the
+  instructions. They assume Helvetica's size of digit. Nothing has been tried on a real printer.
+- **The section.** Its colors are compared with the same model, point by point in both views, as are
+  its levels and the numbers on its stick. Its volumes are checked on tanks worked out by hand.
+- **Descriptions.** For every shape and field, the tests misspell each word and spoil each number.
+- **The table and the files.** That includes a power cut during a run, which may leave pictures
+  missing but never leaves those of two tanks together. Nothing guards against two runs at the same
+  time in one folder.
+
+While it runs, the program doesn't check a gauge again. Checking the print with a ruler, and the rim
+arrow against the tank, is up to you.
