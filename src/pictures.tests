@@ -1,7 +1,6 @@
 // Reads an SVG file as a printer would, so that tests can measure what ends up on the paper. It
 // knows only the parts of SVG that we draw with, and panics at the rest.
 import vectors { Vec2, vec2 }
-import xml
 
 // A place on the paper, in tenths of a millimeter from its top left corner.
 pub type Dot = Vec2<F64>
@@ -105,23 +104,23 @@ pub fn Picture.groups(self) -> List<List<Shape>> {
 pub fn Picture.of(svg: Str) -> Picture {
   var shapes = List<Shape>(), open = List<Element>(), clips = Map<Text, List<List<Dot>>>()
   var size = Dot.zero(), groups = 0
-  for event in xml.read_all(svg, xml.Limits {}) {
+  for event in read_tags(svg) {
     match event {
-      :open(tag) => {
-        own = Map.of(tag.attributes, attribute => (attribute.name, attribute.value))
-        if tag.name == "svg" {
+      :open(name, own) => {
+        if name == "svg" {
           size = paper_size(own)
           open.push(Element {})
           continue
         }
 
-        element = open[open.size - 1].child(tag.name, own, clips, groups)
-        if tag.name == "g" and open.size == 1 { groups += 1 }
+        element = open[open.size - 1].child(name, own, clips, groups)
+        if name == "g" and open.size == 1 { groups += 1 }
         open.push(element)
       }
       :text(words) => open[open.size - 1].shape.words.add(words)
-      :close => {
+      :close(name) => {
         element = open.pop() else panic("a tag was opened")
+        if element.shape.name != name { panic("</{name}> closes the latest tag") }
         if open.last() is some(parent) and parent.shape.name == "clipPath" {
           clips["url(#{parent.shape.get("id")})"] = element.shape.outlines
         } else if element.shape.name is not "svg" | "g" | "clipPath" | "title" {
@@ -131,7 +130,55 @@ pub fn Picture.of(svg: Str) -> Picture {
     }
   }
 
+  if not open.is_empty() { panic("every tag is closed") }
   Picture { size, shapes }
+}
+
+type Event = open(Text, Map<Text, Text>) | text(Text) | close(Text)
+
+fn read_tags(svg: Str) -> List<Event> {
+  var events = List<Event>()
+  for piece in svg.split('<').list()[1..] {
+    (tag, some(after)) = piece.cut('>') else panic("a tag ends")
+    if tag.strip_prefix("/") is some(name) {
+      events.push(:close(name))
+    } else {
+      (name, rest) = tag.trim_suffix("/").cut(' ')
+      events.push(:open(name, read_attributes(rest else "")))
+      if tag.ends_with("/") { events.push(:close(name)) }
+    }
+
+    if not after.is_blank() { events.push(:text(unescaped(after))) }
+  }
+
+  events
+}
+
+fn read_attributes(text: Str) -> Map<Text, Text> {
+  var found = Map<Text, Text>()
+  for pair in text.replace("'", "\"").split('"').list().chunks(2) {
+    if pair is [last] and last.is_blank() { break }
+    name = pair[0].trim().strip_suffix("=") else panic("a value is quoted")
+    if found.has(name) { panic("{name} is given once") }
+    found[name] = pair[1]
+  }
+
+  found
+}
+
+fn unescaped(text: Str) -> Text {
+  var plain: Text = text
+  for (code, char) in [
+    ("&#39;", "'"),
+    ("&quot;", "\""),
+    ("&lt;", "<"),
+    ("&gt;", ">"),
+    ("&amp;", "&"),
+  ] {
+    plain = plain.replace(code, char)
+  }
+
+  plain
 }
 
 fn paper_size(svg: Map<Text, Text>) -> Dot {
