@@ -60,9 +60,9 @@ See examples/ for a hopper and a boat's tank.
 
 ## What's proved, and what's tested
 
-The program first works out where the stick's tip rests, where the opening overflows, and a chart of
-what the tank holds at each tenth of a millimeter of the stick. Given those, it's proved of every
-gauge that the program makes that:
+The program first works out where the stick's tip rests, how far up it the rim and the overflow are,
+and a chart of what the tank holds at each tenth of a millimeter of the stick. Given those, it's
+proved of every gauge that the program makes that:
 
 - It has at least one mark, and uses your step if you gave one. Every marked volume is a whole
   multiple of the step, and both volume and distance rise from each mark to the next.
@@ -78,9 +78,9 @@ gauge that the program makes that:
 The proofs stop at the list of strips and ticks, before anything is drawn or printed. They don't say
 that a tank is accepted, or that a run can't panic. The rest is only tested:
 
-- **The volumes, the tip and the overflow.** Volumes are compared with formulas from geometry, to
-  0.01%. Whole gauges are compared, to 0.15 L, with a separate model that counts points. Its tanks
-  are about half a meter across, and have every body and end, a sump, a ball, a slanting or tapered
+- **The volumes, the tip, the rim and the overflow.** Volumes are compared with formulas, to 0.01%.
+  Whole gauges are compared, to 0.15 L, with a separate model that counts points. Its tanks are
+  about half a meter across, and have every body and end, a sump, a ball, a slanting or tapered
   pipe, and tilts up to 45 degrees. The model also says which of them have to be refused.
 - **The strips as drawn.** The tests read the SVG files back, join the strips and measure what can be
   seen: each tick and its number, the rim arrow, the overflow shading, the 100 mm bar, and the
