@@ -1,4 +1,4 @@
-import ./bodies { End }
+import ./bodies { End, Station }
 import ./helpers { is_close }
 import ./tank { tilted }
 
@@ -44,6 +44,17 @@ test "the stick passes from an end into the body, and along the seam between the
 
 test "a hole with no neck overflows at its sides" {
   expect is_close(Dip.of(cylinder(), hole(diameter: 600.0), :plumb).wet_length(), 900.0)
+}
+
+// The roof rises 400 in 1000, so a hole with a radius of 225 cuts off the top 90 of it. What's left
+// has a level rim, 2310 above the floor.
+test "a hole in the peak of a roof has its rim where the roof is cut, and not at the peak" {
+  walls = [Station { height: 0.0, width: 2000.0 }, Station { height: 2000.0, width: 2000.0 }]
+  spaces = bodies.upright(walls, none, End { shape: :cone, depth: 400.0 })
+  tilt = each(0.0, 10.0)
+  tank = Tank { spaces, obstructions: [], attitude: tilted(tilt, 0.0) }
+  dip = Dip.of(tank, hole(along: 0.0, diameter: 450.0), :plumb)
+  expect is_close(dip.length, 2310.0 / tilt.to_radians().cos())
 }
 
 test "a tilted neck overflows at the low side of its rim" {
