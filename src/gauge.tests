@@ -1,5 +1,6 @@
 // Compares gauges with the slow model.
 import math { pi }
+import vectors { vec3 }
 import ./helpers { gauge_of, is_close }
 import ./model { Form, Pipe, Sample, counting_error_liters, liters_per_point }
 
@@ -77,6 +78,22 @@ test "so it does where the stick only grazes an obstruction" {
     has_sump: false,
     pipe: Pipe { along: 0, up: 0, shortfall: 0, taper: 0 },
   })
+}
+
+// Whatever shape the roof had before the hole was cut in it, a user can only check the arrow
+// against what's left.
+test "with no neck, a ruler laid across the hole can meet the stick at the rim's mark" (
+  drawn: Sample,
+) {
+  set_time_limit(120s)
+  sample = Sample { ..drawn, neck: 0 }
+  rim = sample.rim_center()
+  if not sample.can_be_gauged(rim) { return }
+  gauge = gauge_of(sample.text(), 1)
+  marked = gauge.dip.stick.at(F64(gauge.rim_at()) / 10.0)
+  edge = sample.around_rim(rim).map(place => vec3(place.x, place.y, place.z))
+  half = edge.size / 2
+  expect any i in 0..half { (edge[i].mix(edge[i + half], 0.5) - marked).length() < 0.06 }
 }
 
 // The opening's low edge is 50.3 mm down a slope of 1 in 10, so it overflows at 394.97 mm. The tank

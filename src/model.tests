@@ -121,9 +121,14 @@ fn Sample.roof(self, x: F64, y: F64) -> Place {
   Place { x, y, z: z - 1e-5 }
 }
 
+// With no neck, this is the middle of a ruler that lies across the hole, as high as it can.
 pub fn Sample.rim_center(self) -> Place {
   roof = @roof(F64(@middle() + @along), F64(@across))
-  Place { ..roof, z: roof.z + F64(@neck) }
+  if @neck > 0 { return Place { ..roof, z: roof.z + F64(@neck) } }
+  edge = @around_rim(roof)
+  half = edge.size / 2
+  middles = List.filled_by(half, index => (edge[index].z + edge[index + half].z) / 2.0)
+  Place { ..roof, z: middles.max() else panic("there are middles") }
 }
 
 // The place is measured from the center of the pipe's fixed end.
