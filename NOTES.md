@@ -21,6 +21,8 @@
 - The stick is a line with no thickness. It goes through the center of the opening, and stays where
   it first touches a wall or an obstruction, without sliding. Resting on an obstruction gets a warning.
 - The opening overflows at the lowest point of its rim. With no neck, the rim follows the wall.
+- The rim's distance and its arrow are where a ruler laid across the hole meets the stick. On a
+  rounded roof the ruler lies as high as it can, which on a cylinder is lengthwise.
 - A neck is square to the tank's floor, and the liquid in it counts.
 - A stick that's blocked, that hits the neck, or that would still be dry at overflow is refused.
 - A volume that only just reaches the tip isn't marked, and so 0 never is.

@@ -232,8 +232,8 @@ test "so they are where the rim or the overflow is below a joint, on it or above
   expect_true_opening(draw(sloping_box(height, drop), :a4), height, height - drop)
 }
 
-// The hole's center is in a well 150 mm deep, and its edge is on the raised part around that.
-test "so they are where the overflow is above the center of the rim" {
+// The hole's center is in a well 150 mm deep, and all of its rim is on the raised part around that.
+test "so they are where the hole takes in a dip in the roof" {
   var tank = "body box length=1000 width=1000 height=150\nopening along=500 diameter=300\n"
   for (from, to) in [
     ("0,-500", "450,500"),
@@ -244,7 +244,7 @@ test "so they are where the overflow is above the center of the rim" {
     tank.add("extra box from={from},100 to={to},300\n")
   }
 
-  expect_true_opening(draw(gauge_of(tank), :a4), 150, 300)
+  expect_true_opening(draw(gauge_of(tank), :a4), 300, 300)
 }
 
 test "what a sheet says to measure is what a ruler finds" (height: Height, paper: Paper) {

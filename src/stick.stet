@@ -72,13 +72,14 @@ const angle_tolerance = 1e-10  // In radians. On the widest rim, that's less tha
 type Mouth { center: Point, rim: List<Point>, neck: Solid? }
 
 fn Mouth.new(body: Tank, opening: Opening) -> Mouth {
-  center = rim_center(body, opening)
+  wall = top_of(body, opening.along, opening.across)
   rim = rim_angles().map(angle => rim_point(body, opening, angle))
-  if opening.neck == 0.0 { return Mouth { center, rim, neck: none } }
+  center = vec3(wall.x, wall.y, level_with_rim(rim, wall.z + opening.neck))
+  if center.z <= wall.z + tolerance { return Mouth { center, rim, neck: none } }
 
   hole = rim_angles().map(angle => hole_point(body, opening, angle))
   foot = hole.map(point => point.z).min() else panic("a hole has points")
-  base = vec3(center.x, center.y, min(foot, center.z - opening.neck))
+  base = vec3(center.x, center.y, min(foot, wall.z))
   Mouth { center, rim, neck: solid.pipe(base, center, opening.diameter, opening.diameter) }
 }
 
@@ -86,8 +87,14 @@ fn rim_angles() -> List<F64> {
   List.filled_by(points_per_rim, index => tau * F64(index) / F64(points_per_rim))
 }
 
-fn rim_center(body: Tank, opening: Opening) -> Point {
-  top_of(body, opening.along, opening.across) + vertical.scale(opening.neck)
+// Returns the nearest height to this one that's halfway between two opposite points of the rim. The
+// wall at a hole's center has been cut away, and on a dome or a cone it was well above the rim.
+fn level_with_rim(rim: [Point], height: F64) -> F64 {
+  half = rim.size / 2
+  middles = List.filled_by(half, index => (rim[index].z + rim[index + half].z) / 2.0)
+  lowest = middles.min() else panic("a rim has points")
+  highest = middles.max() else panic("a rim has points")
+  height.clamp(lowest, highest)
 }
 
 // Returns where the hole's edge meets the wall, at this angle around it.
@@ -100,7 +107,8 @@ fn hole_point(body: Tank, opening: Opening, angle: F64) -> Point {
 fn rim_point(body: Tank, opening: Opening, angle: F64) -> Point {
   point = hole_point(body, opening, angle)
   if opening.neck == 0.0 { return point }
-  vec3(point.x, point.y, max(point.z, rim_center(body, opening).z))
+  neck_top = top_of(body, opening.along, opening.across).z + opening.neck
+  vec3(point.x, point.y, max(point.z, neck_top))
 }
 
 // Returns the lowest level of a rim. That may be at a corner between two of its points, as where a

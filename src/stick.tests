@@ -39,7 +39,10 @@ test "off center, the stick lands on the curve of the wall" {
 test "the stick passes from an end into the body, and along the seam between them" {
   domes = End { shape: :dome, depth: 200.0 }
   expect Dip.of(cylinder(10.0, ends: domes), hole(along: 2050.0), :plumb).stick.origin.x < 1900.0
-  expect is_close(Dip.of(cylinder(ends: domes), hole(along: 0.0), :plumb).length, 1000.0)
+
+  // The dome falls away from the seam, so the rim is highest across it, 50 to each side.
+  on_seam = Dip.of(cylinder(ends: domes), hole(along: 0.0), :plumb)
+  expect is_close(on_seam.length, 500.0 + (500.0 * 500.0 - 50.0 * 50.0).sqrt())
 }
 
 test "a hole with no neck overflows at its sides" {
