@@ -201,3 +201,12 @@ test "a dome may be half a sphere on its own end of the body, and no more" {
   expect mistake("{opening_line}body {start}=dome:{depth}") == "accepted"
   expect mistake("{opening_line}body {start}=dome:{depth}.1").contains("deeper than half a sphere")
 }
+
+test "a sump that stops short of the floor is refused" {
+  expect mistake("""
+    body cylinder length=2000 diameter=1000
+    extra box from=100,-150,-400 to=400,150,-100
+    opening along=1000 diameter=100
+    """)
+    == "line 2: this extra doesn't touch the tank, so no liquid could reach it"
+}
