@@ -1,5 +1,7 @@
 import vectors { vec3 }
 import ./bodies { End }
+import ./model { Offset, Place, Sample }
+import ./solid { Line, Point }
 
 const opening_line = "opening along=0 diameter=50\n"
 
@@ -209,4 +211,46 @@ test "a sump that stops short of the floor is refused" {
     opening along=1000 diameter=100
     """)
     == "line 2: this extra doesn't touch the tank, so no liquid could reach it"
+}
+
+// Returns the line that leaves the model's tank in this direction, from where it meets the wall.
+fn way_out(sample: Sample, direction: Point) -> Line {
+  rim = sample.rim_center()
+  var origin = vec3(rim.x - F64(sample.along), 0.0, 150.0)
+  loop {
+    next = origin + direction.scale(0.02)
+    if not sample.is_inside(Place { x: next.x, y: next.y, z: next.z }, rim) { break }
+    origin = next
+  }
+
+  Line { origin, direction }
+}
+
+fn point_text(point: Point) -> Text { "{point.x},{point.y},{point.z}" }
+
+test "extras are accepted if they lead to the tank, in any order, and refused if they don't" (
+  drawn: Sample,
+  toward: (Offset, Offset, Offset),
+) {
+  sample = Sample { ..drawn, neck: 0, has_sump: false }
+  direction = vec3(F64(toward.0), F64(toward.1), F64(toward.2) - 0.5).normalize_or_zero()
+  way = way_out(sample, direction)
+  for gap in [0.0, 15.0] {
+    (near, far) = (point_text(way.at(gap)), point_text(way.at(400.0)))
+    pipe = "extra pipe from={near} to={far} diameter=2 to-diameter=30"
+    far_ball = "extra ball center={far} diameter=100"
+    for extras in [
+      "extra ball center={near} diameter=2",
+      "extra box from={near} to={point_text(way.at(gap) + vec3(1.0, 1.0, -1.0))}",
+      "{pipe}\n{far_ball}",
+      "{far_ball}\n{pipe}",
+    ] {
+      expect mistake("{extras}\n{sample.text()}")
+        == if gap == 0.0 {
+          "accepted"
+        } else {
+          "line 1: this extra doesn't touch the tank, so no liquid could reach it"
+        }
+    }
+  }
 }
