@@ -30,6 +30,6 @@
 - A step is refused if it gives no marks, or puts two on one tenth of a millimeter. Marks under 1 mm
   apart get a warning. Where marks are under 5 mm apart, all are drawn but only the roundest numbered.
 - A tank's strips are all the same whole number of centimeters, and go at least 15 mm past the rim.
-- An `extra` is counted even if it doesn't touch the tank. Nothing checks that, but the section shows it.
+- An `extra` that meets the tank at even one point is counted. One that only meets the neck is refused.
 - An oval's dome is spherical as seen from the side, and stretched to the tank's width.
 - `#` begins a comment, except in a name.

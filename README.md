@@ -47,7 +47,7 @@ inside the tank. A point is `along,across,up`, measured as if the tank stood lev
 | `opening along= diameter= across= neck=` | A round hole in the top. `neck` is the height of its rim above the wall at its center. The last two are optional. |
 | `stick plumb` or `stick square` | The stick hangs straight down (the default), or is square to the tank's floor. |
 | `obstruction SOLID` | Something that takes up room. Repeat it as you need. |
-| `extra SOLID` | More room, such as a sump. It has to touch or overlap the tank. |
+| `extra SOLID` | More room, such as a sump. It has to touch or overlap the body, or another extra that does. |
 | `name TEXT` | A title for the pictures. |
 
 A cylinder or an oval may have `ends=`, or `drain-end=` and `far-end=`. An upright or a barrel may

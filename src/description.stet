@@ -1,5 +1,6 @@
 // Reads the text that describes a tank. README.md gives the format.
 import ./bodies { Station }
+import ./contact
 import ./fields { Fields, Mistake, min_size_mm }
 import ./solid { Solid }
 import ./stick { Aim, Opening }
@@ -21,29 +22,58 @@ pub table Keyword | may_repeat: Bool {
 pub fn parse(text: Str) -> Description {
   var draft = Draft {}
   for index, line in text.trim_prefix("\u{feff}").lines() {
-    draft.add(line) catch Mistake { message } {
-      fail Mistake { message: "line {index + 1}: {message}" }
-    }
+    draft.add(line, index + 1) catch Mistake { message } { fail mistake_on(index + 1, message) }
   }
 
   if not draft.seen.has(:body) { fail Mistake { message: "there's no body line" } }
   opening = draft.opening else fail Mistake { message: "there's no opening line" }
-  tank = Tank { spaces: draft.spaces, obstructions: draft.obstructions, attitude: draft.attitude }
+  if first_stray(draft.body, draft.extras) is some(line_number) {
+    fail mistake_on(line_number, "this extra doesn't touch the tank, so no liquid could reach it")
+  }
+
+  spaces = draft.body + draft.extras.map(extra => extra.solid)
+  tank = Tank { spaces, obstructions: draft.obstructions, attitude: draft.attitude }
   Description { name: draft.name, tank, opening, aim: draft.aim }
+}
+
+fn mistake_on(line_number: Int, message: Str) -> Mistake {
+  Mistake { message: "line {line_number}: {message}" }
+}
+
+type Extra { solid: Solid, line_number: Int }
+
+// Returns the line of the first extra that isn't joined to the body, directly or through others.
+fn first_stray(body: [Solid], extras: [Extra]) -> Int? {
+  var to_follow = copy body, strays = copy extras
+  while to_follow.pop() is some(joined) {
+    var still_apart = List<Extra>()
+    for extra in strays {
+      if contact.touches(joined, extra.solid) {
+        to_follow.push(extra.solid)
+      } else {
+        still_apart.push(extra)
+      }
+    }
+
+    strays = still_apart
+  }
+
+  strays.first()?.line_number
 }
 
 // What the lines so far have said.
 type Draft {
   seen: List<Keyword> = [],
   name: Text = "Tank",
-  spaces: List<Solid> = [],
+  body: List<Solid> = [],
+  extras: List<Extra> = [],
   obstructions: List<Solid> = [],
   attitude: Attitude = tilted(0.0, 0.0),
   opening: Opening? = none,
   aim: Aim = :plumb,
 }
 
-fn Draft.add(edit self, line: Str) {
+fn Draft.add(edit self, line: Str, line_number: Int) {
   words = line.cut('#').0.words().list()
   first = words.first() else return
   keyword = Keyword.from_name(first) else {
@@ -59,8 +89,8 @@ fn Draft.add(edit self, line: Str) {
   rest = words[1..]
   match keyword {
     :name => @name = parse_name(line)
-    :body => @spaces.append(parse_body(rest))
-    :extra => @spaces.push(parse_solid(rest))
+    :body => @body = parse_body(rest)
+    :extra => @extras.push(Extra { solid: parse_solid(rest), line_number })
     :obstruction => @obstructions.push(parse_solid(rest))
     :tilt => @attitude = parse_tilt(rest)
     :opening => @opening = parse_opening(rest)

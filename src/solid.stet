@@ -63,6 +63,14 @@ pub fn Solid.surface(self) -> List<Point> {
   }
 }
 
+// Returns the most that `point.dot(direction)` comes to, for any point of the solid.
+pub fn Solid.reach(self, direction: Point) -> F64 {
+  match self {
+    :block(block) => block.reach(direction)
+    :turned(turned) => turned.reach(direction)
+  }
+}
+
 // A box whose two long sides may lean, as a trough's do.
 pub data Block { along: Span, up: Span, center_across: F64, bottom_width: F64, top_width: F64 }
 
@@ -89,6 +97,13 @@ fn Block.span(self, line: Line) -> Span? {
   offset = origin.y - @center_across
   one_side = try between_floors.where_at_most(offset, direction.y - flare * direction.z, half_width)
   one_side.where_at_most(-offset, -direction.y - flare * direction.z, half_width)
+}
+
+fn Block.reach(self, direction: Point) -> F64 {
+  bottom = direction.z * @up.from + direction.y.abs() * @bottom_width / 2.0
+  top = direction.z * @up.to + direction.y.abs() * @top_width / 2.0
+  lengthwise = max(direction.x * @along.from, direction.x * @along.to)
+  lengthwise + direction.y * @center_across + max(bottom, top)
 }
 
 fn Block.corners(self) -> List<Point> {
@@ -183,6 +198,23 @@ fn Turned.span(self, line: Line) -> Span? {
   inside
 }
 
+// Returns how much the ring at t is scaled by. Rounding can take the profile just below 0 at a tip.
+fn Turned.ring_size(self, t: F64) -> F64 { max(@profile.at(t), 0.0).sqrt() }
+
+fn Turned.reach(self, direction: Point) -> F64 {
+  rise = direction.dot(@axis)
+  spread = direction.dot(@first).hypot(direction.dot(@second))
+  ends = max(spread * @ring_size(0.0), rise + spread * @ring_size(1.0))
+  if @profile.square >= 0.0 { return direction.dot(@base) + ends }
+
+  // A side that bulges is part of an ellipse, and may reach further between its ends.
+  widest = -@profile.linear / (2.0 * @profile.square)
+  half_length = (@profile.at(widest) / -@profile.square).sqrt()
+  share = rise / rise.hypot(spread * (-@profile.square).sqrt())
+  t = (widest + half_length * share).clamp(0.0, 1.0)
+  direction.dot(@base) + max(ends, rise * t + spread * @ring_size(t))
+}
+
 const points_per_ring = 256
 const rings_per_curve = 48
 
@@ -192,7 +224,7 @@ fn Turned.rings(self) -> List<Point> {
   var points = List<Point>()
   for ring in 0..=gaps {
     t = (1.0 - (pi * F64(ring) / F64(gaps)).cos()) / 2.0
-    size = max(@profile.at(t), 0.0).sqrt()  // Rounding can take a tip just below zero.
+    size = @ring_size(t)
     for index in 0..points_per_ring {
       angle = tau * F64(index) / F64(points_per_ring)
       spoke = @first.scale(angle.cos()) + @second.scale(angle.sin())
