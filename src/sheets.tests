@@ -352,6 +352,11 @@ test "a sheet is drawn at full size, and its strips are inside its margins" {
   }
 }
 
+test "a browser is told to print a sheet on its own size of paper, with no margins" {
+  sheet = draw(gauge_of(box_of_height(100)), :letter)[0]
+  expect sheet.contains(`<style>@page { size: 215.9mm 279.4mm; margin: 0 }</style>`)
+}
+
 test "a name can't break the picture" {
   sheet = draw(gauge_of("name A & <b>\n{box_of_height(100)}"), :a4)[0]
   expect sheet.contains("A &amp; &lt;b&gt;") and not sheet.contains("<b>")
