@@ -103,7 +103,7 @@ pub fn Picture.groups(self) -> List<List<Shape>> {
 
 pub fn Picture.of(svg: Str) -> Picture {
   var shapes = List<Shape>(), open = List<Element>(), clips = Map<Text, List<List<Dot>>>()
-  var size = Dot.zero(), groups = 0
+  var size = Dot.zero(), groups = 0, style = ""
   for event in read_tags(svg) {
     match event {
       :open(name, own) => {
@@ -123,6 +123,8 @@ pub fn Picture.of(svg: Str) -> Picture {
         if element.shape.name != name { panic("</{name}> closes the latest tag") }
         if open.last() is some(parent) and parent.shape.name == "clipPath" {
           clips["url(#{parent.shape.get("id")})"] = element.shape.outlines
+        } else if name == "style" {
+          style = element.shape.words
         } else if element.shape.name is not "svg" | "g" | "clipPath" | "title" {
           shapes.push(element.shape)
         }
@@ -131,6 +133,10 @@ pub fn Picture.of(svg: Str) -> Picture {
   }
 
   if not open.is_empty() { panic("every tag is closed") }
+
+  // Otherwise a browser picks the paper, adds margins, and shrinks the picture to fit between them.
+  (width, height) = ((size.x / 10.0).to_fixed(1), (size.y / 10.0).to_fixed(1))
+  if style != "@page \{ size: {width}mm {height}mm; margin: 0 }" { panic("it prints at full size") }
   Picture { size, shapes }
 }
 
@@ -226,7 +232,7 @@ fn moved(outlines: [List<Dot>], by: Dot) -> List<List<Dot>> {
 fn outlines_of(shape: Shape) -> List<List<Dot>> {
   at = vec2(shape.number("x"), shape.number("y"))
   match shape.name[..] {
-    "g" | "clipPath" | "title" | "stop" => []
+    "g" | "clipPath" | "title" | "style" | "stop" => []
     "path" => trace_path(shape.get("d"))
     "text" => [[at + vec2(shape.number("dx"), shape.number("dy"))]]
     "line" | "linearGradient" => [
