@@ -5,15 +5,21 @@ import ./marks { Tenths }
 // The margin that printers may not reach.
 pub const margin: Tenths = 150
 
+// Without the @page rule, a browser adds margins of its own and shrinks the picture to fit them.
 pub fn page(title: Str, width: Tenths, height: Tenths, parts: [Html]) -> Text {
-  picture: Html = """
-    <svg xmlns="http://www.w3.org/2000/svg" width="{mm(width)}" height="{mm(height)}" viewBox="0 0 {width} {height}" font-family="Helvetica, Arial, sans-serif">
+  content: Html = """
     <title>{title}</title>
     <rect width="{width}" height="{height}" fill="white"/>
-    {parts}</svg>
+    {parts}
+    """
+
+  // An Html can't have a style inside an svg, so this is plain text. Only add numbers to it.
+  """
+    <svg xmlns="http://www.w3.org/2000/svg" width="{mm(width)}" height="{mm(height)}" viewBox="0 0 {width} {height}" font-family="Helvetica, Arial, sans-serif">
+    <style>@page \{ size: {mm(width)} {mm(height)}; margin: 0 }</style>
+    {content.xml()}</svg>
 
     """
-  picture.xml()
 }
 
 fn mm(length: Tenths) -> Text { "{length / 10}.{length % 10}mm" }
