@@ -1,6 +1,6 @@
 // These tests run the real main on a simulated machine.
 import system { FakeDisk }
-import server/scenarios { CommandResult, read_file, run_command, write_file }
+import server/scenarios { CommandResult, check_concurrent, read_file, run_command, write_file }
 import ./helpers { between, gauge_of }
 
 // Each millimeter of depth is half a liter.
@@ -178,4 +178,11 @@ test "wherever the power fails, pictures of two tanks are never left together"
 
   Disk.restart(each(0..3))
   expect tanks_in("out").size <= 1
+}
+
+test "two runs at once in one folder leave the pictures of just one" with scenarios {
+  with_tank(box_tank.replace("400", "1900"), () => {
+    write_file("other", box_tank.replace("400", "1000").replace("Box", "Other"))
+    check_concurrent("tank out --step 100", "other out --step 100")
+  })
 }
