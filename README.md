@@ -89,8 +89,8 @@ that a tank is accepted, or that a run can't panic. The rest is only tested:
   its levels and the numbers on its stick. Its volumes are checked on tanks worked out by hand.
 - **Descriptions.** For every shape and field, the tests misspell each word and spoil each number.
 - **The table and the files.** That includes a power cut during a run, which may leave pictures
-  missing but never leaves those of two tanks together. Nothing guards against two runs at the same
-  time in one folder.
+  missing but never leaves those of two tanks together, and two runs at once in one folder, which
+  take turns.
 
 While it runs, the program doesn't check a gauge again. Checking the print with a ruler, and the rim
 arrow against the tank, is up to you.

@@ -53,6 +53,7 @@ fn is_sheet(name: Str) -> Bool {
 fn save_pictures(folder: Path, gauge: Gauge, paper: Paper) {
   drawn = sheets.draw(gauge, paper)
   io.make_folders(folder)
+  _lock = io.lock("{folder}/")  // Runs take turns, so that their pictures aren't mixed.
 
   // An earlier run's pictures go first. If one were left, it could be taken for one of the new
   // ones.
