@@ -310,17 +310,12 @@ test "every sheet gives the step, and says to hold the stick as it was gauged" {
   }
 }
 
-test "nothing is drawn where a printer can't reach, and no strip runs into another" (
-  height: Height,
-  paper: Paper,
-) {
+fn expect_room_for_all(height: Height, paper: Paper) {
   for sheet in draw(gauge_of(box_of_height(height)), paper) {
     picture = Picture.of(sheet)
     for shape in picture.shapes[1..] {  // The first is the paper itself.
-      // An end line stands out 1 mm past its strip, and that part isn't needed.
-      right = picture.size.x - if shape.get("class") == "joint" { 140.0 } else { 150.0 }
       for dot in shape.dots().filter(dot => not shape.is_clipped_at(dot)) {
-        expect 150.0 <= dot.x <= right and 150.0 <= dot.y <= picture.size.y - 150.0
+        expect 150.0 <= dot.x <= picture.size.x - 150.0 and 150.0 <= dot.y <= picture.size.y - 150.0
       }
     }
 
@@ -330,6 +325,15 @@ test "nothing is drawn where a printer can't reach, and no strip runs into anoth
     }
   }
 }
+
+test "nothing is drawn where a printer can't reach, and no strip runs into another" (
+  height: Height,
+  paper: Paper,
+) {
+  expect_room_for_all(height, paper)
+}
+
+test "so it is on a sheet that's full of strips" { expect_room_for_all(2000, each(Paper.all)) }
 
 test "a sheet is drawn at full size, and its strips are inside its margins" {
   (paper, count, size) = each(
