@@ -16,6 +16,7 @@ pub table Paper | width: Tenths | height: Tenths? {
 const strips_per_sheet = 4
 const strip_width: Tenths = 320
 const column_width: Tenths = 450
+const joint_overhang: Tenths = 10  // How far an end line goes past the right of its strip.
 const header: Tenths = 380
 const footer: Tenths = 290
 
@@ -61,7 +62,7 @@ pub fn draw(gauge: Gauge, paper: Paper) -> List<Text> {
     var parts = instructions(gauge, paper, "Sheet {sheet + 1} of {count}", all, height)
     first = sheet * strips_per_sheet
     for index in first..min(first + strips_per_sheet, all.size) {
-      left = margin + (index - first + 1) * column_width - strip_width
+      left = margin + (index - first + 1) * column_width - strip_width - joint_overhang
       parts.push(draw_strip(gauge, all, index, left, height - footer))
     }
 
@@ -146,7 +147,7 @@ fn draw_strip(gauge: Gauge, all: [Strip], index: Int, left: Tenths, bottom: Tent
 // A joint is dashed and blue, and stands out past the strip, so that it isn't taken for a mark.
 fn draw_joint(strip: Strip, height: Tenths) -> Html {
   """
-    <line class="joint" x1="-110" y1="{-height}" x2="{strip_width + 10}" y2="{-height}" stroke="#1769aa" stroke-width="1.5" stroke-dasharray="14 6"/>
+    <line class="joint" x1="-110" y1="{-height}" x2="{strip_width + joint_overhang}" y2="{-height}" stroke="#1769aa" stroke-width="1.5" stroke-dasharray="14 6"/>
     <text x="-8" y="{-height - 10}" font-size="21" text-anchor="end" fill="#1769aa">{(strip.from + height) / 10} mm</text>
     """
 }
