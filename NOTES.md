@@ -3,7 +3,14 @@
 ## Open questions about the spec
 - Is a tank that's exactly brim-full overflowing? We say no, so a round volume at the brim is marked.
 - Can air be trapped, or liquid held back behind an obstruction? We assume that the tank is vented
-  and that the liquid finds one level throughout.
+  and that the liquid finds one level throughout. So a tank with a solid wall across it is gauged
+  with no warning, though below the top of that wall the stick only sees its own side.
+- Where is a neck measured from, on a dome or a cone? We take the wall at the hole's center, as if
+  the hole weren't cut. For a 450 mm hatch in a roof that rises 2 in 5, that's 90 mm above the neck's
+  foot, so someone who measures from the foot gets a rim and an overflow that are 90 mm too high.
+  Measuring from the hole's edge would be easier, but would change what existing descriptions mean.
+- Should an obstruction that's wholly outside the tank be refused, as such an `extra` is? We accept
+  it, and it takes up no room, so a slip in its position gets no warning.
 - When a tank is tilted both ways, how is `to-right` measured? We take it as a roll about the tank's
   own length. A level laid across the tank reads a little less: 0.1% less if it slopes 3 degrees
   toward the drain, and about 14% less at 30.

@@ -43,8 +43,8 @@ inside the tank. A point is `along,across,up`, measured as if the tank stood lev
 | `body trough length= widths=0:400,300:900,1000:900` | Flat ends, and a width at each height. |
 | `body upright height= diameter=` | A round tank that stands on end. `height` leaves out the ends. |
 | `body barrel diameters=0:600,450:720,900:600` | The same, with a diameter at each height. |
-| `tilt toward-drain= to-right=` | Which way it slopes down, in degrees (`2`) or as fall over level distance (`35/1000`). Each is optional, may be negative, and is 45 degrees at most. |
-| `opening along= diameter= across= neck=` | A round hole in the top. `neck` is the height of its rim above the wall at its center. The last two are optional. |
+| `tilt toward-drain= to-right=` | Which way it slopes down, in degrees (`2`) or as fall over level distance (`35/1000`). Each is optional, may be negative, and is 45 degrees at most. With both, `to-right` is a roll about the tank's own length. |
+| `opening along= diameter= across= neck=` | A round hole in the top. `neck` is the height of its rim above the wall at its center, as if the hole weren't cut. The last two are optional. |
 | `stick plumb` or `stick square` | The stick hangs straight down (the default), or is square to the tank's floor. |
 | `obstruction SOLID` | Something that takes up room. Repeat it as you need. |
 | `extra SOLID` | More room, such as a sump. It has to touch or overlap the body, or another extra that does. |
@@ -56,7 +56,8 @@ of a sphere), `ellipsoid:300` or `cone:400`.
 
 A SOLID is `box from=POINT to=POINT`, `ball center=POINT diameter=`, or `pipe from=POINT to=POINT
 diameter=`, which tapers if you add `to-diameter=`. Solids may overlap each other and the walls.
-See examples/ for a hopper and a boat's tank.
+The liquid is taken to find one level throughout, so the marks can't be trusted below the top of an
+obstruction that dams it. See examples/ for a hopper and a boat's tank.
 
 ## What's proved, and what's tested
 
@@ -84,10 +85,12 @@ that a tank is accepted, or that a run can't panic. The rest is only tested:
   pipe, and tilts up to 45 degrees. The model also says which of them have to be refused.
 - **The strips as drawn.** The tests read the SVG files back, join the strips and measure what can be
   seen: each tick and its number, the rim arrow, the overflow shading, the 100 mm bar, and the
-  instructions. They assume Helvetica's size of digit. Nothing has been tried on a real printer.
+  instructions. They assume Helvetica's size of digit. Each file asks a browser for its own size of
+  page. That was tried by hand in Chromium, printing to PDF, but never on a real printer.
 - **The section.** Its colors are compared with the same model, point by point in both views, as are
   its levels and the numbers on its stick. Its volumes are checked on tanks worked out by hand.
 - **Descriptions.** For every shape and field, the tests misspell each word and spoil each number.
+  They put extras at the wall of each body and just beyond it, to see which are refused.
 - **The table and the files.** That includes a power cut during a run, which may leave pictures
   missing but never leaves those of two tanks together, and two runs at once in one folder, which
   take turns.
