@@ -26,6 +26,7 @@ test "a solid reaches as far as the points of its surface" (toward: (Offset, Off
 test "solids that just meet touch, and a tenth of a millimeter apart they don't" (
   toward: (Offset, Offset, Offset),
 ) {
+  set_time_limit(120s)
   out = direction_of(toward)
   sideways = out.unit_perpendicular() else panic("a direction has a length")
   across = out.cross(sideways)

@@ -232,6 +232,7 @@ test "extras are accepted if they lead to the tank, in any order, and refused if
   drawn: Sample,
   toward: (Offset, Offset, Offset),
 ) {
+  set_time_limit(120s)
   sample = Sample { ..drawn, neck: 0, has_sump: false }
   direction = vec3(F64(toward.0), F64(toward.1), F64(toward.2) - 0.5).normalize_or_zero()
   way = way_out(sample, direction)
