@@ -1,19 +1,12 @@
 # Notes
 
 ## Open questions about the spec
-- Is a tank that's exactly brim-full overflowing? We say no, so a round volume at the brim is marked.
-- Can air be trapped, or liquid held back behind an obstruction? We assume that the tank is vented
-  and that the liquid finds one level throughout. So a tank with a solid wall across it is gauged
-  with no warning, though below the top of that wall the stick only sees its own side.
 - Where is a neck measured from, on a dome or a cone? We take the wall at the hole's center, as if
   the hole weren't cut. For a 450 mm hatch in a roof that rises 2 in 5, that's 90 mm above the neck's
   foot, so someone who measures from the foot gets a rim and an overflow that are 90 mm too high.
   Measuring from the hole's edge would be easier, but would change what existing descriptions mean.
 - Should an obstruction that's wholly outside the tank be refused, as such an `extra` is? We accept
   it, and it takes up no room, so a slip in its position gets no warning.
-- When a tank is tilted both ways, how is `to-right` measured? We take it as a roll about the tank's
-  own length. A level laid across the tank reads a little less: 0.1% less if it slopes 3 degrees
-  toward the drain, and about 14% less at 30.
 
 ## Rules that must always hold
 1. When the wet line is at a mark, the tank holds what the mark says.
@@ -32,6 +25,9 @@
   rounded roof the ruler lies as high as it can, which on a cylinder is lengthwise.
 - A neck is square to the tank's floor, and the liquid in it counts.
 - A stick that's blocked, that hits the neck, or that would still be dry at overflow is refused.
+- A round volume exactly at the brim is marked.
+- The tank is vented, and its liquid finds one level. A wall across it isn't refused.
+- With both tilts, `to-right` is a roll about the tank's own length.
 - A volume that only just reaches the tip isn't marked, and so 0 never is.
 - A mark's distance is rounded up to a tenth of a millimeter.
 - A step is refused if it gives no marks, or puts two on one tenth of a millimeter. Marks under 1 mm

@@ -56,8 +56,9 @@ of a sphere), `ellipsoid:300` or `cone:400`.
 
 A SOLID is `box from=POINT to=POINT`, `ball center=POINT diameter=`, or `pipe from=POINT to=POINT
 diameter=`, which tapers if you add `to-diameter=`. Solids may overlap each other and the walls.
-The liquid is taken to find one level throughout, so the marks can't be trusted below the top of an
-obstruction that dams it. See examples/ for a hopper and a boat's tank.
+The tank is taken to be vented, and its liquid to find one level throughout. A wall across it isn't
+refused, but the marks can't be trusted below the top of that wall, where the stick only sees its own
+side. See examples/ for a hopper and a boat's tank.
 
 ## What's proved, and what's tested
 
