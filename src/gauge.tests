@@ -118,6 +118,12 @@ test "the liquid in a neck counts" {
   expect is_close(F64(gauge.capacity()), 200_000.0 + pi * 20.0 * 20.0 * 30.0)
 }
 
+const hopper: [u8] = embed "../examples/hopper.tank"
+
+test "the example hopper's neck is measured from the high side of its hole" {
+  expect gauge_of(hopper.utf8_lossy()).rim_at() == 20_322
+}
+
 test "the rim and the volumes are given to the nearest tenth" {
   for (height, rim) in [("400.04", 4000), ("400.06", 4001)] {
     tank = "body box length=100 width=100 height={height}\nopening along=50 diameter=20"

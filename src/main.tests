@@ -66,6 +66,68 @@ test "a sloping box has no marks where the stick is dry or the opening overflows
   })
 }
 
+// Expects a run that prints just this table, and no warning.
+fn expect_table(text: Str, step: Int, stdout: Str) {
+  with_tank(text, () => {
+    expect run_command("tank out --step {step}") == CommandResult { stdout }
+  })
+}
+
+const peaked_body = "body upright height=2000 diameter=2000 top=cone:400\n"
+
+// The roof is cut 2310 up, and its peak was at 2400.
+test "a collar on a peaked roof is measured from where the roof is cut" with scenarios {
+  tank = "{peaked_body}opening along=0 diameter=450 neck=75"
+  expect_table(tank, 1000, """
+    Tank
+    The stick is 2,385.0 mm from its tip to the rim of the opening.
+    It can't detect the lowest 0.0 L.
+    The opening overflows above 6,709.2 L, at 2,385.0 mm.
+
+        Liters  mm from tip
+         1,000        318.4
+         2,000        636.7
+         3,000        955.0
+         4,000      1,273.3
+         5,000      1,591.6
+         6,000      1,909.9
+
+    """)
+  expect gauge_of(tank, 5).marks.last()?.liters == 6705
+}
+
+// The hole's edge is highest 300 from the peak, at 2280.
+test "a neck on a slope is measured on its shortest side" with scenarios {
+  expect_table("{peaked_body}opening along=500 diameter=400 neck=160", 2000, """
+    Tank
+    The stick is 2,440.0 mm from its tip to the rim of the opening.
+    It can't detect the lowest 0.0 L.
+    The opening overflows above 6,732.7 L, at 2,440.0 mm.
+
+        Liters  mm from tip
+         2,000        636.7
+         4,000      1,273.3
+         6,000      1,909.9
+
+    """)
+}
+
+test "a neck on top of a cylinder is measured from its top line" with scenarios {
+  tank = "body cylinder length=2000 diameter=1000\nopening along=1500 diameter=200 neck=100"
+  expect_table(tank, 500, """
+    Tank
+    The stick is 1,100.0 mm from its tip to the rim of the opening.
+    It can't detect the lowest 0.0 L.
+    The opening overflows above 1,574.0 L, at 1,100.0 mm.
+
+        Liters  mm from tip
+           500        355.3
+         1,000        608.2
+         1,500        909.4
+
+    """)
+}
+
 test "the user is warned of a stick on an obstruction, and of crowded marks" with scenarios {
   wide = "body box length=2000 width=1000 height=50\nopening along=100 diameter=50\n"
   with_tank("{wide}obstruction box from=0,-50,0 to=200,50,10", () => {
