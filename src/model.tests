@@ -121,11 +121,16 @@ fn Sample.roof(self, x: F64, y: F64) -> Place {
   Place { x, y, z: z - 1e-5 }
 }
 
-// With no neck, this is the middle of a ruler that lies across the hole, as high as it can.
+// A neck's rim is its height above the highest point of the hole's edge. With no neck, this is the
+// middle of a ruler that lies across the hole, as high as it can.
 pub fn Sample.rim_center(self) -> Place {
   roof = @roof(F64(@middle() + @along), F64(@across))
-  if @neck > 0 { return Place { ..roof, z: roof.z + F64(@neck) } }
-  edge = @around_rim(roof)
+  edge = @around_hole(roof)
+  if @neck > 0 {
+    highest = edge.map(place => place.z).max() else panic("there's an edge")
+    return Place { ..roof, z: highest + F64(@neck) }
+  }
+
   half = edge.size / 2
   middles = List.filled_by(half, index => (edge[index].z + edge[index + half].z) / 2.0)
   Place { ..roof, z: middles.max() else panic("there are middles") }
@@ -147,9 +152,9 @@ pub fn Sample.holds_liquid_at(self, place: Place, rim: Place) -> Bool {
 pub fn Sample.is_inside(self, place: Place, rim: Place) -> Bool {
   Place { x, y, z } = place
   from_middle = x - F64(@middle())
-  in_neck = @neck > 0 and (x - rim.x).hypot(y - rim.y) <= 40.0 and 200.0 <= z <= rim.z
+  if @neck > 0 and (x - rim.x).hypot(y - rim.y) <= 40.0 and z >= 200.0 { return z <= rim.z }
   in_sump = @has_sump and -140.0 <= from_middle <= -70.0 and y.abs() <= 40.0 and -70.0 <= z <= 60.0
-  @body_has(place) or in_neck or in_sump
+  @body_has(place) or in_sump
 }
 
 pub fn Sample.is_obstructed(self, place: Place) -> Bool {
@@ -194,14 +199,16 @@ pub fn Sample.down_stick(self, rim: Place, distance: F64) -> Place {
   }
 }
 
-// The rim has corners where a short neck meets a sloping wall, so it takes many points to find the
-// lowest.
-pub fn Sample.around_rim(self, rim: Place) -> List<Place> {
+// The edge has corners where it crosses a seam, so it takes many points to find its extremes.
+fn Sample.around_hole(self, center: Place) -> List<Place> {
   List.filled_by(3600, index => {
     angle = (F64(index) / 10.0).to_radians()
-    edge = @roof(rim.x + 40.0 * angle.cos(), rim.y + 40.0 * angle.sin())
-    if @neck > 0 { Place { ..edge, z: max(edge.z, rim.z) } } else { edge }
+    @roof(center.x + 40.0 * angle.cos(), center.y + 40.0 * angle.sin())
   })
+}
+
+pub fn Sample.around_rim(self, rim: Place) -> List<Place> {
+  @around_hole(rim).map(edge => if @neck > 0 { Place { ..edge, z: rim.z } } else { edge })
 }
 
 pub fn Sample.spill_height(self, rim: Place) -> F64 {
@@ -218,11 +225,16 @@ pub fn Sample.stick_length(self, rim: Place) -> F64 {
   length
 }
 
+// A peak that stood above the hole's edge has been cut away, and its place is part of the neck.
+fn Sample.is_past_neck(self, place: Place, rim: Place) -> Bool {
+  @body_has(place) and place.z <= rim.z - F64(@neck)
+}
+
 // Whether the stick gets into the body, and far enough down to be wet before the opening overflows.
 pub fn Sample.can_be_gauged(self, rim: Place) -> Bool {
   length = @stick_length(rim)
   var entry = 0.02
-  while entry <= length and not @body_has(@down_stick(rim, entry)) { entry += 0.02 }
+  while entry <= length and not @is_past_neck(@down_stick(rim, entry), rim) { entry += 0.02 }
   entry <= length and @height_of(@down_stick(rim, length)) < @spill_height(rim)
 }
 

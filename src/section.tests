@@ -131,6 +131,15 @@ test "the drain end is at the left of one view, and the tank's right is at the r
   }
 }
 
+test "a collar is the top of the tank, though the peak that was cut away was higher" {
+  tank = "body upright height=2000 diameter=2000 top=cone:400\nopening along=0 diameter=450 neck=20"
+  for view in Picture.of(draw(gauge_of(tank))).groups() {
+    (walls, rim) = (view[0], stroked(view, overflow_color))
+    expect rim.top_left().y == rim.bottom_right().y == walls.top_left().y
+    expect (walls.bottom_right().y - rim.start().y - views_height).abs() < 0.2
+  }
+}
+
 // The baffle is under the stick, and is given as far wider than the tank, which cuts it off.
 test "an obstruction that sticks out of one view doesn't hide the liquid in the other" {
   baffle = "obstruction box from=780,-5000,0 to=820,5000,100"

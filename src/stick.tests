@@ -1,11 +1,18 @@
 import ./bodies { End, Station }
 import ./helpers { is_close }
+import ./model { Degrees }
 import ./tank { tilted }
 
 // It's 2000 long and 1000 in diameter.
 fn cylinder(tilt: F64 = 0.0, obstructions: List<Solid> = [], ends: End? = none) -> Tank {
   spaces = bodies.lying(2000.0, 1000.0, 1000.0, ends, ends)
   Tank { spaces, obstructions, attitude: tilted(tilt, 0.0) }
+}
+
+// It's 2000 in diameter, and its roof begins 2000 above the floor.
+fn silo(roof: End, tilt: F64 = 0.0, obstructions: List<Solid> = []) -> Tank {
+  walls = [Station { height: 0.0, width: 2000.0 }, Station { height: 2000.0, width: 2000.0 }]
+  Tank { spaces: bodies.upright(walls, none, roof), obstructions, attitude: tilted(tilt, 0.0) }
 }
 
 fn hole(along: F64 = 1500.0, across: F64 = 0.0, diameter: F64 = 100.0, neck: F64 = 0.0) -> Opening {
@@ -52,10 +59,8 @@ test "a hole with no neck overflows at its sides" {
 // The roof rises 400 in 1000, so a hole with a radius of 225 cuts off the top 90 of it. What's left
 // has a level rim, 2310 above the floor.
 test "a hole in the peak of a roof has its rim where the roof is cut, and not at the peak" {
-  walls = [Station { height: 0.0, width: 2000.0 }, Station { height: 2000.0, width: 2000.0 }]
-  spaces = bodies.upright(walls, none, End { shape: :cone, depth: 400.0 })
   tilt = each(0.0, 10.0)
-  tank = Tank { spaces, obstructions: [], attitude: tilted(tilt, 0.0) }
+  tank = silo(End { shape: :cone, depth: 400.0 }, tilt)
   dip = Dip.of(tank, hole(along: 0.0, diameter: 450.0), :plumb)
   expect is_close(dip.length, 2310.0 / tilt.to_radians().cos())
 }
@@ -65,17 +70,56 @@ test "a tilted neck overflows at the low side of its rim" {
   expect is_close(dip.wet_length(), 1100.0 - 200.0 * 10.0.to_radians().tan())
 }
 
-// The tank leans to its left, where the wall rises above the neck. So the rim is lowest at the
-// corner where the two meet.
-test "a short neck on a sloping wall overflows where it meets the wall" {
+// The hole's edge is highest 110 from the top line. The tank leans that way, where the neck is
+// shortest.
+test "a short neck on a sloping wall has a flat rim, and overflows at its low side" {
   neck = F64(each(1..=20))
   tank = Tank { ..cylinder(), attitude: tilted(0.0, -10.0) }
   dip = Dip.of(tank, hole(across: 300.0, diameter: 380.0, neck: neck), :square)
 
-  above_axis = 400.0 + neck
-  corner_across = (500.0 * 500.0 - above_axis * above_axis).sqrt()
-  wet = 800.0 + neck - (300.0 - corner_across) * 10.0.to_radians().tan()
+  above_axis = (500.0 * 500.0 - 110.0 * 110.0).sqrt() + neck
+  wet = 400.0 + above_axis - 190.0 * 10.0.to_radians().tan()
   expect (dip.wet_length() - wet).abs() < 1e-4
+}
+
+type Percent = Int where 1 <= it <= 100
+type Aside = Int where -350 <= it <= 350
+
+// A round roof is highest where it's nearest its axis, so the hole's edge has a formula.
+test "on any roof, a neck's rim is flat, is as high as a tape says, and is where it overflows" (
+  shape: bodies.EndShape,
+  rise: Percent,
+  width: Percent,
+  neck: Percent,
+  along: Aside,
+  across: Aside,
+  tilt: Degrees,
+) {
+  (depth, radius) = (10.0 * F64(rise), 5.0 * F64(width))
+  opening = hole(F64(along), F64(across), 2.0 * radius, F64(neck))
+  dip = Dip.of(silo(End { shape, depth }, F64(tilt)), opening, :square)
+
+  nearest = (opening.along.hypot(opening.across) - radius).abs()
+  sphere = (1e6 + depth * depth) / (2.0 * depth)
+  rim = 2000.0 + opening.neck + match shape {
+    :cone => depth * (1.0 - nearest / 1000.0)
+    :ellipsoid => depth * (1.0 - nearest * nearest / 1e6).sqrt()
+    :dome => depth - sphere + (sphere * sphere - nearest * nearest).sqrt()
+  }
+
+  expect (dip.length - rim).abs() < 1e-3 and dip.rim.all(point => (point.z - rim).abs() < 1e-3)
+  expect (dip.wet_length() - (rim - radius * F64(tilt).to_radians().tan().abs())).abs() < 1e-3
+}
+
+// The roof is cut 2800 up. Its peak was at 3000, and the neck's rim is at 2950.
+test "a stick that stops where the peak was hasn't got past the neck" {
+  roof = End { shape: :cone, depth: 1000.0 }
+  opening = hole(along: 0.0, diameter: 400.0, neck: 150.0)
+  strainer = solid.box(vec3(-200.0, -200.0, 2850.0), vec3(200.0, 200.0, 2860.0))
+  expect Dip.of(silo(roof, 0.0, [strainer]), opening, :plumb) fails :blocked
+
+  steep = Tank { ..silo(roof), attitude: tilted(45.0, 45.0) }
+  expect Dip.of(steep, opening, :plumb) fails :jammed_in_neck
 }
 
 // The hatch's box stands 50 above the wall, and its edge crosses the hole 30 from the center.
