@@ -1,10 +1,6 @@
 # Notes
 
 ## Open questions about the spec
-- Where is a neck measured from, on a dome or a cone? We take the wall at the hole's center, as if
-  the hole weren't cut. For a 450 mm hatch in a roof that rises 2 in 5, that's 90 mm above the neck's
-  foot, so someone who measures from the foot gets a rim and an overflow that are 90 mm too high.
-  Measuring from the hole's edge would be easier, but would change what existing descriptions mean.
 - Should an obstruction that's wholly outside the tank be refused, as such an `extra` is? We accept
   it, and it takes up no room, so a slip in its position gets no warning.
 
@@ -16,6 +12,7 @@
 4. Once the strips are joined, every mark is at its true distance from the tip, across every joint.
 5. The section shows the liquid that the stick can't detect, and says how much it is.
 6. A misspelled word or an impossible number is refused with the reason, and is never ignored.
+7. No mark is above the level where the real rim would overflow.
 
 ## Other rules
 - The stick is a line with no thickness. It goes through the center of the opening, and stays where
@@ -23,7 +20,8 @@
 - The opening overflows at the lowest point of its rim. With no neck, the rim follows the wall.
 - The rim's distance and its arrow are where a ruler laid across the hole meets the stick. On a
   rounded roof the ruler lies as high as it can, which on a cylinder is lengthwise.
-- A neck is square to the tank's floor, and the liquid in it counts.
+- A neck is square to the tank's floor, and the liquid in it counts. Its rim is flat, and `neck` above
+  the highest point of the hole's edge, even where that's lower than a peak that was cut away.
 - A stick that's blocked, that hits the neck, or that would still be dry at overflow is refused.
 - A round volume exactly at the brim is marked.
 - The tank is vented, and its liquid finds one level. A wall across it isn't refused.

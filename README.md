@@ -44,7 +44,7 @@ inside the tank. A point is `along,across,up`, measured as if the tank stood lev
 | `body upright height= diameter=` | A round tank that stands on end. `height` leaves out the ends. |
 | `body barrel diameters=0:600,450:720,900:600` | The same, with a diameter at each height. |
 | `tilt toward-drain= to-right=` | Which way it slopes down, in degrees (`2`) or as fall over level distance (`35/1000`). Each is optional, may be negative, and is 45 degrees at most. With both, `to-right` is a roll about the tank's own length. |
-| `opening along= diameter= across= neck=` | A round hole in the top. `neck` is the height of its rim above the wall at its center, as if the hole weren't cut. The last two are optional. |
+| `opening along= diameter= across= neck=` | A round hole in the top. `neck` is the height of its flat rim above the highest point of the hole's edge, so measure the neck's shortest side. The last two are optional. |
 | `stick plumb` or `stick square` | The stick hangs straight down (the default), or is square to the tank's floor. |
 | `obstruction SOLID` | Something that takes up room. Repeat it as you need. |
 | `extra SOLID` | More room, such as a sump. It has to touch or overlap the body, or another extra that does. |

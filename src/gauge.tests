@@ -67,12 +67,12 @@ test "so it does where the stick only grazes an obstruction" {
     width: 380,
     near_cap: :ellipsoid,
     far_cap: :cone,
-    depth: 56,
+    depth: 55,
     toward_drain: 13,
     to_right: 5,
     along: 1,
     across: 0,
-    neck: 1,
+    neck: 13,
     is_plumb: true,
     ball_at: 0,
     has_sump: false,

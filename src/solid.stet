@@ -163,6 +163,26 @@ pub fn ball(center: Point, diameter: F64) -> Solid {
   })
 }
 
+pub fn Turned.stands_on_end(self) -> Bool { @axis.x == 0.0 and @axis.y == 0.0 }
+
+// Returns the rings whose centers are no higher than this, if there are any.
+pub fn Turned.up_to(self, height: F64) -> Solid? {
+  kept = try Span { from: 0.0, to: 1.0 }.where_at_most(@base.z, @axis.z, height)
+  share = kept.length()
+  profile = Quadratic {
+    constant: @profile.at(kept.from),
+    linear: (@profile.linear + 2.0 * @profile.square * kept.from) * share,
+    square: @profile.square * share * share,
+  }
+
+  :turned(Turned {
+    ..self,
+    base: @base + @axis.scale(kept.from),
+    axis: @axis.scale(share),
+    profile,
+  })
+}
+
 // Returns a vector's parts as multiples of `first`, `second` and `axis`.
 fn Turned.local(self, vector: Point) -> Point {
   vec3(

@@ -58,3 +58,16 @@ test "a line from inside leaves at each point of the surface" {
     expect solid.span(line) is some(span) and (span.to - distance).abs() < 1e-6
   }
 }
+
+test "a cone that's cut off keeps its lower part, whichever end it was given from" {
+  (floor, tip) = (Point.zero(), vec3(0.0, 0.0, 100.0))
+  :turned(cone) =
+    each(pipe(floor, tip, 100.0, 0.0), pipe(tip, floor, 0.0, 100.0)) else panic("a pipe is turned")
+  stump = cone.up_to(60.0) else panic("it begins below that")
+  expect is_span(stump.span(Line { origin: floor, direction: vec3(0.0, 0.0, 1.0) }), 0.0, 60.0)
+  for z in [10.0, 30.0, 50.0] {
+    expect is_span(stump.span(lengthwise(0.0, z)), z / 2.0 - 50.0, 50.0 - z / 2.0)
+  }
+
+  expect cone.up_to(0.0) is none
+}

@@ -4,7 +4,8 @@ import vectors { vec3 }
 import ./solid { Line, Point, Solid }
 import ./tank { Tank, spans_inside, tolerance }
 
-// A round hole in the top of the tank. Its rim is `neck` above the wall at the hole's center.
+// A round hole in the top of the tank. If `neck` isn't 0, the rim is flat, and is that far above
+// the highest point of the hole's edge.
 pub data Opening { along: F64, across: F64, diameter: F64, neck: F64 }
 
 // A plumb stick hangs straight down. A square one is held at right angles to the tank's floor.
@@ -38,7 +39,8 @@ pub fn Dip.wet_length(self) -> F64 {
 // Lowers the stick through the center of the opening, until its tip touches something.
 pub fn Dip.of(body: Tank, opening: Opening, aim: Aim) -> Dip {
   mouth = Mouth(body, opening)
-  var tank = copy body
+  walls = if opening.neck > 0.0 { without_peak(body, opening) } else { body.spaces }
+  var tank = Tank { ..body, spaces: walls }
   if mouth.neck is some(neck) { tank.spaces.push(neck) }
 
   upward = match aim {
@@ -53,11 +55,14 @@ pub fn Dip.of(body: Tank, opening: Opening, aim: Aim) -> Dip {
   rests_on_obstruction =
     spans_inside(tank.obstructions, descent).any(span => { span.has(length + tolerance) })
 
-  if not spans_inside(body.spaces, descent).any(span => span.from < length and span.to > 0.0) {
+  if not spans_inside(walls, descent).any(span => span.from < length and span.to > 0.0) {
     fail if rests_on_obstruction { Problem.blocked } else { Problem.jammed_in_neck }
   }
 
-  spill_level = lowest_around(angle => tank.attitude.level(rim_point(body, opening, angle)))
+  spill_level = lowest_around(angle => {
+    tank.attitude.level(rim_point(body, opening, mouth.center.z, angle))
+  })
+
   stick = Line { origin: descent.at(length), direction: upward }
   dip = Dip { tank, stick, length, rim: mouth.rim, spill_level, rests_on_obstruction }
   if dip.wet_length() <= tolerance { fail Problem.always_dry }
@@ -73,14 +78,37 @@ type Mouth { center: Point, rim: List<Point>, neck: Solid? }
 
 fn Mouth.new(body: Tank, opening: Opening) -> Mouth {
   wall = top_of(body, opening.along, opening.across)
-  rim = rim_angles().map(angle => rim_point(body, opening, angle))
-  center = vec3(wall.x, wall.y, level_with_rim(rim, wall.z + opening.neck))
-  if center.z <= wall.z + tolerance { return Mouth { center, rim, neck: none } }
-
   hole = rim_angles().map(angle => hole_point(body, opening, angle))
+  height = if opening.neck > 0.0 {
+    highest_edge(body, opening) + opening.neck
+  } else {
+    level_with_rim(hole, wall.z)
+  }
+
+  center = vec3(wall.x, wall.y, height)
+  rim = rim_angles().map(angle => rim_point(body, opening, height, angle))
+  if opening.neck == 0.0 and height <= wall.z + tolerance {
+    return Mouth { center, rim, neck: none }
+  }
+
   foot = hole.map(point => point.z).min() else panic("a hole has points")
   base = vec3(center.x, center.y, min(foot, wall.z))
   Mouth { center, rim, neck: solid.pipe(base, center, opening.diameter, opening.diameter) }
+}
+
+fn highest_edge(body: Tank, opening: Opening) -> F64 {
+  -lowest_around(angle => -hole_point(body, opening, angle).z)
+}
+
+// Returns the tank's spaces, less any round peak that stood in the hole, above all of its edge.
+fn without_peak(body: Tank, opening: Opening) -> List<Solid> {
+  edge = highest_edge(body, opening)
+  body.spaces.filter_map(space => {
+    :turned(turned) = space else return space
+    off_center = (turned.base.x - opening.along).hypot(turned.base.y - opening.across)
+    is_peak = turned.stands_on_end() and off_center < opening.diameter / 2.0
+    if is_peak { turned.up_to(edge) } else { space }
+  })
 }
 
 fn rim_angles() -> List<F64> {
@@ -103,16 +131,15 @@ fn hole_point(body: Tank, opening: Opening, angle: F64) -> Point {
   top_of(body, opening.along + radius * angle.cos(), opening.across + radius * angle.sin())
 }
 
-// With no neck, the rim follows the wall, and so it dips at the sides of a round tank.
-fn rim_point(body: Tank, opening: Opening, angle: F64) -> Point {
+// A neck's rim is all at `height`. With no neck, the rim follows the wall, and so it dips at the
+// sides of a round tank.
+fn rim_point(body: Tank, opening: Opening, height: F64, angle: F64) -> Point {
   point = hole_point(body, opening, angle)
-  if opening.neck == 0.0 { return point }
-  neck_top = top_of(body, opening.along, opening.across).z + opening.neck
-  vec3(point.x, point.y, max(point.z, neck_top))
+  if opening.neck > 0.0 { vec3(point.x, point.y, height) } else { point }
 }
 
-// Returns the lowest level of a rim. That may be at a corner between two of its points, as where a
-// short neck meets a sloping wall, so this looks closer wherever the points turn upward.
+// Returns the lowest level around a hole. That may be between two of its points, as where the hole
+// crosses a step, so this looks closer wherever the points turn upward.
 fn lowest_around<E>(level_at: fn(F64) -> F64 fails E) -> F64 {
   angles = rim_angles()
   levels = angles.map(angle => level_at(angle))
