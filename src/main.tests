@@ -165,6 +165,49 @@ test "a mistake in the description is refused" with scenarios {
   with_tank(text, () => { expect run_command("tank out") == refusal(message) })
 }
 
+const drum_tank = "body cylinder length=2400 diameter=1200\nopening along=1900 diameter=400\n"
+const cube_tank = "body box length=1000 width=1000 height=1000\nopening along=800 diameter=100\n"
+
+// One is past the far end, one is against the underside of the floor, and one is beside the curve.
+test "an obstruction outside the tank is refused, and the folder is left alone" with scenarios {
+  ball = "obstruction ball center=200,0,500 diameter=100\n"
+  (text, line) = each(
+    ("{drum_tank}obstruction box from=3500,-120,0 to=7000,120,320", 3),
+    ("{cube_tank}{ball}obstruction box from=100,-100,-300 to=400,100,0", 4),
+    ("{drum_tank}obstruction ball center=1000,550,50 diameter=100", 3),
+  )
+
+  with_tank(text, () => {
+    write_file("out/section.svg", "old")
+    expect run_command("tank out --step 100")
+      == refusal("line {line}: this obstruction doesn't reach into the tank")
+    expect read_file("out/section.svg") == "old" and read_file("out/strips-1.svg") is none
+  })
+}
+
+test "an obstruction may be in an extra or a neck that's described after it" with scenarios {
+  tank = """
+    body box length=1000 width=1000 height=1000
+    obstruction box from=150,-50,-150 to=250,50,-50
+    obstruction box from=650,-50,1050 to=750,50,1150
+    extra box from=100,-100,-200 to=300,100,0
+    opening along=600 diameter=400 neck=200
+    """
+  expect_table(tank, 250, """
+    Tank
+    The stick is 1,200.0 mm from its tip to the rim of the opening.
+    It can't detect the lowest 7.0 L.
+    The opening overflows above 1,031.1 L, at 1,200.0 mm.
+
+        Liters  mm from tip
+           250        243.0
+           500        493.0
+           750        743.0
+         1,000        993.0
+
+    """)
+}
+
 test "a wrong command line or a missing file exits with 2" with scenarios {
   with_tank(box_tank, () => {
     expect run_command("x out")
