@@ -233,7 +233,7 @@ test "extras are accepted if they lead to the tank, in any order, and refused if
   toward: (Offset, Offset, Offset),
 ) {
   set_time_limit(120s)
-  sample = Sample { ..drawn, neck: 0, has_sump: false }
+  sample = Sample { ..drawn.with_pipe_inside(), neck: 0, has_sump: false }
   direction = vec3(F64(toward.0), F64(toward.1), F64(toward.2) - 0.5).normalize_or_zero()
   way = way_out(sample, direction)
   for gap in [0.0, 15.0] {
@@ -254,4 +254,83 @@ test "extras are accepted if they lead to the tank, in any order, and refused if
         }
     }
   }
+}
+
+fn stray_obstruction(line: Int) -> Text {
+  "line {line}: this obstruction doesn't reach into the tank"
+}
+
+// The balls are 2 in diameter, so one whose center is in the tank reaches in by 1 or more. One
+// that's outside, but within 3 of the tank, isn't judged.
+test "an obstruction is accepted just where the model has a body, a sump or a neck" (
+  drawn: Sample,
+  toward: (Offset, Offset, Offset),
+) {
+  set_time_limit(120s)
+  sample = Sample { ..drawn.with_pipe_inside(), neck: max(drawn.neck, 1) }
+  rim = sample.rim_center()
+  offset = vec3(F64(toward.0), F64(toward.1), F64(toward.2) - 0.5)
+  way = way_out(sample, offset.normalize_or_zero())
+  by_rim = vec3(rim.x, rim.y, rim.z) + offset
+  by_sump = vec3(rim.x - F64(sample.along) - 105.0, 0.0, -35.0) + offset
+  steps = [-3.0, 0.0, 3.0]
+  for center in [way.at(0.0), way.at(8.0), by_rim, by_sump] {
+    Point { x, y, z } = center
+    found = mistake("obstruction ball center={point_text(center)} diameter=2\n{sample.text()}")
+    is_near = steps.any(dx => steps.any(dy => steps.any(dz => {
+      sample.is_inside(Place { x: x + dx, y: y + dy, z: z + dz }, rim)
+    })))
+
+    if sample.is_inside(Place { x, y, z }, rim) { expect found == "accepted" }
+    if not is_near { expect found == stray_obstruction(1) }
+  }
+}
+
+test "an obstruction that touches a wall from outside is refused, and 1 mm in it's accepted" {
+  drum = """
+    body cylinder length=2000 diameter=1000 far-end=cone:300
+    extra box from=100,-100,-200 to=300,100,100
+    opening along=1500 diameter=200 neck=100
+    """
+  silo = "body upright height=2000 diameter=2000 top=cone:400\nopening along=0 diameter=450"
+  depth = each(0, 1)
+  (tank, solid) = each(
+    (drum, "box from=-100,-50,400 to={depth},50,600"),             // The flat end
+    (drum, "box from=2400,-50,400 to={2300 - depth},50,600"),      // The cone's tip
+    (drum, "ball center=1000,330,60 diameter={100 + 2 * depth}"),  // The curve
+    (drum, "pipe from=900,-900,1050 to=900,900,1050 diameter={100 + 2 * depth}"),
+    (drum, "pipe from=200,0,-500 to=200,0,{depth - 200} diameter=90 to-diameter=0"),  // The sump
+    (drum, "box from=1400,200,1020 to=1600,{100 - depth},1080"),  // The neck's side
+    (drum, "box from=1300,-200,1200 to=1700,200,{1100 - depth}"),  // A lid
+    ("{silo} neck=75", "box from=-300,-300,2500 to=300,300,{2385 - depth}"),  // Where the peak was
+    (silo, "box from=-300,-300,2500 to=300,300,{2310 - depth}"),
+  )
+
+  expect mistake("obstruction {solid}\n{tank}")
+    == if depth == 0 { stray_obstruction(1) } else { "accepted" }
+}
+
+test "an obstruction may be tiny, hold the tank, be inside another or be above the overflow" {
+  expect mistake("""
+    body box length=1000 width=1000 height=1000
+    tilt toward-drain=20
+    opening along=100 diameter=100
+    obstruction box from=400,-100,0 to=600,100,200
+    obstruction ball center=500,0,100 diameter=0.1
+    obstruction ball center=900,0,950 diameter=50
+    obstruction ball center=500,0,500 diameter=5000
+    """)
+    == "accepted"
+}
+
+test "the first stray obstruction is named, though it overlaps one that reaches in" {
+  expect mistake("""
+    body box length=1000 width=1000 height=1000
+    obstruction box from=100,-100,-300 to=400,100,50
+
+    obstruction ball center=200,0,-200 diameter=50
+    opening along=800 diameter=100
+    obstruction ball center=5000,0,0 diameter=50
+    """)
+    == stray_obstruction(4)
 }

@@ -30,9 +30,9 @@ fn expect_true_gauge(sample: Sample) {
   }
 }
 
-test "each mark holds its volume, between the tip and the overflow" (sample: Sample) {
+test "each mark holds its volume, between the tip and the overflow" (drawn: Sample) {
   set_time_limit(120s)
-  expect_true_gauge(sample)
+  expect_true_gauge(drawn.with_pipe_inside())
 }
 
 test "so it does in each body at the steepest tilt, unless the stick jams in the neck" {
@@ -86,7 +86,7 @@ test "with no neck, a ruler laid across the hole can meet the stick at the rim's
   drawn: Sample,
 ) {
   set_time_limit(120s)
-  sample = Sample { ..drawn, neck: 0 }
+  sample = Sample { ..drawn.with_pipe_inside(), neck: 0 }
   rim = sample.rim_center()
   if not sample.can_be_gauged(rim) { return }
   gauge = gauge_of(sample.text(), 1)

@@ -145,6 +145,27 @@ fn Pipe.has(self, place: Place) -> Bool {
   0.0 < share < 1.0 and off_axis < 35.0 + share * F64(@taper) / 2.0
 }
 
+// Whether the body holds any of some points that are well inside the pipe.
+fn Sample.pipe_reaches_in(self) -> Bool {
+  any percent in 1..=95 {
+    share = F64(percent) / 100.0
+    spread = 0.6 * (35.0 + share * F64(@pipe.taper) / 2.0)
+    x = F64(@middle() - 110) + share * F64(@pipe.along)
+    y = share * F64(800 - @pipe.shortfall) - 400.0
+    z = 120.0 + share * F64(@pipe.up)
+    [-spread, 0.0, spread].any(dx => {
+      [-spread, 0.0, spread].any(dz => @body_has(Place { x: x + dx, y, z: z + dz }))
+    })
+  }
+}
+
+// A short pipe can miss a small tank, and is then refused. This lengthens it until it reaches in.
+pub fn Sample.with_pipe_inside(self) -> Sample {
+  var sample = self
+  while not sample.pipe_reaches_in() { sample.pipe.shortfall -= 1 }
+  sample
+}
+
 pub fn Sample.holds_liquid_at(self, place: Place, rim: Place) -> Bool {
   @is_inside(place, rim) and not @is_obstructed(place)
 }

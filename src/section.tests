@@ -245,8 +245,9 @@ fn expect_true_numbers(view: [Shape], sight: Sight, sample: Sample, rim: Place, 
   }
 }
 
-test "each view colors the model's liquid, and has the stick's numbers in place" (sample: Sample) {
+test "each view colors the model's liquid, and has the stick's numbers in place" (drawn: Sample) {
   set_time_limit(120s)
+  sample = drawn.with_pipe_inside()
   rim = sample.rim_center()
   if not sample.can_be_gauged(rim) { return }
   gauge = gauge_of(sample.text(), 1)
