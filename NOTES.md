@@ -1,8 +1,7 @@
 # Notes
 
 ## Open questions about the spec
-- Should an obstruction that's wholly outside the tank be refused, as such an `extra` is? We accept
-  it, and it takes up no room, so a slip in its position gets no warning.
+None.
 
 ## Rules that must always hold
 1. When the wet line is at a mark, the tank holds what the mark says.
@@ -13,6 +12,7 @@
 5. The section shows the liquid that the stick can't detect, and says how much it is.
 6. A misspelled word or an impossible number is refused with the reason, and is never ignored.
 7. No mark is above the level where the real rim would overflow.
+8. Every obstruction that I describe is in the tank, or I'm told which one isn't.
 
 ## Other rules
 - The stick is a line with no thickness. It goes through the center of the opening, and stays where
@@ -32,5 +32,10 @@
   apart get a warning. Where marks are under 5 mm apart, all are drawn but only the roundest numbered.
 - A tank's strips are all the same whole number of centimeters, and go at least 15 mm past the rim.
 - An `extra` that meets the tank at even one point is counted. One that only meets the neck is refused.
+- An obstruction has to reach into the body, an extra or the neck, or the first that doesn't is
+  refused, with its line. Touching a wall from outside isn't enough, and 1 mm always is, even inside
+  another obstruction or above the overflow.
+- Where a hole takes the peak off a cone or a dome, what stood above the hole's edge isn't part of the
+  body. An obstruction there is refused, unless it reaches into the neck.
 - An oval's dome is spherical as seen from the side, and stretched to the tank's width.
 - `#` begins a comment, except in a name.

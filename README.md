@@ -46,7 +46,7 @@ inside the tank. A point is `along,across,up`, measured as if the tank stood lev
 | `tilt toward-drain= to-right=` | Which way it slopes down, in degrees (`2`) or as fall over level distance (`35/1000`). Each is optional, may be negative, and is 45 degrees at most. With both, `to-right` is a roll about the tank's own length. |
 | `opening along= diameter= across= neck=` | A round hole in the top. `neck` is the height of its flat rim above the highest point of the hole's edge, so measure the neck's shortest side. The last two are optional. |
 | `stick plumb` or `stick square` | The stick hangs straight down (the default), or is square to the tank's floor. |
-| `obstruction SOLID` | Something that takes up room. Repeat it as you need. |
+| `obstruction SOLID` | Something that takes up room. It has to reach into the body, an extra or the neck, and 1 mm is enough. Repeat it as you need. |
 | `extra SOLID` | More room, such as a sump. It has to touch or overlap the body, or another extra that does. |
 | `name TEXT` | A title for the pictures. |
 
@@ -91,7 +91,8 @@ that a tank is accepted, or that a run can't panic. The rest is only tested:
 - **The section.** Its colors are compared with the same model, point by point in both views, as are
   its levels and the numbers on its stick. Its volumes are checked on tanks worked out by hand.
 - **Descriptions.** For every shape and field, the tests misspell each word and spoil each number.
-  They put extras at the wall of each body and just beyond it, to see which are refused.
+  They put extras and obstructions at the wall of each body and just beyond it, to see which are
+  refused, and obstructions in and around a sump and a neck.
 - **The table and the files.** That includes a power cut during a run, which may leave pictures
   missing but never leaves those of two tanks together, and two runs at once in one folder, which
   take turns.

@@ -1,6 +1,6 @@
-// Finds whether two solids touch. They're convex, so they do unless a plane fits between them.
+// Finds whether two solids touch or overlap. They're convex, so they do unless a plane parts them.
 import vectors { vec3 }
-import ./solid { Point, Solid }
+import ./solid { Line, Point, Solid }
 
 // In millimeters. It's well under the smallest size that a description can give.
 const least_gap = 0.01
@@ -9,15 +9,26 @@ const least_gap = 0.01
 const search_rounds = 50
 
 // Whether the solids overlap, or meet at even one point.
-pub fn touches(first: Solid, second: Solid) -> Bool {
+pub fn touches(first: Solid, second: Solid) -> Bool { is_gap_under(first, second, least_gap) }
+
+// Whether a solid reaches into any of the others, and doesn't just meet them.
+pub fn reaches_into(solid: Solid, others: [Solid]) -> Bool {
+  // Its middle is usually inside one, which saves a search.
+  line = Line { origin: solid.middle(), direction: vec3(0.0, 0.0, 1.0) }
+  others.any(other => other.span(line) is some(span) and span.has(0.0))
+    or others.any(other => is_gap_under(solid, other, -least_gap))
+}
+
+// Solids that overlap have a negative gap in every direction.
+fn is_gap_under(first: Solid, second: Solid, limit: F64) -> Bool {
   // Every direction points at a face of the cube around the origin. Most pairs are told apart by
   // the middle of a face, which saves searching it.
   faces = [vec3(1.0, 0.0, 0.0), vec3(0.0, 1.0, 0.0), vec3(0.0, 0.0, 1.0)].flat_map(axis => {
     [axis, -axis]
   })
 
-  faces.all(face => gap(first, second, face) < least_gap)
-    and faces.all(face => widest_gap(first, second, face) < least_gap)
+  faces.all(face => gap(first, second, face) < limit)
+    and faces.all(face => widest_gap(first, second, face) < limit)
 }
 
 // Returns how far `second` begins beyond the end of `first`, times the direction's length.

@@ -23,7 +23,7 @@ test "a solid reaches as far as the points of its surface" (toward: (Offset, Off
   }
 }
 
-test "solids that just meet touch, and a tenth of a millimeter apart they don't" (
+test "solids that just meet touch, and a tenth of a millimeter parts or overlaps them" (
   toward: (Offset, Offset, Offset),
 ) {
   set_time_limit(120s)
@@ -31,7 +31,7 @@ test "solids that just meet touch, and a tenth of a millimeter apart they don't"
   sideways = out.unit_perpendicular() else panic("a direction has a length")
   across = out.cross(sideways)
   for size in [1.0, 700.0, 50_000.0] {
-    for gap in [0.0, 0.1] {
+    for gap in [-0.1, 0.0, 0.1] {
       // The first of each of these ends at the origin, and the second begins `gap` beyond it.
       near = out.scale(gap)
       (behind, beyond) = (out.scale(-size / 2.0), near + out.scale(size / 2.0))
@@ -47,7 +47,10 @@ test "solids that just meet touch, and a tenth of a millimeter apart they don't"
         pipe(beyond - across.scale(size), beyond + across.scale(size), size, size),
       ]
 
-      for index, first in firsts { expect touches(first, seconds[index]) == (gap == 0.0) }
+      for index, first in firsts {
+        if gap >= 0.0 { expect touches(first, seconds[index]) == (gap == 0.0) }
+        if gap <= 0.0 { expect reaches_into(seconds[index], [first]) == (gap < 0.0) }
+      }
     }
   }
 }

@@ -32,7 +32,12 @@ pub fn parse(text: Str) -> Description {
   }
 
   spaces = draft.body + draft.extras.map(extra => extra.solid)
-  tank = Tank { spaces, obstructions: draft.obstructions, attitude: draft.attitude }
+  obstructions = draft.obstructions.map(obstruction => obstruction.solid)
+  tank = Tank { spaces, obstructions, attitude: draft.attitude }
+  if first_outside(tank, opening, draft.obstructions) is some(line_number) {
+    fail mistake_on(line_number, "this obstruction doesn't reach into the tank")
+  }
+
   Description { name: draft.name, tank, opening, aim: draft.aim }
 }
 
@@ -40,13 +45,14 @@ fn mistake_on(line_number: Int, message: Str) -> Mistake {
   Mistake { message: "line {line_number}: {message}" }
 }
 
-type Extra { solid: Solid, line_number: Int }
+// An extra or an obstruction, and the line that it's on.
+type Listed { solid: Solid, line_number: Int }
 
 // Returns the line of the first extra that isn't joined to the body, directly or through others.
-fn first_stray(body: [Solid], extras: [Extra]) -> Int? {
+fn first_stray(body: [Solid], extras: [Listed]) -> Int? {
   var to_follow = copy body, strays = copy extras
   while to_follow.pop() is some(joined) {
-    var still_apart = List<Extra>()
+    var still_apart = List<Listed>()
     for extra in strays {
       if contact.touches(joined, extra.solid) {
         to_follow.push(extra.solid)
@@ -61,13 +67,20 @@ fn first_stray(body: [Solid], extras: [Extra]) -> Int? {
   strays.first()?.line_number
 }
 
+// Returns the line of the first obstruction that doesn't reach into the body, an extra or the neck.
+fn first_outside(tank: Tank, opening: Opening, obstructions: [Listed]) -> Int? {
+  if obstructions.is_empty() { return none }
+  room = stick.room_in(tank, opening) catch problem { fail Mistake { message: problem.message } }
+  obstructions.first_where(listed => not contact.reaches_into(listed.solid, room))?.line_number
+}
+
 // What the lines so far have said.
 type Draft {
   seen: List<Keyword> = [],
   name: Text = "Tank",
   body: List<Solid> = [],
-  extras: List<Extra> = [],
-  obstructions: List<Solid> = [],
+  extras: List<Listed> = [],
+  obstructions: List<Listed> = [],
   attitude: Attitude = tilted(0.0, 0.0),
   opening: Opening? = none,
   aim: Aim = :plumb,
@@ -90,8 +103,8 @@ fn Draft.add(edit self, line: Str, line_number: Int) {
   match keyword {
     :name => @name = parse_name(line)
     :body => @body = parse_body(rest)
-    :extra => @extras.push(Extra { solid: parse_solid(rest), line_number })
-    :obstruction => @obstructions.push(parse_solid(rest))
+    :extra => @extras.push(Listed { solid: parse_solid(rest), line_number })
+    :obstruction => @obstructions.push(Listed { solid: parse_solid(rest), line_number })
     :tilt => @attitude = parse_tilt(rest)
     :opening => @opening = parse_opening(rest)
     :stick => @aim = parse_aim(rest)

@@ -111,7 +111,7 @@ const every_line: List<Text> = [
 
 // Returns a whole description that begins with the line, which is a change to `original`.
 fn completed(line: Str, original: Str) -> Text {
-  others = ["body box length=9 width=9 height=9\n", opening_line]
+  others = ["body upright height=9 diameter=90\n", opening_line]
   "{line}\n{others.filter(other => other.cut(' ').0 != original.cut(' ').0).join("")}"
 }
 

@@ -71,6 +71,14 @@ pub fn Solid.reach(self, direction: Point) -> F64 {
   }
 }
 
+// Returns a point that's well inside the solid.
+pub fn Solid.middle(self) -> Point {
+  match self {
+    :block(block) => vec3(block.along.middle(), block.center_across, block.up.middle())
+    :turned(turned) => turned.base + turned.axis.scale(0.5)
+  }
+}
+
 // A box whose two long sides may lean, as a trough's do.
 pub data Block { along: Span, up: Span, center_across: F64, bottom_width: F64, top_width: F64 }
 

@@ -69,6 +69,13 @@ pub fn Dip.of(body: Tank, opening: Opening, aim: Aim) -> Dip {
   dip
 }
 
+// Returns the solids that make up the inside of a tank, once its opening is cut and has its neck.
+pub fn room_in(body: Tank, opening: Opening) -> List<Solid> {
+  var room = without_peak(body, opening)
+  if Mouth(body, opening).neck is some(neck) { room.push(neck) }
+  room
+}
+
 const vertical: Point = vec3(0.0, 0.0, 1.0)
 const points_per_rim = 720
 const angle_tolerance = 1e-10  // In radians. On the widest rim, that's less than `tolerance`.
