@@ -14,6 +14,7 @@ fn expect_true_gauge(sample: Sample) {
   gauge = gauge_of(sample.text(), 1)
   length = sample.stick_length(rim)
   expect (F64(gauge.rim_at()) / 10.0 - length).abs() < 0.1
+  expect gauge.dip.rests_on_obstruction == sample.rests_on_obstruction(rim)
 
   heights = sample.heights_inside(rim)
   readings = [

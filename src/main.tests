@@ -140,6 +140,24 @@ test "the user is warned of a stick on an obstruction, and of crowded marks" wit
   })
 }
 
+test "a pump that's beside the stick gets no warning, even in the section" with scenarios {
+  tank = "{cube_tank}obstruction box from=100,-100,0 to=400,100,300"
+  expect_table(tank, 200, """
+    Tank
+    The stick is 1,000.0 mm from its tip to the rim of the opening.
+    It can't detect the lowest 0.0 L.
+    The opening overflows above 982.0 L, at 1,000.0 mm.
+
+        Liters  mm from tip
+           200        212.8
+           400        418.0
+           600        618.0
+           800        818.0
+
+    """)
+  expect not section.draw(gauge_of(tank, 200)).contains("rests on an obstruction")
+}
+
 test "the step that the warning suggests gets no warning" with scenarios {
   with_tank("body box length=2000 width=1000 height=50\nopening along=100 diameter=50", () => {
     result = run_command("tank out --step 2")

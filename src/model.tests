@@ -246,6 +246,11 @@ pub fn Sample.stick_length(self, rim: Place) -> F64 {
   length
 }
 
+// Whether what stops the stick is an obstruction, where the tank itself would have let it go on.
+pub fn Sample.rests_on_obstruction(self, rim: Place) -> Bool {
+  @is_inside(@down_stick(rim, @stick_length(rim) + 0.001), rim)
+}
+
 // A peak that stood above the hole's edge has been cut away, and its place is part of the neck.
 fn Sample.is_past_neck(self, place: Place, rim: Place) -> Bool {
   @body_has(place) and place.z <= rim.z - F64(@neck)
