@@ -136,6 +136,15 @@ test "the stick rests on an obstruction that's in its way" {
   expect is_close(dip.length, 750.0) and dip.rests_on_obstruction
 }
 
+// The plate reaches into a sump, and so it's allowed. Under the stick it's outside the tank.
+test "the stick rests on an obstruction only if that's in the tank, and not just under its floor" {
+  (along, top, rests) = each((1500.0, 0.0, false), (1500.0, 1.0, true), (200.0, 0.0, true))
+  plate = solid.box(vec3(0.0, -50.0, -20.0), vec3(1800.0, 50.0, top))
+  var tank = cylinder(0.0, [plate])
+  tank.spaces.push(solid.box(vec3(100.0, -100.0, -200.0), vec3(300.0, 100.0, 100.0)))
+  expect Dip.of(tank, hole(along: along), :plumb).rests_on_obstruction == rests
+}
+
 test "a stick that can't measure anything is refused" {
   expect Dip.of(cylinder(), hole(along: 2500.0), :plumb) fails :opening_off_tank
   expect Dip.of(cylinder(), hole(across: 480.0), :plumb) fails :opening_off_tank
