@@ -16,7 +16,8 @@ None.
 
 ## Other rules
 - The stick is a line with no thickness. It goes through the center of the opening, and stays where
-  it first touches a wall or an obstruction, without sliding. Resting on an obstruction gets a warning.
+  it first touches a wall or an obstruction, without sliding. It's said to rest on an obstruction,
+  in a warning and in the section, only when it does, and not when one is under the floor or beside it.
 - The opening overflows at the lowest point of its rim. With no neck, the rim follows the wall.
 - The rim's distance and its arrow are where a ruler laid across the hole meets the stick. On a
   rounded roof the ruler lies as high as it can, which on a cylinder is lengthwise.

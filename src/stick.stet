@@ -52,8 +52,10 @@ pub fn Dip.of(body: Tank, opening: Opening, aim: Aim) -> Dip {
   open = tank.open_spans(descent)
   way_in = open.first_where(span => span.from <= tolerance < span.to) else fail Problem.blocked
   length = way_in.to
+
+  // If the tank goes on below the tip, then it wasn't a wall that stopped the stick.
   rests_on_obstruction =
-    spans_inside(tank.obstructions, descent).any(span => { span.has(length + tolerance) })
+    spans_inside(tank.spaces, descent).any(span => span.has(length + tolerance))
 
   if not spans_inside(walls, descent).any(span => span.from < length and span.to > 0.0) {
     fail if rests_on_obstruction { Problem.blocked } else { Problem.jammed_in_neck }
