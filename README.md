@@ -83,7 +83,9 @@ that a tank is accepted, or that a run can't panic. The rest is only tested:
 - **The volumes, the tip, the rim and the overflow.** Volumes are compared with formulas, to 0.01%.
   Whole gauges are compared, to 0.15 L, with a separate model that counts points. Its tanks are
   about half a meter across, and have every body and end, a sump, a ball, a slanting or tapered
-  pipe, and tilts up to 45 degrees. The model also says which of them have to be refused.
+  pipe, and tilts up to 45 degrees. The model also says which of them have to be refused, and
+  whether the stick rests on an obstruction. A neck's rim and overflow are compared with formulas, on
+  cones, domes and ellipsoids.
 - **The strips as drawn.** The tests read the SVG files back, join the strips and measure what can be
   seen: each tick and its number, the rim arrow, the overflow shading, the 100 mm bar, and the
   instructions. They assume Helvetica's size of digit. Each file asks a browser for its own size of
