@@ -13,6 +13,11 @@ None.
 6. A misspelled word or an impossible number is refused with the reason, and is never ignored.
 7. No mark is above the level where the real rim would overflow.
 8. Every obstruction that I describe is in the tank, or I'm told which one isn't.
+9. Between any two dips of a run, the gauge changes by exactly what the meter counted.
+10. However it's corrected, the volume never falls as more of the stick is wet, and the rules above
+    still hold.
+11. A description with no `metered` line gives exactly the table and pictures that it gave before
+    there were such lines.
 
 ## Other rules
 - The stick is a line with no thickness. It goes through the center of the opening, and stays where
@@ -40,3 +45,14 @@ None.
   body. An obstruction there is refused, unless it reaches into the neck.
 - An oval's dome is spherical as seen from the side, and stretched to the tank's width.
 - `#` begins a comment, except in a name.
+- A dip's numbers are plain digits, with at most one more after a point. `0048.5` is accepted, and
+  `.5`, `5.`, `5.00`, `+5` and `1e3` aren't.
+- `full` may begin a draw-off. Next to the overflow's own distance it neither rises nor falls, and is
+  refused.
+- Two runs from `empty` always overlap. A run from `empty` to 0 shares an end with one from 0, and has
+  no green bar, since none of it is on the stick.
+- Of several runs that don't fit the tank or each other, the one on the earliest line is refused.
+- Half, twice and 5% are judged on the shape's volume to the milliliter, and not as it's printed.
+  Exactly half or twice is accepted, and exactly 5% gets no warning.
+- Warnings about runs come in the order of their lines, and each gives its run's lowest leg that's
+  over 5% out.
