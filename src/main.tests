@@ -1,4 +1,6 @@
 // These tests run the real main on a simulated machine.
+import codec
+import sha256
 import system { FakeDisk }
 import server/scenarios { CommandResult, check_concurrent, read_file, run_command, write_file }
 import ./helpers { between, gauge_of }
@@ -308,4 +310,19 @@ test "two runs at once in one folder leave the pictures of just one" with scenar
     write_file("other", box_tank.replace("400", "1000").replace("Box", "Other"))
     check_concurrent("tank out --step 100", "other out --step 100")
   })
+}
+
+const paddock: [u8] = embed "../examples/paddock.tank"
+const boat: [u8] = embed "../examples/boat.tank"
+
+// The hashes are of what the program printed and saved before it had `metered` lines.
+test "with no metered line, the table and the pictures are as they were, byte for byte" {
+  (text, paper, hash) = each(
+    (paddock, Paper.a4, "5bef7c85c97e2baa52ee4f9661f7172e7b61ea4d4c81f45f4a6d67f245ef9161"),
+    (boat, Paper.roll, "3604ae00039a97b0f6aeb5c3daa367fa25acf85b000a2668639608cb46e80a26"),
+  )
+
+  gauge = gauge_of(text.utf8_lossy())
+  output = report.table_of(gauge) + sheets.draw(gauge, paper).join("") + section.draw(gauge)
+  expect codec.hex(sha256.sha256(output)) == hash
 }
