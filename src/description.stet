@@ -1,7 +1,7 @@
 // Reads the text that describes a tank. README.md gives the format.
 import ./bodies { Station }
 import ./contact
-import ./fields { Fields, Mistake, min_size_mm }
+import ./fields { Fields, Mistake, min_size_mm, mistake_on }
 import ./solid { Solid }
 import ./stick { Aim, Opening }
 import ./tank { Attitude, Tank, tilted }
@@ -39,10 +39,6 @@ pub fn parse(text: Str) -> Description {
   }
 
   Description { name: draft.name, tank, opening, aim: draft.aim }
-}
-
-fn mistake_on(line_number: Int, message: Str) -> Mistake {
-  Mistake { message: "line {line_number}: {message}" }
 }
 
 // An extra or an obstruction, and the line that it's on.

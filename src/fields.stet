@@ -6,6 +6,10 @@ import ./solid { Point }
 // What's wrong with a description, in words for whoever wrote it.
 pub data Mistake { message: Text }
 
+pub fn mistake_on(line_number: Int, message: Str) -> Mistake {
+  Mistake { message: "line {line_number}: {message}" }
+}
+
 // These keep the arithmetic accurate, and the number of slices within reach.
 pub const min_size_mm = 0.1
 const max_size_mm = 100_000.0

@@ -1,7 +1,7 @@
 // Works out everything that goes on a stick, from the description of its tank.
 import ./description { Description }
 import ./fields { Mistake }
-import ./marks { Chart, Mark, Milliliters, Step, Tenths, is_readable, is_true }
+import ./marks { Chart, Mark, Milliliters, Step, Tenths, is_readable, is_true, liters_text }
 import ./slices { Slices }
 import ./stick { Aim, Dip }
 import ./tank { tolerance }
@@ -92,17 +92,4 @@ pub fn Gauge.overflow_at(self) -> Tenths { @chart.size - 1 }
 // Returns where the stick passes the center of the opening's rim.
 pub fn Gauge.rim_at(self) -> Tenths {
   (@dip.length * 10.0).round().to_int() else panic("a stick is finite")
-}
-
-// Returns a distance in millimeters, such as "1,204.5".
-pub fn mm_text(distance: Tenths) -> Text {
-  require distance >= 0
-
-  "{(distance / 10).with_commas()}.{distance % 10}"
-}
-
-// Returns a volume to the nearest tenth of a liter, such as "1,204.5 L".
-pub fn liters_text(volume: Milliliters) -> Text {
-  tenths = (volume + 50) / 100
-  "{(tenths / 10).with_commas()}.{tenths % 10} L"
 }

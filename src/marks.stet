@@ -97,3 +97,16 @@ pub fn step_for_gap(chart: Chart, gap: Tenths) -> Step {
     power *= 10
   }
 }
+
+// Returns a distance in millimeters, such as "1,204.5".
+pub fn mm_text(distance: Tenths) -> Text {
+  require distance >= 0
+
+  "{(distance / 10).with_commas()}.{distance % 10}"
+}
+
+// Returns a volume to the nearest tenth of a liter, such as "1,204.5 L".
+pub fn liters_text(volume: Milliliters) -> Text {
+  tenths = (volume + 50) / 100
+  "{(tenths / 10).with_commas()}.{tenths % 10} L"
+}

@@ -1,6 +1,6 @@
 // What the command says about a gauge.
-import ./gauge { Gauge, legible_gap, liters_text, mm_text }
-import ./marks
+import ./gauge { Gauge, legible_gap }
+import ./marks { liters_text, mm_text }
 
 // Returns a summary and a table of the marks, which is enough to mark a stick with a tape measure.
 pub fn table_of(gauge: Gauge) -> Text {

@@ -2,8 +2,8 @@
 // that the stick can't detect.
 import markup
 import vectors { vec2 }
-import ./gauge { Gauge, liters_text, mm_text }
-import ./marks { Milliliters, Tenths }
+import ./gauge { Gauge }
+import ./marks { Milliliters, Tenths, liters_text, mm_text }
 import ./numbering
 import ./outlines { Bounds, Outline, Spot, View }
 import ./svg { margin }
