@@ -39,9 +39,13 @@ pub fn Fields.new(words: [Str], allowed: [Str]) -> Fields {
 
 pub fn Fields.has(self, name: Str) -> Bool { @values.has(name) }
 
+pub fn Fields.text(self, name: Str) -> Str {
+  @values.get(name) else fail Mistake { message: "{name} is missing" }
+}
+
 // Returns the field as `parse` reads it. `expected` says what that accepts.
 fn Fields.read<T: Owned>(self, name: Str, expected: Str, parse: fn(Str) -> T?) -> T {
-  text = @values.get(name) else fail Mistake { message: "{name} is missing" }
+  text = @text(name)
   parse(text) else fail Mistake { message: "{name}={text} should be {expected}" }
 }
 
