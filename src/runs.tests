@@ -40,3 +40,83 @@ test "a run is one field, with no spaces in it" {
   rest = each("", "dip=1:0,2:1", "1:0,2:1", "dips=1:0, 2:1", "dips=1:0,2:1 dips=3:0,4:1")
   expect Run.parse(rest.words().list(), 1) fails Mistake { .. }
 }
+
+// The stick can't detect 20 L, each millimeter holds 10 L more, and it overflows at 100 mm.
+const even_shape: Chart = List.filled_by(1001, at => Milliliters(20_000 + 1000 * at))
+
+// Returns the legs of these runs, which are on lines 1, 2 and so on, or else the mistake.
+fn fitted(lines: [Text], shape: Chart = even_shape) -> List<Text> {
+  runs = List.filled_by(lines.size, index => run_of(lines[index], index + 1))
+  legs = legs_of(runs, shape) catch Mistake { message } { return [message] }
+  legs.map(leg => "{leg.line_number}: {leg_text(leg)}")
+}
+
+test "the legs of fills and draw-offs come lowest first, with their lower ends first" {
+  expect fitted(["full:5000,90:5101,70.5:5300", "empty:3,0:24,10:123"]) == [
+    "2: empty to 0.0 mm, the meter gave 21.0 L and the shape 20.0 L",
+    "2: 0.0 mm to 10.0 mm, the meter gave 99.0 L and the shape 100.0 L",
+    "1: 70.5 mm to 90.0 mm, the meter gave 199.0 L and the shape 195.0 L",
+    "1: 90.0 mm to 100.0 mm, the meter gave 101.0 L and the shape 100.0 L",
+  ]
+}
+
+test "a dip may be at the overflow, but not above it" {
+  expect fitted(["90:0,100:100"]) == fitted(["90:0,full:100"])
+  expect fitted([each("90:0,100.1:100", "100.1:0,90:100", "100.1:0,full:1")])
+    == ["line 1: a dip of 100.1 mm is above the overflow, at 100.0 mm"]
+}
+
+test "the wet lengths all rise or all fall" {
+  dips = each(
+    "5:0,5:1",
+    "1:0,3:20,2:30",
+    "3:0,1:20,2:30",
+    "3:0,1:20,1:30",
+    "empty:0,3:50,2:60",
+    "90:0,full:100,95:150",
+    "100:0,full:1",
+    "full:0,full:1",
+  )
+
+  expect fitted([dips]) == ["line 1: the wet lengths have to all rise or all fall"]
+}
+
+test "a leg may be half or twice what the shape gives, and no further out" {
+  expect fitted(["10:0,20:50,30:250"]).size == 2
+  expect fitted(["10:0,20:100,30:149.9"]) == [
+    "line 1: a leg is under half what the shape gives: from 20.0 mm to 30.0 mm, the meter gave 49.9 L and the shape 100.0 L",
+  ]
+
+  expect fitted(["20:0,10:200.1"]) == [
+    "line 1: a leg is over twice what the shape gives: from 10.0 mm to 20.0 mm, the meter gave 200.1 L and the shape 100.0 L",
+  ]
+}
+
+test "a leg where the shape holds nothing is refused" {
+  [message] = fitted([each("empty:0,0:0.1", "0.1:0,0.2:0.1")], [0, 500, 500])
+    else panic("there's one mistake")
+  expect message.starts_with("line 1: a leg is over twice")
+}
+
+type LowLevel = Int where -1 <= it <= 8
+data Reach { low: LowLevel, high: LowLevel, is_draw_off: Bool } where low < high
+
+fn Reach.dips(self) -> Text {
+  if @low == empty { return "empty:0,0.{@high}:{20 + @high}" }
+  (first, second) = if @is_draw_off { (@high, @low) } else { (@low, @high) }
+  "0.{first}:0,0.{second}:{@high - @low}"
+}
+
+test "the first run to overlap an earlier one is refused, but runs may share an end" (
+  reaches: List<Reach>,
+) {
+  found = fitted(reaches.map(reach => reach.dips()))
+  for index, reach in reaches {
+    if reaches[..index].any(earlier => earlier.low < reach.high and reach.low < earlier.high) {
+      expect found == ["line {index + 1}: this run overlaps an earlier one on the stick"]
+      return
+    }
+  }
+
+  expect found.size == reaches.size and found.all(leg => leg.contains("the meter gave"))
+}
