@@ -2,11 +2,12 @@
 import ./bodies { Station }
 import ./contact
 import ./fields { Fields, Mistake, min_size_mm, mistake_on }
+import ./runs { Run }
 import ./solid { Solid }
 import ./stick { Aim, Opening }
 import ./tank { Attitude, Tank, tilted }
 
-pub data Description { name: Text, tank: Tank, opening: Opening, aim: Aim }
+pub data Description { name: Text, tank: Tank, opening: Opening, aim: Aim, runs: List<Run> }
 
 pub table Keyword | may_repeat: Bool {
   name            | false
@@ -16,6 +17,7 @@ pub table Keyword | may_repeat: Bool {
   tilt            | false
   opening         | false
   stick           | false
+  metered         | true
 }
 
 // Fails with the first Mistake, whose message begins with its line number if it has one.
@@ -38,7 +40,7 @@ pub fn parse(text: Str) -> Description {
     fail mistake_on(line_number, "this obstruction doesn't reach into the tank")
   }
 
-  Description { name: draft.name, tank, opening, aim: draft.aim }
+  Description { name: draft.name, tank, opening, aim: draft.aim, runs: draft.runs }
 }
 
 // An extra or an obstruction, and the line that it's on.
@@ -80,6 +82,7 @@ type Draft {
   attitude: Attitude = tilted(0.0, 0.0),
   opening: Opening? = none,
   aim: Aim = :plumb,
+  runs: List<Run> = [],
 }
 
 fn Draft.add(edit self, line: Str, line_number: Int) {
@@ -104,6 +107,7 @@ fn Draft.add(edit self, line: Str, line_number: Int) {
     :tilt => @attitude = parse_tilt(rest)
     :opening => @opening = parse_opening(rest)
     :stick => @aim = parse_aim(rest)
+    :metered => @runs.push(Run.parse(rest, line_number))
   }
 }
 

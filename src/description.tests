@@ -1,6 +1,7 @@
 import vectors { vec3 }
 import ./bodies { End }
 import ./model { Offset, Place, Sample }
+import ./runs { Reading }
 import ./solid { Line, Point }
 
 const opening_line = "opening along=0 diameter=50\n"
@@ -24,6 +25,7 @@ test "a description with every kind of line" {
     obstruction pipe from=0,0,200 to=800,0,200 diameter=90 to-diameter=40
     opening along=1800 across=-20 diameter=450 neck=80
     stick  square
+    metered dips=empty:0,full:2700  # in March
     """)
 
   sump = solid.box(vec3(0.0, -100.0, -50.0), vec3(200.0, 100.0, 50.0))
@@ -37,7 +39,9 @@ test "a description with every kind of line" {
   }
 
   opening = Opening { along: 1800.0, across: -20.0, diameter: 450.0, neck: 80.0 }
-  expect found == Description { name: "Tank #2", tank, opening, aim: :square }
+  readings = [Reading { depth: :empty, meter: 0 }, Reading { depth: :full, meter: 2_700_000 }]
+  run = Run { readings: copy readings[..], line_number: 11 }
+  expect found == Description { name: "Tank #2", tank, opening, aim: :square, runs: [run] }
 }
 
 test "a tank is level and its stick is plumb, unless it says otherwise" {
@@ -91,7 +95,7 @@ test "a line that makes no sense is refused" {
   expect mistake(line).starts_with("line 1: ")
 }
 
-// These have every keyword but `name`, and every shape and field.
+// These have every shape and field, and every keyword but `name` and `metered` (see runs.tests).
 const every_line: List<Text> = [
   "body cylinder length=90 diameter=40 ends=dome:10",
   "body cylinder length=90 diameter=40 drain-end=cone:10 far-end=flat",
@@ -180,11 +184,11 @@ test "a slope that's left out is level" {
   expect parse(completed(line, line)).tank.attitude == attitude
 }
 
-test "only extras and obstructions can be given twice" {
-  line = each(every_line + ["name A"])
+test "only extras, obstructions and runs can be given twice" {
+  line = each(every_line + ["name A", "metered dips=1:0,2:1"])
   keyword = line.cut(' ').0
   expect mistake(completed("{line}\n{line}", line))
-    == if keyword is "extra" | "obstruction" {
+    == if keyword is "extra" | "obstruction" | "metered" {
       "accepted"
     } else {
       "line 2: there's already a line for {keyword}"

@@ -1,7 +1,9 @@
 // Works out everything that goes on a stick, from the description of its tank.
+import ./correction { Leg }
 import ./description { Description }
 import ./fields { Mistake }
 import ./marks { Chart, Mark, Milliliters, Step, Tenths, is_readable, is_true, liters_text }
+import ./runs
 import ./slices { Slices }
 import ./stick { Aim, Dip }
 import ./tank { tolerance }
@@ -16,7 +18,8 @@ pub type Gauge {
   pub readonly name: Text,
   pub readonly aim: Aim,
   pub readonly dip: Dip,
-  pub readonly chart: Chart,
+  pub readonly legs: List<Leg>,  // Lowest first.
+  pub readonly chart: Chart,     // Corrected by the legs.
   pub readonly step: Step,
   pub readonly marks: List<Mark>,
 }
@@ -53,7 +56,9 @@ pub fn Gauge.of(description: Description, chosen_step: Step?) -> Gauge {
     fail Mistake { message: problem.message }
   }
 
-  chart = chart_of(dip)
+  shape = chart_of(dip)
+  legs = runs.legs_of(description.runs, shape)
+  chart = correction.apply(shape, legs)
   step = chosen_step else marks.step_for_gap(chart, label_gap)
   placed = marks.place(chart, step) else {
     advice = "try --step {marks.step_for_gap(chart, legible_gap)}"
@@ -65,7 +70,7 @@ pub fn Gauge.of(description: Description, chosen_step: Step?) -> Gauge {
     fail Mistake { message: "the stick reads from {range}, which has no multiple of {step} L" }
   }
 
-  Gauge { name: description.name, aim: description.aim, dip, chart, step, marks: placed }
+  Gauge { name: description.name, aim: description.aim, dip, legs, chart, step, marks: placed }
 }
 
 fn chart_of(dip: Dip) -> Chart {

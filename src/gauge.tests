@@ -143,7 +143,10 @@ const whole_format = """
   tilt toward-drain=3/100 to-right=2
   opening along=200 across=10 diameter=40 neck=15
   stick plumb
+  metered dips=empty:0,60.5:2.8,full:7.6
   """
+
+expect gauge_of(whole_format).legs.size == 2
 
 test "a damaged description is gauged or refused, and never panics" (position: u16, byte: u8?) {
   var text = copy whole_format.bytes
@@ -155,4 +158,82 @@ test "a damaged description is gauged or refused, and never panics" (position: u
   }
 
   expect not gauge.marks.is_empty()
+}
+
+const small_drum = """
+  body cylinder length=400 diameter=250 ends=dome:60
+  tilt toward-drain=8
+  opening along=300 diameter=120 neck=20
+
+  """
+
+type Rise = Int where 150 <= it <= 700  // In tenths of a millimeter.
+type Percent = Int where 70 <= it <= 170
+
+// A run that begins `gap` above the one before it, or else at its end.
+data Pour { gap: Rise?, first: (Rise, Percent), more: List<(Rise, Percent)>, is_draw_off: Bool }
+
+// A run's dips from the lowest, each with the tenths of a liter between it and the lowest. A wet
+// length of none is `empty`.
+type Dips = List<(Tenths?, Int)>
+
+fn volume_at(gauge: Gauge, length: Tenths?) -> Int {
+  if length is some(at) { gauge.chart[at] } else { 0 }
+}
+
+// Returns dips that are each some percent of what the plain gauge says. They stop short of its top.
+fn Pour.dips(self, plain: Gauge, start: Tenths?) -> Dips {
+  var dips: Dips = [(start, 0)]
+  for (rise, percent) in [@first] + @more {
+    (from, poured) = dips[dips.size - 1]
+    to = (from else 0) + rise
+    if to > plain.overflow_at() { break }
+    shaped = volume_at(plain, to) - volume_at(plain, from)
+    dips.push((to, poured + (shaped * percent / 100 + 50) / 100))
+  }
+
+  dips
+}
+
+fn line_of(dips: Dips, is_draw_off: Bool) -> Text {
+  words = dips.map(((length, poured)) => {
+    meter = if is_draw_off { 9000 - poured } else { 9000 + poured }
+    "{length.map(at => "{at / 10}.{at % 10}") else "empty"}:{meter / 10}.{meter % 10}"
+  })
+
+  "metered dips={(if is_draw_off { words.reversed() } else { words }).join(",")}\n"
+}
+
+test "the gauge follows the meter between any two dips of a run, and the shape elsewhere" (
+  pours: List<Pour>,
+) {
+  set_time_limit(120s)
+  plain = gauge_of(small_drum)
+  var text: Text = small_drum, all = List<Dips>(), top: Tenths? = none
+  for pour in pours {
+    start = if pour.gap is some(gap) { some((top else 0) + gap) } else { top }
+    dips = pour.dips(plain, start)
+    if dips.size < 2 { break }
+    line = line_of(dips, pour.is_draw_off and start is not none)
+    text = if all.size % 2 == 0 { line + text } else { text + line }
+    top = dips[dips.size - 1].0
+    all.push(dips)
+  }
+
+  gauge = gauge_of(text)
+  expect gauge.dip == plain.dip and gauge.overflow_at() == plain.overflow_at()
+  expect gauge.chart.is_sorted()
+  for dips in all {
+    for (one, poured) in dips {
+      for (other, other_poured) in dips {
+        expect volume_at(gauge, one) - volume_at(gauge, other) == (poured - other_poured) * 100
+      }
+    }
+  }
+
+  for at in 0..=gauge.overflow_at() {
+    below = if at > 0 { some(at - 1) } else { none }
+    if all.any(dips => (dips[0].0 else -1) < at <= (dips[dips.size - 1].0 else -1)) { continue }
+    expect gauge.chart[at] - volume_at(gauge, below) == plain.chart[at] - volume_at(plain, below)
+  }
 }

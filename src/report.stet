@@ -1,6 +1,7 @@
 // What the command says about a gauge.
 import ./gauge { Gauge, legible_gap }
 import ./marks { liters_text, mm_text }
+import ./runs { leg_text }
 
 // Returns a summary and a table of the marks, which is enough to mark a stick with a tape measure.
 pub fn table_of(gauge: Gauge) -> Text {
@@ -10,8 +11,9 @@ pub fn table_of(gauge: Gauge) -> Text {
     It can't detect the lowest {liters_text(gauge.undetected())}.
     The opening overflows above {liters_text(gauge.capacity())}, at {mm_text(gauge.overflow_at())} mm.
 
-
     """
+  for leg in gauge.legs { text.add("From {leg_text(leg)}.\n") }
+  text.add("\n")
   text.add(row("Liters", "mm from tip"))
   for mark in gauge.marks { text.add(row(mark.liters.with_commas(), mm_text(mark.at))) }
   text
