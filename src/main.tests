@@ -458,3 +458,34 @@ test "a run that's malformed or doesn't fit is refused, and the folder is left a
     expect read_file("out/section.svg") == "old" and read_file("out/strips-1.svg") is none
   })
 }
+
+test "a draw-off and a fill are both used, and the one that's 10% out is warned of" with scenarios {
+  tank = """
+    body box length=1000 width=1000 height=1000
+    opening along=500 diameter=100
+    metered dips=900:48210.5,700:48414.5,520:48587.3
+    metered dips=100:0,310:231
+    """
+  stdout = """
+    Tank
+    The stick is 1,000.0 mm from its tip to the rim of the opening.
+    It can't detect the lowest 0.0 L.
+    The opening overflows above 1,017.8 L, at 1,000.0 mm.
+    From 100.0 mm to 310.0 mm, the meter gave 231.0 L and the shape 210.0 L.
+    From 520.0 mm to 700.0 mm, the meter gave 172.8 L and the shape 180.0 L.
+    From 700.0 mm to 900.0 mm, the meter gave 204.0 L and the shape 200.0 L.
+
+        Liters  mm from tip
+           150        145.5
+           300        281.9
+           450        429.0
+           600        581.5
+           750        735.5
+           900        882.6
+
+    """
+  stderr = "dipstick: warning: line 4: a leg differs from the shape by more than 5%: from 100.0 mm to 310.0 mm, the meter gave 231.0 L and the shape 210.0 L\n"
+  with_tank(tank, () => {
+    expect run_command("tank out --step 150") == CommandResult { stdout, stderr }
+  })
+}

@@ -1,7 +1,7 @@
 // What the command says about a gauge.
 import ./gauge { Gauge, legible_gap }
 import ./marks { liters_text, mm_text }
-import ./runs { leg_text }
+import ./runs { doubtful_percent, leg_text }
 
 // Returns a summary and a table of the marks, which is enough to mark a stick with a tape measure.
 pub fn table_of(gauge: Gauge) -> Text {
@@ -26,6 +26,11 @@ pub fn warnings(gauge: Gauge) -> List<Text> {
   var found = List<Text>()
   if gauge.dip.rests_on_obstruction {
     found.push("the stick rests on an obstruction, and not on the floor")
+  }
+
+  for leg in runs.doubtful(gauge.legs) {
+    doubt = "a leg differs from the shape by more than {doubtful_percent}%"
+    found.push("line {leg.line_number}: {doubt}: from {leg_text(leg)}")
   }
 
   if any i in 1..gauge.marks.size { gauge.marks[i].at - gauge.marks[i - 1].at < legible_gap } {

@@ -5,6 +5,9 @@ import ./marks { Chart, Milliliters, Tenths, liters_text, mm_text }
 
 const max_number = 10_000_000_000
 
+// A leg that's further than this from the shape is used, but with a warning.
+pub const doubtful_percent = 5
+
 // Where `full` is on the stick isn't known until the whole description has been read.
 pub type Depth = empty | wet(Tenths) | full
 
@@ -113,6 +116,15 @@ fn Run.legs(self, shape: Chart) -> List<Leg> {
   }
 
   legs
+}
+
+// Returns the first doubtful leg of each line that has any, in the order of the lines.
+pub fn doubtful(legs: [Leg]) -> List<Leg> {
+  var found =
+    legs.filter(leg => (leg.metered - leg.shaped).abs() * 100 > leg.shaped * doubtful_percent)
+  found.sort_by_int(leg => leg.line_number)
+  found.dedup_by(leg => leg.line_number)
+  found
 }
 
 fn Depth.level(self, overflow: Tenths) -> Level {

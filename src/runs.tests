@@ -44,10 +44,14 @@ test "a run is one field, with no spaces in it" {
 // The stick can't detect 20 L, each millimeter holds 10 L more, and it overflows at 100 mm.
 const even_shape: Chart = List.filled_by(1001, at => Milliliters(20_000 + 1000 * at))
 
-// Returns the legs of these runs, which are on lines 1, 2 and so on, or else the mistake.
+// The runs are on lines 1, 2 and so on.
+fn runs_of(lines: [Text]) -> List<Run> {
+  List.filled_by(lines.size, index => run_of(lines[index], index + 1))
+}
+
+// Returns the legs of these runs, or else the mistake.
 fn fitted(lines: [Text], shape: Chart = even_shape) -> List<Text> {
-  runs = List.filled_by(lines.size, index => run_of(lines[index], index + 1))
-  legs = legs_of(runs, shape) catch Mistake { message } { return [message] }
+  legs = legs_of(runs_of(lines), shape) catch Mistake { message } { return [message] }
   legs.map(leg => "{leg.line_number}: {leg_text(leg)}")
 }
 
@@ -119,4 +123,19 @@ test "the first run to overlap an earlier one is refused, but runs may share an 
   }
 
   expect found.size == reaches.size and found.all(leg => leg.contains("the meter gave"))
+}
+
+// Returns the line and the lower end of each leg that's warned of.
+fn doubts(lines: [Text]) -> List<(Int, Level)> {
+  doubtful(legs_of(runs_of(lines), even_shape)).map(leg => (leg.line_number, leg.from))
+}
+
+test "a leg is doubtful if it's out by more than 5% of the shape's figure" {
+  expect doubts(["10:0,20:{each("95", "100", "105")}"]).is_empty()
+  expect doubts(["10:0,20:{each("94.9", "105.1")}"]) == [(1, 100)]
+}
+
+test "each doubtful line is warned of once, in order, even if its legs cancel out" {
+  expect doubts(["90:0,80:110,70:200,60:300", "50:0,60:100", "10:0,20:100,30:220,40:340"])
+    == [(1, 700), (3, 200)]
 }
