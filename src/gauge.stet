@@ -86,6 +86,8 @@ fn chart_of(dip: Dip) -> Chart {
   })
 }
 
+pub fn Gauge.is_corrected(self) -> Bool { not @legs.is_empty() }
+
 // Returns what the tank holds when the liquid just reaches the stick's tip.
 pub fn Gauge.undetected(self) -> Milliliters { @chart[0] }
 

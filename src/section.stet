@@ -72,10 +72,12 @@ fn Panel.path(self, outlines: [Outline]) -> Text {
 pub fn draw(gauge: Gauge) -> Text {
   (side, end) = lay_out(gauge)
   subtitle = "The tank as it stands, cut through the stick. What's in front of the cut or behind it is paler."
+  notice: Html = if gauge.is_corrected() { svg.note(svg.corrected_notice, margin, 287) } else { "" }
   svg.page("{gauge.name}: section", page_width, page_height, [
     liquid_paint(gauge, side),
     svg.heading(gauge.name, 190, page_width - 2 * margin),
     svg.note(subtitle, margin, 245),
+    notice,
     draw_panel(gauge, side, "side", "From the side, with the drain end at the left"),
     draw_panel(gauge, end, "end", "From the drain end"),
     draw_legend(gauge),

@@ -264,3 +264,26 @@ test "each view colors the model's liquid, and has the stick's numbers in place"
     expect_true_numbers(view, sight, sample, rim, gauge)
   }
 }
+
+// The shape gives 16 L below the tip, and 198.4 L in all.
+test "a corrected section says so, has the corrected volumes, and draws the same tank" {
+  tank = "{box_tank}tilt toward-drain=1/10\nstick square\n"
+  plain = Picture.of(draw(gauge_of(tank, 50)))
+  picture =
+    Picture.of(draw(gauge_of("{tank}metered dips=empty:0,70:55,170:100,270:150,full:200", 50)))
+  expect picture.texts().has("Corrected by metered dips.")
+  expect picture.texts().has("It measures from there up to 200.0 L.")
+  expect picture.texts().any(text => text.contains("can't detect the lowest 17.6 L"))
+  for index, view in picture.groups() {
+    plain_view = plain.groups()[index]
+    [(spill, _), (tip, _)] = levels_in(plain_view) else panic("there are two levels")
+    expect levels_in(view) == [(spill, "200.0 L"), (tip, "17.6 L")]
+    expect view[0] == plain_view[0] and stick_in(view) == stick_in(plain_view)
+
+    // 50 L comes sooner, 100 and 150 stay where they were, and there's now room for 200.
+    ticks = view.filter(shape => shape.get("stroke") == "black")
+    plain_ticks = plain_view.filter(shape => shape.get("stroke") == "black")
+    expect ticks[0].start().y > plain_ticks[0].start().y and ticks[1..3] == plain_ticks[1..]
+    expect ticks.size == 4
+  }
+}

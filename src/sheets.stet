@@ -3,7 +3,7 @@ import markup
 import ./gauge { Gauge, label_gap }
 import ./marks { Tenths }
 import ./numbering
-import ./strips { Strip, Tick, joined_below, shows, tab }
+import ./strips { Bar, Strip, Tick, joined_below, shows, tab }
 import ./svg { margin }
 
 // A roll is as long as it needs to be, and so has one strip with no joints.
@@ -17,6 +17,7 @@ const strips_per_sheet = 4
 const strip_width: Tenths = 320
 const column_width: Tenths = 450
 const joint_overhang: Tenths = 10  // How far an end line goes past the right of its strip.
+const bar_width: Tenths = 16       // The green bar is at the right edge, away from the marks.
 const header: Tenths = 380
 const footer: Tenths = 290
 
@@ -102,6 +103,14 @@ fn instructions(
   ]
 
   for index, line in lines { parts.push(svg.note(line, margin, 245 + 42 * index)) }
+
+  // The longest strips leave no room for a fourth line above them, so this goes below.
+  if gauge.is_corrected() {
+    meaning =
+      "The marks beside the green bar were measured, and any others follow the tank's shape."
+    parts.push(svg.note("{svg.corrected_notice} {meaning}", margin, height - footer + 90))
+  }
+
   parts
 }
 
@@ -116,8 +125,10 @@ fn draw_strip(gauge: Gauge, all: [Strip], index: Int, left: Tenths, bottom: Tent
   has_tab = index + 1 < all.size
   top = if has_tab { strip.length + tab } else { strip.length }
   ticks = strip.ticks.map(tick => draw_tick(gauge, tick))
+  bars = strip.bars(gauge.legs).map(draw_bar)
   identity = "Strip {index + 1} of {all.size} · liters · {gauge.name}"
   identity_size = svg.size_to_fit(identity, 22, strip.length - 60)
+  identity_x = strip_width - if gauge.is_corrected() { bar_width + 7 } else { 12 }
   caption = if index == 0 { "Tip of the stick" } else { "Goes on strip {index}" }
   glue: Html = if has_tab {
     """
@@ -132,9 +143,9 @@ fn draw_strip(gauge: Gauge, all: [Strip], index: Int, left: Tenths, bottom: Tent
     <g class="strip" transform="translate({left} {bottom})">
     {glue}
     <g clip-path="url(#strip)">
-    {draw_opening(gauge, strip)}
+    {bars}{draw_opening(gauge, strip)}
     {ticks}</g>
-    <text transform="translate({strip_width - 12} -30) rotate(-90)" font-size="{identity_size}" fill="#666">{identity}</text>
+    <text transform="translate({identity_x} -30) rotate(-90)" font-size="{identity_size}" fill="#666">{identity}</text>
     <rect y="{-top}" width="{strip_width}" height="{top}" fill="none" stroke="#999" stroke-width="1"/>
     {draw_joint(strip, 0)}
     {draw_joint(strip, strip.length)}
@@ -175,6 +186,13 @@ fn draw_tick(gauge: Gauge, tick: Tick) -> Html {
 fn tick_line(y: Tenths, reach: Tenths) -> Html {
   """
     <line class="mark" x1="0" y1="{y}" x2="{reach}" y2="{y}" stroke="black" stroke-width="2"/>
+
+    """
+}
+
+fn draw_bar(bar: Bar) -> Html {
+  """
+    <rect class="metered" x="{strip_width - bar_width}" y="{-bar.to}" width="{bar_width}" height="{bar.to - bar.from}" fill="#1e9e46"/>
 
     """
 }

@@ -171,13 +171,16 @@ fn of_color(shapes: [Shape], name: Str, color: Str) -> List<Shape> {
   shapes.filter(shape => shape.name == name and shape.get("fill") == color)
 }
 
-// Returns the stretches of the joined strips that are shaded.
-fn shading_on(cutouts: [Cutout]) -> List<(Tenths, Tenths)> {
+// Returns the stretches of the joined strips that have this color, `inset` from their left edge.
+fn colored_on(cutouts: [Cutout], color: Str, inset: F64) -> List<(Tenths, Tenths)> {
   var stretches = List<(Tenths, Tenths)>()
   for cutout in cutouts {
-    for shade in of_color(cutout.shapes, "rect", "#fbdad5") {
+    for shade in of_color(cutout.shapes, "rect", color) {
       for height in 0..whole(cutout.bottom - cutout.top) {
-        if not shade.fills(vec2(cutout.left + 10.0, cutout.bottom - F64(height) - 0.5)) { continue }
+        if not shade.fills(vec2(cutout.left + inset, cutout.bottom - F64(height) - 0.5)) {
+          continue
+        }
+
         at = whole(cutout.from) + height
         if edit stretches.last() is some(last) and last.1 == at {
           last.1 += 1
@@ -196,7 +199,7 @@ fn expect_true_opening(sheets: [Text], rim: Int, overflow: Int) {
   cutouts = cut_out(sheets)
   end = whole(cutouts.sum(cutout => cutout.bottom - cutout.top))
   expect end >= (max(rim, overflow) + 15) * 10
-  expect shading_on(cutouts) == [(overflow * 10, end)]
+  expect colored_on(cutouts, "#fbdad5", 10.0) == [(overflow * 10, end)]
 
   // An arrow's path begins at its point.
   arrows = cutouts.flat_map(cutout => {
@@ -311,7 +314,9 @@ test "every sheet gives the step, and says to hold the stick as it was gauged" {
 }
 
 fn expect_room_for_all(height: Height, paper: Paper) {
-  for sheet in draw(gauge_of(box_of_height(height)), paper) {
+  plain = box_of_height(height)
+  corrected = "{plain}metered dips=empty:0,full:{height}"
+  for sheet in [plain, corrected].flat_map(text => draw(gauge_of(text), paper)) {
     picture = Picture.of(sheet)
     for shape in picture.shapes[1..] {  // The first is the paper itself.
       for dot in shape.dots().filter(dot => not shape.is_clipped_at(dot)) {
@@ -364,4 +369,99 @@ test "a browser is told to print a sheet on its own size of paper, with no margi
 test "a name can't break the picture" {
   sheet = draw(gauge_of("name A & <b>\n{box_of_height(100)}"), :a4)[0]
   expect sheet.contains("A &amp; &lt;b&gt;") and not sheet.contains("<b>")
+}
+
+const green = "#1e9e46"
+
+// Expects a bar over just these stretches of the joined strips, and the gauge's marks beside it.
+fn expect_true_bar(gauge: Gauge, paper: Paper, stretches: [(Tenths, Tenths)]) {
+  sheets = draw(gauge, paper)
+  cutouts = cut_out(sheets)
+  expect colored_on(cutouts, green, 312.0) == stretches
+  expect join_strips(sheets) == gauge.marks.map(mark => (mark.at, some(mark.liters)))
+  for cutout in cutouts {
+    for bar in of_color(cutout.shapes, "rect", green) {
+      left = bar.top_left().x
+      expect bar.bottom_right().x == cutout.right
+      for tick in of_class(cutout.shapes, "mark") { expect tick.bottom_right().x < left }
+      for text in of_class(cutout.shapes, "liters") {
+        expect text.start().x + digit_size.x * text.number("font-size") * F64(text.words.size)
+          < left
+      }
+
+      // The strip's name runs upward, and its descenders are on the right.
+      for text in of_color(cutout.shapes, "text", "#666") {
+        expect text.start().x + 0.25 * text.number("font-size") < left
+      }
+
+      // Nothing is painted over the bar, and it isn't painted over the rim's arrow.
+      index = cutout.shapes.find(bar) else panic("the bar is on this strip")
+      expect of_color(cutout.shapes[..index], "path", "#b3261e").is_empty()
+      middle = bar.top_left().mix(bar.bottom_right(), 0.5)
+      expect not cutout.shapes[index + 1..].any(over => over.fills(middle))
+    }
+  }
+}
+
+type WholeMm = Int where 0 <= it <= 700
+
+// Each run has three of the dips, so there's a gap after every second leg.
+test "the green bar covers just the legs, and hides no mark or number" (
+  drawn: List<WholeMm>,
+  paper: Paper,
+) {
+  set_time_limit(120s)
+  ends = Set.of(drawn).keys().sorted()
+  var text = box_of_height(700), stretches = List<(Tenths, Tenths)>()
+  for run in ends.chunks(3) {
+    if run.size < 2 { break }
+    text.add("metered dips={run.map(at => "{at}:{at}").join(",")}\n")
+    stretches.push((run[0] * 10, run[run.size - 1] * 10))
+  }
+
+  expect_true_bar(gauge_of(text), paper, stretches)
+}
+
+// The joints are at 180, 360 and 540 mm.
+test "so it does where a leg ends below a joint, on it, under its tab or past that" {
+  at = each(1799, 1800, 1801, 1850, 1900, 1901)
+  (low, high) = ("{at / 10}.{at % 10}", "{at / 10 + 180}.{at % 10}")
+  runs = "metered dips=empty:0,{low}:190\nmetered dips=full:0,{high}:330"
+  gauge = gauge_of("{box_of_height(700)}{runs}")
+  expect cut_out(draw(gauge, :a4)).map(cutout => cutout.from) == [0.0, 1800.0, 3600.0, 5400.0]
+  expect_true_bar(gauge, :a4, [(0, at), (at + 1800, 7000)])
+}
+
+test "so it does beside long numbers, and where a leg is wholly below the tip" {
+  wide = "body box length=100000 width=100000 height=300\nopening along=500 diameter=100\n"
+  expect_true_bar(gauge_of("{wide}metered dips=0:0,full:3100000"), :a4, [(0, 3000)])
+  sump = "extra box from=0,200,-100 to=1000,300,0\n"
+  expect_true_bar(gauge_of("{box_of_height(300)}{sump}metered dips=empty:0,0:11"), :a4, [])
+}
+
+test "a correction doesn't move the rim's arrow or the overflow" {
+  gauge = gauge_of("""
+    body box length=1000 width=1000 height=500
+    tilt toward-drain=1/10
+    opening along=500 diameter=400
+    stick square
+    metered dips=empty:0,full:600
+    """)
+  expect_true_opening(draw(gauge, :a4), 500, 480)
+  expect_true_bar(gauge, :a4, [(0, 4800)])
+}
+
+test "every corrected sheet says so, and what the bar means, clear of all else" {
+  gauge = gauge_of("{box_of_height(1745)}metered dips=10:0,20:10")
+  for sheet in draw(gauge, each(Paper.all)) {
+    shapes = Picture.of(sheet).shapes[1..]
+    [note] = shapes.filter(shape => shape.words.starts_with("Corrected by metered dips."))
+      else panic("a sheet says it once")
+    expect note.words.contains("The marks beside the green bar were measured")
+    for other in shapes.filter(shape => shape != note) {
+      for dot in other.dots().filter(dot => not other.is_clipped_at(dot)) {
+        expect not (-40.0 < dot.y - note.start().y < 20.0)
+      }
+    }
+  }
 }

@@ -1,4 +1,5 @@
 // Cuts the length of a stick into strips that fit on paper.
+import ./correction { Leg }
 import ./marks { Mark, Tenths }
 
 // Each strip but the last goes on past its top joint by this much, as a tab to glue the next one
@@ -91,4 +92,24 @@ fn ticks_near(marks: [Mark], from: Tenths, length: Tenths) -> List<Tick> {
   }
 
   ticks
+}
+
+// A stretch of a strip, between two heights above its bottom joint.
+pub data Bar { from: Tenths, to: Tenths }
+
+// Returns the stretches of the strip and its tab that the legs cover. Legs that meet make one bar,
+// so that no seam shows between them.
+pub fn Strip.bars(self, legs: [Leg]) -> List<Bar> {
+  var bars = List<Bar>()
+  for leg in legs {
+    bar = Bar { from: max(leg.from - @from, 0), to: min(leg.to - @from, @length + tab) }
+    if bar.from >= bar.to { continue }
+    if edit bars.last() is some(last) and last.to == bar.from {
+      last.to = bar.to
+    } else {
+      bars.push(bar)
+    }
+  }
+
+  bars
 }

@@ -5,6 +5,8 @@ import ./marks { Tenths }
 // The margin that printers may not reach.
 pub const margin: Tenths = 150
 
+pub const corrected_notice = "Corrected by metered dips."
+
 // Without the @page rule, a browser adds margins of its own and shrinks the picture to fit them.
 pub fn page(title: Str, width: Tenths, height: Tenths, parts: [Html]) -> Text {
   content: Html = """
