@@ -26,3 +26,18 @@ grep -q ' 1,000,000    100,000.0$' table
 grep -q 'under 1.0 mm apart' warnings
 test -s pictures/strips-114.svg
 test ! -e pictures/strips-115.svg
+
+# The most runs: one for each tenth of a millimeter, listed from the top down, and all 10% under.
+awk 'BEGIN {
+  for (at = 1000000; at > 0; at--) printf "metered dips=%.1f:0,%.1f:0.9\n", at / 10, (at - 1) / 10
+}' | cat tall - > metered
+"$PROGRAM" metered pictures > table 2> warnings
+grep -q 'overflows above 900,000.0 L, at 100,000.0 mm' table
+test "$(grep -c '^From ' table)" -eq 1000000
+test "$(grep -c 'by more than 5%' warnings)" -eq 1000000
+grep -q 'class="metered"' pictures/strips-114.svg
+
+# One leg fills the largest tank, and ends at the meter's highest reading.
+echo 'metered dips=empty:8100000000,full:10000000000' >> huge
+"$PROGRAM" huge pictures > table
+grep -q 'overflows above 1,900,000,000.0 L' table
