@@ -21,6 +21,42 @@ pub fn held_at(chart: [Milliliters], level: Level) -> Milliliters {
   if level == empty { 0 } else { chart[level] }
 }
 
+// What a chart gains from one level up to another.
+pub spec fn gain(chart: [Milliliters], from: Level, to: Level) -> Int {
+  (chart.get(to) else 0) - (chart.get(from) else 0)
+}
+
+// Whether a leg covers the tenth of a millimeter below this wet length.
+pub spec fn is_covered(legs: [Leg], at: Tenths) -> Bool {
+  any leg in legs { leg.from < at <= leg.to }
+}
+
+spec fn share_of(volume: Int, part: Int, whole: Int) -> Int {
+  if whole > 0 { (volume * part).floor_div(whole) } else { 0 }
+}
+
+proof fn shares_rise(volume: Int, less: Int, more: Int, whole: Int) {
+  claim if volume >= 0 and less <= more {
+    share_of(volume, less, whole) <= share_of(volume, more, whole)
+  }
+}
+
+// Whether the leg holds exactly its metered volume, and shares it out as the shape does, to within
+// a milliliter.
+pub spec fn follows_meter(chart: [Milliliters], shape: [Milliliters], leg: Leg) -> Bool {
+  whole = gain(shape, leg.from, leg.to)
+  gain(chart, leg.from, leg.to) == leg.metered and every at in leg.from + 1..leg.to + 1 {
+    gain(chart, leg.from, at) == share_of(leg.metered, gain(shape, leg.from, at), whole)
+  }
+}
+
+// Whether the chart never falls, unless the shape's does.
+pub spec fn rises_with(chart: [Milliliters], shape: [Milliliters]) -> Bool {
+  every at in 1..chart.size {
+    if gain(shape, at - 1, at) >= 0 { chart[at - 1] <= chart[at] }
+  }
+}
+
 // Returns a chart in which each leg holds what was metered, and the rest holds what the shape says.
 // The legs come lowest first.
 pub fn apply(shape: Chart, legs: [Leg]) -> Chart {
@@ -32,21 +68,86 @@ pub fn apply(shape: Chart, legs: [Leg]) -> Chart {
 
   require every i in 1..legs.size { legs[i - 1].to <= legs[i].from }
 
-  // `shift` is the sum of the corrections of the legs so far.
-  var chart = List<Milliliters>(), shift = 0
-  for leg in legs {
-    for at in chart.size..leg.from + 1 { chart.push(shape[at] + shift) }
-    foot = held_at(shape, leg.from)
-    for at in leg.from + 1..leg.to + 1 { chart.push(foot + shift + leg.share(shape[at] - foot)) }
-    shift += leg.metered - leg.shaped
+  claim result.size == shape.size
+  claim every leg in legs { follows_meter(result, shape, leg) }
+
+  // Each tenth of a millimeter that no leg covers holds what the shape says.
+  claim every at in 0..shape.size {
+    if not is_covered(legs, at) { gain(result, at - 1, at) == gain(shape, at - 1, at) }
   }
 
-  for at in chart.size..shape.size { chart.push(shape[at] + shift) }
+  claim rises_with(result, shape)
+  claim if legs.is_empty() { result == shape }
+
+  var chart = List<Milliliters>()
+  for index, leg in legs {
+    invariant chart.size == if index == 0 { 0 } else { legs[index - 1].to + 1 }
+    invariant every i in 0..index {
+      legs[i].to < chart.size and follows_meter(chart, shape, legs[i])
+    }
+
+    invariant every at in 0..chart.size {
+      if not is_covered(legs, at) { gain(chart, at - 1, at) == gain(shape, at - 1, at) }
+    }
+
+    invariant rises_with(chart, shape)
+
+    follow_shape(edit chart, shape, leg.from)
+    follow_meter(edit chart, shape, leg)
+  }
+
+  follow_shape(edit chart, shape, shape.size - 1)
   chart
+}
+
+// Extends the chart to `last`, by what the shape holds on the way.
+fn follow_shape(edit chart: List<Milliliters>, shape: Chart, last: Level) {
+  proved require chart.size - 1 <= last < shape.size
+  claim chart.size == last + 1 and every at in 0..(old chart).size { chart[at] == (old chart)[at] }
+  claim every at in (old chart).size..chart.size {
+    gain(chart, at - 1, at) == gain(shape, at - 1, at)
+  }
+
+  claim if (old chart).is_empty() {
+    every at in 0..chart.size { chart[at] == shape[at] }
+  }
+
+  shift = held_at(chart, chart.size - 1) - held_at(shape, chart.size - 1)
+  for at in chart.size..last + 1 { chart.push(shape[at] + shift) }
+}
+
+// Extends the chart from the lower end of a leg to its upper end.
+fn follow_meter(edit chart: List<Milliliters>, shape: Chart, leg: Leg) {
+  proved require chart.size - 1 == leg.from < leg.to < shape.size
+  proved require leg.shaped == gain(shape, leg.from, leg.to) > 0
+  claim chart.size == leg.to + 1
+    and every at in 0..(old chart).size { chart[at] == (old chart)[at] }
+  claim follows_meter(chart, shape, leg)
+  claim if rises_with(old chart, shape) { rises_with(chart, shape) }
+
+  (below, shaped_below) = (held_at(chart, leg.from), held_at(shape, leg.from))
+  for at in chart.size..leg.to + 1 {
+    invariant chart.size == at and gain(chart, empty, leg.from) == below
+    invariant every done in leg.from + 1..at {
+      chart[done] == below + share_of(leg.metered, shape[done] - shaped_below, leg.shaped)
+    }
+
+    chart.push(below + leg.share(shape[at] - shaped_below))
+  }
+
+  prove share_of(leg.metered, 0, leg.shaped) == 0
+    and share_of(leg.metered, leg.shaped, leg.shaped) == leg.metered
+  prove every at in leg.from + 1..leg.to + 1 {
+    if gain(shape, at - 1, at) >= 0 { gain(chart, at - 1, at) >= 0 }
+  } by {
+    shares_rise(leg.metered, gain(shape, leg.from, at - 1), gain(shape, leg.from, at), leg.shaped)
+  }
 }
 
 // Returns the metered volume in a part of the leg where the shape holds `part`. It's rounded down,
 // so that a mark is never placed before the tank holds its volume.
 fn Leg.share(self, part: Int) -> Int {
+  claim if @shaped > 0 { result == share_of(@metered, part, @shaped) }
+
   @metered.mul_div(part, @shaped, :floor) else panic("a part is no more than its leg")
 }

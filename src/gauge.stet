@@ -1,5 +1,5 @@
 // Works out everything that goes on a stick, from the description of its tank.
-import ./correction { Leg }
+import ./correction { Leg, gain }
 import ./description { Description }
 import ./fields { Mistake }
 import ./marks { Chart, Mark, Milliliters, Step, Tenths, is_readable, is_true, liters_text }
@@ -24,6 +24,9 @@ pub type Gauge {
   pub readonly marks: List<Mark>,
 }
   claim ends_at_overflow(@chart, @dip)
+
+  // Each leg holds exactly what the meter counted.
+  claim every leg in @legs { gain(@chart, leg.from, leg.to) == leg.metered }
 
   // The marks are those of this gauge's own chart and step.
   claim @marks.size > 0
