@@ -55,6 +55,11 @@ spec fn ends_at_overflow(chart: [Milliliters], dip: Dip) -> Bool {
 pub fn Gauge.of(description: Description, chosen_step: Step?) -> Gauge {
   claim if succeeds and chosen_step is some(chosen) { result.step == chosen }
 
+  // Between any two dips of a run, the gauge changes by exactly what the meter counted.
+  claim if succeeds {
+    every run in description.runs { run.agrees_with(result.chart) }
+  }
+
   dip = Dip.of(description.tank, description.opening, description.aim) catch problem {
     fail Mistake { message: problem.message }
   }
@@ -62,6 +67,10 @@ pub fn Gauge.of(description: Description, chosen_step: Step?) -> Gauge {
   shape = chart_of(dip)
   legs = runs.legs_of(description.runs, shape)
   chart = correction.apply(shape, legs)
+  prove every run in description.runs { run.agrees_with(chart) } by {
+    runs.legs_add_up(run, legs, chart)
+  }
+
   step = chosen_step else marks.step_for_gap(chart, label_gap)
   placed = marks.place(chart, step) else {
     advice = "try --step {marks.step_for_gap(chart, legible_gap)}"

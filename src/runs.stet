@@ -1,5 +1,5 @@
 // Reads runs of metered dips, and fits them to a tank.
-import ./correction { Leg, Level, empty, held_at }
+import ./correction { Leg, Level, empty, gain, held_at }
 import ./fields { Fields, Mistake, mistake_on }
 import ./marks { Chart, Milliliters, Tenths, liters_text, mm_text }
 
@@ -16,6 +16,75 @@ pub data Reading { depth: Depth, meter: Milliliters }
 
 // The readings are in the order that they were taken.
 pub data Run { readings: List<Reading>, line_number: Int }
+
+// Where a dip is, on a chart that ends at `overflow`.
+spec fn Run.level(self, index: Int, overflow: Tenths) -> Level {
+  match @readings.get(index)?.depth else :empty {
+    :empty => -1
+    :wet(length) => length
+    :full => overflow
+  }
+}
+
+// What the meter counted from one dip to a later one.
+spec fn Run.counted(self, first: Int, last: Int) -> Int {
+  (@readings.get(last)?.meter else 0) - (@readings.get(first)?.meter else 0)
+}
+
+// Whether the chart changes by just what the meter counted, from one dip to a later one.
+pub spec fn Run.agrees_between(self, chart: [Milliliters], first: Int, last: Int) -> Bool {
+  (one, other) = (@level(first, chart.size - 1), @level(last, chart.size - 1))
+  gain(chart, min(one, other), max(one, other)) == @counted(first, last)
+}
+
+pub spec fn Run.agrees_with(self, chart: [Milliliters]) -> Bool {
+  every last in 0..@readings.size {
+    every first in 0..last { @agrees_between(chart, first, last) }
+  }
+}
+
+spec fn Run.goes_one_way(self, overflow: Tenths) -> Bool {
+  (every i in 1..@readings.size { @level(i - 1, overflow) < @level(i, overflow) })
+    or (every i in 1..@readings.size { @level(i - 1, overflow) > @level(i, overflow) })
+}
+
+// Whether this is the leg from the dip before `index` to the one at it.
+spec fn Run.has_leg(self, index: Int, leg: Leg, overflow: Tenths) -> Bool {
+  (one, other) = (@level(index - 1, overflow), @level(index, overflow))
+  leg.from == min(one, other)
+    and leg.to == max(one, other)
+    and leg.metered == @counted(index - 1, index)
+}
+
+pub spec fn Run.is_among(self, legs: [Leg], overflow: Tenths) -> Bool {
+  @goes_one_way(overflow) and every i in 1..@readings.size {
+    any leg in legs { @has_leg(i, leg, overflow) }
+  }
+}
+
+// A chart that's right for each leg of a run is right between any two of its dips.
+pub proof fn legs_add_up(run: Run, legs: [Leg], chart: [Milliliters]) {
+  require run.is_among(legs, chart.size - 1)
+  require every leg in legs { gain(chart, leg.from, leg.to) == leg.metered }
+  claim run.agrees_with(chart)
+
+  prove every i in 1..run.readings.size { run.agrees_between(chart, i - 1, i) }
+  prove every last in 0..run.readings.size {
+    every first in 0..last { run.agrees_between(chart, first, last) }
+  } by {
+    neighbors_add_up(run, chart, first, last)
+  }
+}
+
+proof fn neighbors_add_up(run: Run, chart: [Milliliters], first: Int, last: Int) {
+  require 0 <= first < last < run.readings.size, run.goes_one_way(chart.size - 1)
+  require every i in 1..run.readings.size { run.agrees_between(chart, i - 1, i) }
+  claim run.agrees_between(chart, first, last)
+  claim (run.level(first, chart.size - 1) < run.level(last, chart.size - 1))
+    == (run.level(0, chart.size - 1) < run.level(1, chart.size - 1))
+
+  if first + 1 < last { neighbors_add_up(run, chart, first, last - 1) }
+}
 
 // Reads the words after `metered`.
 pub fn Run.parse(words: [Str], line_number: Int) -> Run {
@@ -66,6 +135,12 @@ fn parse_tenths(text: Str) -> Int? {
 // Returns the legs of all the runs, lowest first. Fails at the first run that doesn't fit the
 // shape, or overlaps an earlier one.
 pub fn legs_of(runs: [Run], shape: Chart) -> List<Leg> {
+  claim if succeeds {
+    every run in runs { run.is_among(result, shape.size - 1) }
+  }
+
+  claim if runs.is_empty() { succeeds and result.is_empty() }
+
   // Item i is whether a leg covers the step up to a wet length of i, from the level below it.
   var is_covered = List.filled(shape.size, false), legs = List<Leg>()
   for run in runs {
@@ -88,6 +163,14 @@ pub fn legs_of(runs: [Run], shape: Chart) -> List<Leg> {
 
 // Returns the run's legs, in the order that they were metered.
 fn Run.legs(self, shape: Chart) -> List<Leg> {
+  claim if succeeds {
+    @goes_one_way(shape.size - 1) and result.size == max(@readings.size - 1, 0)
+  }
+
+  claim if succeeds {
+    every i in 1..@readings.size { @has_leg(i, result[i - 1], shape.size - 1) }
+  }
+
   overflow = shape.size - 1
   levels = @readings.map(reading => reading.depth.level(overflow))
   if levels.first_where(level => level > overflow) is some(level) {

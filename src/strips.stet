@@ -1,5 +1,5 @@
 // Cuts the length of a stick into strips that fit on paper.
-import ./correction { Leg }
+import ./correction { Leg, is_covered }
 import ./marks { Mark, Tenths }
 
 // Each strip but the last goes on past its top joint by this much, as a tab to glue the next one
@@ -100,6 +100,10 @@ pub data Bar { from: Tenths, to: Tenths }
 // Returns the stretches of the strip and its tab that the legs cover. Legs that meet make one bar,
 // so that no seam shows between them.
 pub fn Strip.bars(self, legs: [Leg]) -> List<Bar> {
+  claim every height in 1..@length + 1 {
+    (any bar in result { bar.from < height <= bar.to }) == is_covered(legs, @from + height)
+  }
+
   var bars = List<Bar>()
   for leg in legs {
     bar = Bar { from: max(leg.from - @from, 0), to: min(leg.to - @from, @length + tab) }
