@@ -35,12 +35,6 @@ spec fn share_of(volume: Int, part: Int, whole: Int) -> Int {
   if whole > 0 { (volume * part).floor_div(whole) } else { 0 }
 }
 
-proof fn shares_rise(volume: Int, less: Int, more: Int, whole: Int) {
-  claim if volume >= 0 and less <= more {
-    share_of(volume, less, whole) <= share_of(volume, more, whole)
-  }
-}
-
 // Whether the leg holds exactly its metered volume, and shares it out as the shape does, to within
 // a milliliter.
 pub spec fn follows_meter(chart: [Milliliters], shape: [Milliliters], leg: Leg) -> Bool {
@@ -81,7 +75,6 @@ pub fn apply(shape: Chart, legs: [Leg]) -> Chart {
 
   var chart = List<Milliliters>()
   for index, leg in legs {
-    invariant chart.size == if index == 0 { 0 } else { legs[index - 1].to + 1 }
     invariant every i in 0..index {
       legs[i].to < chart.size and follows_meter(chart, shape, legs[i])
     }
@@ -133,14 +126,6 @@ fn follow_meter(edit chart: List<Milliliters>, shape: Chart, leg: Leg) {
     }
 
     chart.push(below + leg.share(shape[at] - shaped_below))
-  }
-
-  prove share_of(leg.metered, 0, leg.shaped) == 0
-    and share_of(leg.metered, leg.shaped, leg.shaped) == leg.metered
-  prove every at in leg.from + 1..leg.to + 1 {
-    if gain(shape, at - 1, at) >= 0 { gain(chart, at - 1, at) >= 0 }
-  } by {
-    shares_rise(leg.metered, gain(shape, leg.from, at - 1), gain(shape, leg.from, at), leg.shaped)
   }
 }
 

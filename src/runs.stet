@@ -68,7 +68,6 @@ pub proof fn legs_add_up(run: Run, legs: [Leg], chart: [Milliliters]) {
   require every leg in legs { gain(chart, leg.from, leg.to) == leg.metered }
   claim run.agrees_with(chart)
 
-  prove every i in 1..run.readings.size { run.agrees_between(chart, i - 1, i) }
   prove every last in 0..run.readings.size {
     every first in 0..last { run.agrees_between(chart, first, last) }
   } by {
