@@ -48,6 +48,7 @@ inside the tank. A point is `along,across,up`, measured as if the tank stood lev
 | `stick plumb` or `stick square` | The stick hangs straight down (the default), or is square to the tank's floor. |
 | `obstruction SOLID` | Something that takes up room. It has to reach into the body, an extra or the neck, and 1 mm is enough. Repeat it as you need. |
 | `extra SOLID` | More room, such as a sump. It has to touch or overlap the body, or another extra that does. |
+| `metered dips=empty:0,242:500,409:1000` | A run of dips that corrects the gauge, as described below. Repeat it as you need. |
 | `name TEXT` | A title for the pictures. |
 
 A cylinder or an oval may have `ends=`, or `drain-end=` and `far-end=`. An upright or a barrel may
@@ -59,6 +60,50 @@ diameter=`, which tapers if you add `to-diameter=`. Solids may overlap each othe
 The tank is taken to be vented, and its liquid to find one level throughout. A wall across it isn't
 refused, but the marks can't be trusted below the top of that wall, where the stick only sees its own
 side. See examples/ for a hopper and a boat's tank.
+
+## Correcting the gauge with a meter
+
+Few tanks can be measured inside, and the rim arrow won't show a mistake such as the wrong kind of
+end. To correct for that, dip the tank as you fill it or draw it off through a meter:
+
+1. Let the liquid settle, and put the stick in as the sheet says, through the center of the opening.
+2. Measure the wet length from the tip in millimeters, and read the meter in liters.
+3. Run a good amount more through the meter, with nothing else going in or out, and dip again.
+4. Write the dips on one line of the description in the order that you took them, each as the wet
+   length, a colon and the reading. Then run the command again, and mark the stick afresh.
+
+These are one tank's fill, and another's draw-off:
+
+    metered dips=empty:0,242:500,409:1000,full:3068
+    metered dips=900:48210.5,700:48414.5
+
+Each line is a run of two or more dips. The meter may start anywhere, and has to rise at each dip.
+The wet lengths have to all rise or all fall. Numbers are from 0 to 10000000000, with one decimal at
+most. `empty` means no liquid at all, and may only come first. A dry stick isn't enough, since there
+may be liquid that it can't detect. `full` is the overflow's distance, as it's printed.
+
+Two neighboring dips make a leg, which holds exactly the metered liters, shared out in proportion to
+what the shape holds at each level. Every other stretch holds what the shape says, so the volumes
+above a leg shift by its correction. The summary lists the legs, as it does here when the first line
+above is added to examples/paddock.tank:
+
+    From empty to 242.0 mm, the meter gave 500.0 L and the shape 481.4 L.
+    From 242.0 mm to 409.0 mm, the meter gave 500.0 L and the shape 489.8 L.
+    From 409.0 mm to 1,311.3 mm, the meter gave 2,068.0 L and the shape 2,019.3 L.
+
+The pictures say "Corrected by metered dips.", and a green bar on the strips' right edge covers the
+legs. The tip, the rim, the overflow's distance and the drawn shape don't move.
+
+A leg that's more than 5% from the shape is used, with a warning. A line is refused if a leg is under
+half or over twice what the shape gives, as when gallons are typed for liters, if a dip is above the
+overflow, or if it overlaps an earlier run on the stick. Runs may share an end.
+
+The correction has limits:
+
+- **Short legs magnify a misread dip.** Being 2 mm out changes a leg of 20 mm by about 10%, and one
+  of 200 mm by about 1%.
+- **A run that doesn't start from `empty` can't correct what lies beneath it.** Its marks are the
+  right number of liters apart, but any error in the shape below the run is in all of them.
 
 ## What's proved, and what's tested
 
@@ -72,13 +117,22 @@ proved of every gauge that the program makes that:
 - The chart ends at the last whole tenth of a millimeter before the overflow, give or take 0.0001 mm.
   (The proof covers up to a kilometer of stick, which is more than any description needs.)
 - No mark is at the tip or past the chart's end, and no round volume between them is left out.
+- Between any two dips of a run, the chart changes by exactly what the meter counted.
 - Every mark is on a strip, and when the strips are laid end to end, every tick is at its mark's
   distance from the tip.
 - The strips are all the same whole number of centimeters, fit the height of the paper, and go at
   least 15 mm past both the rim and the overflow.
 
-The proofs stop at the list of strips and ticks, before anything is drawn or printed. They don't say
-that a tank is accepted, or that a run can't panic. The rest is only tested:
+Given the shape's chart and the legs, it's also proved that:
+
+- Each leg's liters are shared out in proportion to the shape, to the milliliter, and each tenth of a
+  millimeter outside the legs holds what the shape says. With no legs, the chart is the shape's.
+- The corrected volume never falls as more of the stick is wet, unless the shape's does. That the
+  shape's never does is only tested.
+- Between a strip's joints, its green bars cover just what the legs cover.
+
+The proofs stop at the list of strips, ticks and bars, before anything is drawn or printed. They
+don't say that a tank is accepted, or that a run can't panic. The rest is only tested:
 
 - **The volumes, the tip, the rim and the overflow.** Volumes are compared with formulas, to 0.01%.
   Whole gauges are compared, to 0.15 L, with a separate model that counts points. Its tanks are
@@ -86,15 +140,19 @@ that a tank is accepted, or that a run can't panic. The rest is only tested:
   pipe, and tilts up to 45 degrees. The model also says which of them have to be refused, and
   whether the stick rests on an obstruction. A neck's rim and overflow are compared with formulas, on
   cones, domes and ellipsoids.
-- **The strips as drawn.** The tests read the SVG files back, join the strips and measure what can be
-  seen: each tick and its number, the rim arrow, the overflow shading, the 100 mm bar, and the
-  instructions. They assume Helvetica's size of digit. Each file asks a browser for its own size of
-  page. That was tried by hand in Chromium, printing to PDF, but never on a real printer.
+- **The strips as drawn.** The tests read the SVG files back, join the strips and measure what can
+  be seen: each tick and its number, the rim arrow, the overflow shading, the green bar, the 100 mm
+  bar, and the instructions. They assume Helvetica's size of digit. Each file asks a browser for its
+  own size of page. That was tried by hand in Chromium, printing to PDF, but never on a real
+  printer.
 - **The section.** Its colors are compared with the same model, point by point in both views, as are
   its levels and the numbers on its stick. Its volumes are checked on tanks worked out by hand.
 - **Descriptions.** For every shape and field, the tests misspell each word and spoil each number.
   They put extras and obstructions at the wall of each body and just beyond it, to see which are
   refused, and obstructions in and around a sump and a neck.
+- **Metered lines.** Reading them, which are refused or warned of, and that the legs are only those
+  of your dips. Without such a line, two of the examples are compared byte for byte with what the
+  program gave before it had them.
 - **The table and the files.** That includes a power cut during a run, which may leave pictures
   missing but never leaves those of two tanks together, and two runs at once in one folder, which
   take turns.

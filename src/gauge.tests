@@ -15,6 +15,7 @@ fn expect_true_gauge(sample: Sample) {
   length = sample.stick_length(rim)
   expect (F64(gauge.rim_at()) / 10.0 - length).abs() < 0.1
   expect gauge.dip.rests_on_obstruction == sample.rests_on_obstruction(rim)
+  expect gauge.chart.is_sorted()
 
   heights = sample.heights_inside(rim)
   readings = [

@@ -489,3 +489,14 @@ test "a draw-off and a fill are both used, and the one that's 10% out is warned 
     expect run_command("tank out --step 150") == CommandResult { stdout, stderr }
   })
 }
+
+test "the README's fill of the paddock tank gives the legs that it shows" {
+  gauge = gauge_of("{paddock.utf8_lossy()}metered dips=empty:0,242:500,409:1000,full:3068")
+  expect report.warnings(gauge).is_empty()
+  expect report.table_of(gauge).lines()[3..7] == [
+    "The opening overflows above 3,068.0 L, at 1,311.3 mm.",
+    "From empty to 242.0 mm, the meter gave 500.0 L and the shape 481.4 L.",
+    "From 242.0 mm to 409.0 mm, the meter gave 500.0 L and the shape 489.8 L.",
+    "From 409.0 mm to 1,311.3 mm, the meter gave 2,068.0 L and the shape 2,019.3 L.",
+  ]
+}
