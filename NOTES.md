@@ -1,13 +1,16 @@
 # Notes
 
 ## Open questions about the spec
-None.
+- What should an overflow pipe do if it's higher than the lowest point of the opening's rim? The
+  ticket has the gauge follow the pipe, but rule 7 forbids marks above the rim. For now the gauge stops
+  at the opening, is worded as if there were no pipe, and warns of the `overflow` line. It could be
+  refused instead.
 
 ## Rules that must always hold
 1. When the wet line is at a mark, the tank holds what the mark says.
 2. Every marked volume is a whole multiple of my step, and the volumes rise along the stick.
-3. There's no mark where the stick would be dry or the opening would overflow, and no round volume
-   between those two is missing.
+3. There's no mark where the stick would be dry or the tank would overflow, at its opening or down
+   its overflow pipe, and no round volume between those two is missing.
 4. Once the strips are joined, every mark is at its true distance from the tip, across every joint.
 5. The section shows the liquid that the stick can't detect, and says how much it is.
 6. A misspelled word or an impossible number is refused with the reason, and is never ignored.
@@ -16,8 +19,9 @@ None.
 9. Between any two dips of a run, the gauge changes by exactly what the meter counted.
 10. However it's corrected, the volume never falls as more of the stick is wet, and the rules above
     still hold.
-11. A description with no `metered` line gives exactly the table and pictures that it gave before
-    there were such lines.
+11. A description with no `metered` or `overflow` line gives exactly the table and pictures that it
+    gave before there were such lines.
+12. No mark is above the level where the overflow pipe runs.
 
 ## Other rules
 - The stick is a line with no thickness. It goes through the center of the opening, and stays where
@@ -29,7 +33,11 @@ None.
 - A neck is square to the tank's floor, and the liquid in it counts. Its rim is flat, and `neck` above
   the highest point of the hole's edge, even where that's lower than a peak that was cut away.
 - A stick that's blocked, that hits the neck, or that would still be dry at overflow is refused.
-- A round volume exactly at the brim is marked.
+- A round volume exactly at the brim, or at the overflow pipe, is marked.
+- If the pipe and the opening overflow in the same tenth of a millimeter of the stick, it's the pipe
+  that's said to run, with no warning.
+- A pipe that's above the tip, but too low for any mark, is refused as a step with no marks is.
+- The strips' shading begins at the overflow pipe, but the word OVERFLOW stays above the rim's arrow.
 - The tank is vented, and its liquid finds one level. A wall across it isn't refused.
 - With both tilts, `to-right` is a roll about the tank's own length.
 - A volume that only just reaches the tip isn't marked, and so 0 never is.
