@@ -3,11 +3,21 @@ import ./bodies { Station }
 import ./contact
 import ./fields { Fields, Mistake, min_size_mm, mistake_on }
 import ./runs { Run }
-import ./solid { Solid }
+import ./solid { Point, Solid }
 import ./stick { Aim, Opening }
 import ./tank { Attitude, Tank, tilted }
 
-pub data Description { name: Text, tank: Tank, opening: Opening, aim: Aim, runs: List<Run> }
+pub data Description {
+  name: Text,
+  tank: Tank,
+  opening: Opening,
+  pipe: OverflowPipe?,
+  aim: Aim,
+  runs: List<Run>,
+}
+
+// `at` is where the liquid starts to run away down the pipe. Only its level matters.
+pub data OverflowPipe { at: Point, line_number: Int }
 
 pub table Keyword | may_repeat: Bool {
   name            | false
@@ -16,6 +26,7 @@ pub table Keyword | may_repeat: Bool {
   obstruction     | true
   tilt            | false
   opening         | false
+  overflow        | false
   stick           | false
   metered         | true
 }
@@ -40,7 +51,14 @@ pub fn parse(text: Str) -> Description {
     fail mistake_on(line_number, "this obstruction doesn't reach into the tank")
   }
 
-  Description { name: draft.name, tank, opening, aim: draft.aim, runs: draft.runs }
+  Description {
+    name: draft.name,
+    tank,
+    opening,
+    pipe: draft.pipe,
+    aim: draft.aim,
+    runs: draft.runs,
+  }
 }
 
 // An extra or an obstruction, and the line that it's on.
@@ -81,6 +99,7 @@ type Draft {
   obstructions: List<Listed> = [],
   attitude: Attitude = tilted(0.0, 0.0),
   opening: Opening? = none,
+  pipe: OverflowPipe? = none,
   aim: Aim = :plumb,
   runs: List<Run> = [],
 }
@@ -106,6 +125,7 @@ fn Draft.add(edit self, line: Str, line_number: Int) {
     :obstruction => @obstructions.push(Listed { solid: parse_solid(rest), line_number })
     :tilt => @attitude = parse_tilt(rest)
     :opening => @opening = parse_opening(rest)
+    :overflow => @pipe = OverflowPipe { at: Fields(rest, ["at"]).point("at"), line_number }
     :stick => @aim = parse_aim(rest)
     :metered => @runs.push(Run.parse(rest, line_number))
   }

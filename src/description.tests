@@ -26,6 +26,7 @@ test "a description with every kind of line" {
     opening along=1800 across=-20 diameter=450 neck=80
     stick  square
     metered dips=empty:0,full:2700  # in March
+    overflow at=2400,-10,1000
     """)
 
   sump = solid.box(vec3(0.0, -100.0, -50.0), vec3(200.0, 100.0, 50.0))
@@ -41,7 +42,8 @@ test "a description with every kind of line" {
   opening = Opening { along: 1800.0, across: -20.0, diameter: 450.0, neck: 80.0 }
   readings = [Reading { depth: :empty, meter: 0 }, Reading { depth: :full, meter: 2_700_000 }]
   run = Run { readings: copy readings[..], line_number: 11 }
-  expect found == Description { name: "Tank #2", tank, opening, aim: :square, runs: [run] }
+  pipe = OverflowPipe { at: vec3(2400.0, -10.0, 1000.0), line_number: 12 }
+  expect found == Description { name: "Tank #2", tank, opening, pipe, aim: :square, runs: [run] }
 }
 
 test "a tank is level and its stick is plumb, unless it says otherwise" {
@@ -85,6 +87,13 @@ test "a line that makes no sense is refused" {
     "stick",
     "stick plumb square",
     "opening along=5",
+    "overflow",
+    "overflow 850",
+    "overflow at=850",
+    "overflow at=0,850",
+    "overflow at=0,0,850,0",
+    "overflow at=0,0,850 at=0,0,800",
+    "overflow at=0,0,850 diameter=50",
     "body box length=1 width=1 height=1 ends=dome:1",
     "body cylinder length=9 diameter=4 ends=dome:1 far-end=flat",
     "obstruction box from=0,0,0 to=5,0,5",
@@ -110,6 +119,7 @@ const every_line: List<Text> = [
   "obstruction pipe from=1,2,3 to=40,50,60 diameter=20 to-diameter=10",
   "tilt toward-drain=2 to-right=3/100",
   "opening along=10 across=5 diameter=20 neck=30",
+  "overflow at=1,2,3",
   "stick square",
 ]
 

@@ -1,7 +1,7 @@
 // Works out everything that goes on a stick, from the description of its tank.
 import ./correction { Leg, gain }
-import ./description { Description }
-import ./fields { Mistake }
+import ./description { Description, OverflowPipe }
+import ./fields { Mistake, mistake_on }
 import ./marks { Chart, Mark, Milliliters, Step, Tenths, is_readable, is_true, liters_text }
 import ./runs
 import ./slices { Slices }
@@ -18,12 +18,13 @@ pub type Gauge {
   pub readonly name: Text,
   pub readonly aim: Aim,
   pub readonly dip: Dip,
+  pub readonly pipe: OverflowPipe?,
   pub readonly legs: List<Leg>,  // Lowest first.
   pub readonly chart: Chart,     // Corrected by the legs.
   pub readonly step: Step,
   pub readonly marks: List<Mark>,
 }
-  claim ends_at_overflow(@chart, @dip)
+  claim ends_at_overflow(@chart, @dip, @pipe)
 
   // Each leg holds exactly what the meter counted.
   claim every leg in @legs { gain(@chart, leg.from, leg.to) == leg.metered }
@@ -44,10 +45,14 @@ pub type Gauge {
   }
 
 // Whether the chart's last reading is the last whole tenth of a millimeter before the opening
-// overflows, give or take 0.0001 mm for rounding. No tank that can be described needs a kilometer
-// of stick.
-spec fn ends_at_overflow(chart: [Milliliters], dip: Dip) -> Bool {
-  wet_mm = dip.wet_length()
+// overflows or the pipe runs, give or take 0.0001 mm for rounding. No tank that can be described
+// needs a kilometer of stick.
+spec fn ends_at_overflow(chart: [Milliliters], dip: Dip, pipe: OverflowPipe?) -> Bool {
+  wet_mm = match pipe {
+    some(given) => min(dip.wet_length(), dip.wet_length_at(given.at))
+    none => dip.wet_length()
+  }
+
   if 0.0 <= wet_mm <= 1e6 { -0.0001 <= wet_mm - F64(chart.size - 1) / 10.0 <= 0.1001 } else { true }
 }
 
@@ -64,7 +69,13 @@ pub fn Gauge.of(description: Description, chosen_step: Step?) -> Gauge {
     fail Mistake { message: problem.message }
   }
 
-  shape = chart_of(dip)
+  pipe = description.pipe
+  if pipe is some(given) and dip.wet_length_at(given.at) <= tolerance {
+    message = "the overflow pipe is at or below the level of the stick's tip"
+    fail mistake_on(given.line_number, message)
+  }
+
+  shape = chart_of(dip, pipe)
   legs = runs.legs_of(description.runs, shape)
   chart = correction.apply(shape, legs)
   prove every run in description.runs { run.agrees_with(chart) } by {
@@ -82,20 +93,40 @@ pub fn Gauge.of(description: Description, chosen_step: Step?) -> Gauge {
     fail Mistake { message: "the stick reads from {range}, which has no multiple of {step} L" }
   }
 
-  Gauge { name: description.name, aim: description.aim, dip, legs, chart, step, marks: placed }
+  Gauge {
+    name: description.name,
+    aim: description.aim,
+    dip,
+    pipe,
+    legs,
+    chart,
+    step,
+    marks: placed,
+  }
 }
 
-fn chart_of(dip: Dip) -> Chart {
-  claim ends_at_overflow(result, dip)
+fn chart_of(dip: Dip, pipe: OverflowPipe?) -> Chart {
+  claim ends_at_overflow(result, dip, pipe)
 
   slices = Slices.of(dip.tank)
 
-  // This rounds down, so that no reading is above the level where the opening overflows.
-  last = ((dip.wet_length() + tolerance) * 10.0).floor().to_int() else panic("a stick is finite")
+  // The liquid leaves by whichever is lower, so a pipe can't take the chart past the opening.
+  var last = last_tenth(dip.wet_length())
+  if pipe is some(given) { last = min(last, last_tenth(dip.wet_length_at(given.at))) }
   List.filled_by(last + 1, at => {
     cubic_mm = slices.volume_at(dip.level_at(F64(at) / 10.0))
     Milliliters((cubic_mm / 1000.0).round().to_int() else panic("a tank is finite"))
   })
+}
+
+// This rounds down, so that no reading is above the level where the tank overflows.
+fn last_tenth(wet_length: F64) -> Tenths {
+  ((wet_length + tolerance) * 10.0).floor().to_int() else panic("a stick is finite")
+}
+
+// Whether there's an overflow pipe, and the opening doesn't overflow at a lower reading.
+pub fn Gauge.stops_at_pipe(self) -> Bool {
+  @pipe is some(pipe) and last_tenth(@dip.wet_length_at(pipe.at)) == @overflow_at()
 }
 
 pub fn Gauge.is_corrected(self) -> Bool { not @legs.is_empty() }
@@ -103,7 +134,7 @@ pub fn Gauge.is_corrected(self) -> Bool { not @legs.is_empty() }
 // Returns what the tank holds when the liquid just reaches the stick's tip.
 pub fn Gauge.undetected(self) -> Milliliters { @chart[0] }
 
-// Returns what the tank holds just before its opening overflows.
+// Returns what the tank holds just before it overflows.
 pub fn Gauge.capacity(self) -> Milliliters { @chart[@overflow_at()] }
 
 pub fn Gauge.overflow_at(self) -> Tenths { @chart.size - 1 }

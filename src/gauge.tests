@@ -143,6 +143,7 @@ const whole_format = """
   obstruction ball center=90,0,60 diameter=30
   tilt toward-drain=3/100 to-right=2
   opening along=200 across=10 diameter=40 neck=15
+  overflow at=300,0,160
   stick plumb
   metered dips=empty:0,60.5:2.8,full:7.6
   """

@@ -8,13 +8,13 @@ pub type Milliliters = Int where 0 <= it <= 1_000_000_000_000_000
 pub type Step = Int where 1 <= it <= 1_000_000_000_000  // In liters.
 
 // Item i is what the tank holds when i tenths of a millimeter of the stick are wet. So the first is
-// what the stick can't detect. The last is what it holds just before the opening overflows.
+// what the stick can't detect. The last is what it holds just before it overflows.
 pub type Chart = List<Milliliters> where it.size > 0
 
 // `at` is measured from the stick's tip.
 pub data Mark { liters: Int, at: Tenths }
 
-// Whether the stick is wet at this volume, and the opening doesn't overflow.
+// Whether the stick is wet at this volume, and the tank doesn't overflow.
 pub spec fn is_readable(chart: [Milliliters], liters: Int) -> Bool {
   chart.size > 0 and chart[0] < liters * 1000 <= chart[chart.size - 1]
 }
@@ -37,7 +37,7 @@ pub fn place(chart: Chart, step: Step) -> List<Mark>? {
     }
   }
 
-  // No mark is where the stick is dry, or above the last reading before the opening overflows.
+  // No mark is where the stick is dry, or above the last reading before the tank overflows.
   claim if result is some(marks) {
     every mark in marks {
       mark.liters * 1000 > chart[0] and 0 < mark.at <= chart.size - 1

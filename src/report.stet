@@ -5,11 +5,12 @@ import ./runs { doubtful_percent, leg_text }
 
 // Returns a summary and a table of the marks, which is enough to mark a stick with a tape measure.
 pub fn table_of(gauge: Gauge) -> Text {
+  overflows = if gauge.stops_at_pipe() { "The overflow pipe runs" } else { "The opening overflows" }
   var text = """
     {gauge.name}
     The stick is {mm_text(gauge.rim_at())} mm from its tip to the rim of the opening.
     It can't detect the lowest {liters_text(gauge.undetected())}.
-    The opening overflows above {liters_text(gauge.capacity())}, at {mm_text(gauge.overflow_at())} mm.
+    {overflows} above {liters_text(gauge.capacity())}, at {mm_text(gauge.overflow_at())} mm.
 
     """
   for leg in gauge.legs { text.add("From {leg_text(leg)}.\n") }

@@ -31,10 +31,16 @@ pub data Dip {
 // Returns the level of the point that's this far up the stick.
 pub fn Dip.level_at(self, distance: F64) -> F64 { @tank.attitude.level(@stick.at(distance)) }
 
-// Returns how much of the stick is wet when the opening is about to overflow.
-pub fn Dip.wet_length(self) -> F64 {
-  (@spill_level - @level_at(0.0)) / @stick.direction.dot(@tank.attitude.up)
+// Returns how far up the stick a level is. That's negative if it's below the tip.
+fn Dip.distance_to(self, level: F64) -> F64 {
+  (level - @level_at(0.0)) / @stick.direction.dot(@tank.attitude.up)
 }
+
+// Returns how much of the stick is wet when the opening is about to overflow.
+pub fn Dip.wet_length(self) -> F64 { @distance_to(@spill_level) }
+
+// Returns how much of the stick is wet when the liquid is level with a point.
+pub fn Dip.wet_length_at(self, point: Point) -> F64 { @distance_to(@tank.attitude.level(point)) }
 
 // Lowers the stick through the center of the opening, until its tip touches something.
 pub fn Dip.of(body: Tank, opening: Opening, aim: Aim) -> Dip {
