@@ -139,6 +139,11 @@ pub fn Gauge.capacity(self) -> Milliliters { @chart[@overflow_at()] }
 
 pub fn Gauge.overflow_at(self) -> Tenths { @chart.size - 1 }
 
+// Returns the level that the section shows the tank overflowing at.
+pub fn Gauge.overflow_level(self) -> F64 {
+  if @stops_at_pipe() { @dip.level_at(F64(@overflow_at()) / 10.0) } else { @dip.spill_level }
+}
+
 // Returns where the stick passes the center of the opening's rim.
 pub fn Gauge.rim_at(self) -> Tenths {
   (@dip.length * 10.0).round().to_int() else panic("a stick is finite")

@@ -88,7 +88,7 @@ pub fn draw(gauge: Gauge) -> Text {
 fn liquid_paint(gauge: Gauge, panel: Panel) -> Html {
   (bottom, top) = (panel.bounds.low.y, panel.bounds.high.y)
   tip = ((gauge.dip.level_at(0.0) - bottom) / (top - bottom)).to_fixed(5)
-  spill = ((gauge.dip.spill_level - bottom) / (top - bottom)).to_fixed(5)
+  spill = ((gauge.overflow_level() - bottom) / (top - bottom)).to_fixed(5)
 
   // A paint's end colors go on past its ends, where they'd tint the wall.
   lowest = if gauge.undetected() > 0 { undetected_color } else { measured_color }
@@ -126,7 +126,7 @@ fn draw_panel(gauge: Gauge, panel: Panel, id: Literal, caption: Str) -> Html {
     <path d="{cut_obstructions}"/>
     </g>
     <path d="{rim}" fill="none" stroke="{overflow_color}" stroke-width="13"/>
-    {draw_level(panel, gauge.dip.spill_level, overflow_color, gauge.capacity())}
+    {draw_level(panel, gauge.overflow_level(), overflow_color, gauge.capacity())}
     {draw_level(panel, gauge.dip.level_at(0.0), "#b85c00", gauge.undetected())}
     {draw_stick(gauge, panel)}
     <text x="{middle}" y="{panel.y(panel.bounds.low.y, 90.0)}" font-size="32" text-anchor="middle">{caption}</text>
@@ -180,13 +180,16 @@ fn draw_legend(gauge: Gauge) -> Html {
     "The stick can't detect the lowest {liters_text(gauge.undetected())}. With that much or less in the tank, it comes out dry."
   }
 
+  overflows = if gauge.stops_at_pipe() {
+    "Any more runs out of the overflow pipe. The opening's rim is"
+  } else {
+    "Any more overflows at the opening. Its rim is"
+  }
+
   var rows: List<(Str, Text)> = [
     (undetected_color, hidden),
     (measured_color, "It measures from there up to {liters_text(gauge.capacity())}."),
-    (
-      overflow_color,
-      "Any more overflows at the opening. Its rim is {mm_text(gauge.rim_at())} mm from the stick's tip{rest}.",
-    ),
+    (overflow_color, "{overflows} {mm_text(gauge.rim_at())} mm from the stick's tip{rest}."),
   ]
 
   if not gauge.dip.tank.obstructions.is_empty() {

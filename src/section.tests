@@ -287,3 +287,28 @@ test "a corrected section says so, has the corrected volumes, and draws the same
     expect ticks.size == 4
   }
 }
+
+// The tank is so small that the 0.09 mm from the overflow's distance up to the pipe would show.
+test "the liquid stops at the overflow pipe's distance, and the tank is drawn as it was" {
+  tank = "body box length=100 width=100 height=200\nopening along=50 diameter=20\n"
+  plain = Picture.of(draw(gauge_of(tank, 1)))
+  picture = Picture.of(draw(gauge_of("{tank}overflow at=900,0,150.09", 1)))
+  expect picture.texts().has("It measures from there up to 1.5 L.")
+  expect picture.texts().has(
+    "Any more runs out of the overflow pipe. The opening's rim is 200.0 mm from the stick's tip."
+  )
+
+  for index, view in picture.groups() {
+    plain_view = plain.groups()[index]
+    [(brim, _), (tip, _)] = levels_in(plain_view) else panic("there are two levels")
+    [(spill, full), lower] = levels_in(view) else panic("there are two levels")
+    expect (spill - (tip + 0.75 * (brim - tip))).abs() < 0.11 and full == "1.5 L"
+    expect lower == (tip, "0.0 L")
+
+    beside_stick = stick_in(view).start().x - 100.0
+    expect picture.color_at(vec2(beside_stick, spill + 0.2)) == measured_color
+    expect picture.color_at(vec2(beside_stick, spill - 0.2)) == "white"
+    expect view[0] == plain_view[0] and stick_in(view) == stick_in(plain_view)
+    expect stroked(view, overflow_color) == stroked(plain_view, overflow_color)
+  }
+}

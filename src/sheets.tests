@@ -465,3 +465,16 @@ test "every corrected sheet says so, and what the bar means, clear of all else" 
     }
   }
 }
+
+// The joints are 180 mm apart, so the shading may cover several whole strips below the rim's.
+test "the shading and the bar follow an overflow pipe, and the arrow and the strips don't" {
+  (pipe, paper) = (each(20, 179, 180, 181, 500, 699, 700), each(Paper.all))
+  gauge = gauge_of("{box_of_height(700)}overflow at=0,0,{pipe}\nmetered dips=0:0,full:{pipe}")
+  sheets = draw(gauge, paper)
+  expect_true_opening(sheets, 700, pipe)
+  expect_true_bar(gauge, paper, [(0, pipe * 10)])
+
+  plain = cut_out(draw(gauge_of(box_of_height(700)), paper))
+  expect cut_out(sheets).map(cutout => (cutout.bottom, cutout.top))
+    == plain.map(cutout => (cutout.bottom, cutout.top))
+}
