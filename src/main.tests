@@ -668,9 +668,22 @@ test "a pipe that's above the opening's overflow changes neither the table nor t
   expect table_and_pictures(gauge_of(piped)) == table_and_pictures(gauge_of(tank))
 }
 
+test "the user is warned of such a pipe, and still can't dip above the opening" with scenarios {
+  tank = "{drum_tank}overflow at=0,0,1190\n"
+  stdout = report.table_of(gauge_of(drum_tank))
+  stderr = "dipstick: warning: line 3: the opening overflows before the liquid reaches the overflow pipe, so the gauge stops at the opening\n"
+  with_tank(tank, () => {
+    expect run_command("tank out") == CommandResult { stdout, stderr }
+    write_file("tank", "{tank}metered dips=300:0,1170:2160")
+    expect run_command("tank out")
+      == refusal("line 4: a dip of 1,170.0 mm is above the overflow, at 1,165.6 mm")
+  })
+}
+
 // The volume is the cylinder's, less a segment that's 34.4 mm deep.
 test "a pipe that's level with the opening's overflow is said to run" {
   gauge = gauge_of("{drum_tank}overflow at=0,0,{each("1165.6", "1165.69")}")
+  expect report.warnings(gauge).is_empty()
   expect report.table_of(gauge).lines()[3]
     == "The overflow pipe runs above 2,692.2 L, at 1,165.6 mm."
 }

@@ -29,6 +29,11 @@ pub fn warnings(gauge: Gauge) -> List<Text> {
     found.push("the stick rests on an obstruction, and not on the floor")
   }
 
+  if gauge.pipe is some(pipe) and not gauge.stops_at_pipe() {
+    reason = "the opening overflows before the liquid reaches the overflow pipe"
+    found.push("line {pipe.line_number}: {reason}, so the gauge stops at the opening")
+  }
+
   for leg in runs.doubtful(gauge.legs) {
     doubt = "a leg differs from the shape by more than {doubtful_percent}%"
     found.push("line {leg.line_number}: {doubt}: from {leg_text(leg)}")
