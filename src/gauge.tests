@@ -2,16 +2,18 @@
 import math { pi }
 import vectors { vec3 }
 import ./helpers { gauge_of, is_close }
-import ./model { Form, Pipe, Sample, counting_error_liters, liters_per_point }
+import ./model { Form, Offset, Pipe, Place, Sample, counting_error_liters, liters_per_point }
 
-fn expect_true_gauge(sample: Sample) {
+// `outlet` is where an overflow pipe begins. It has to be high enough to leave room for a mark.
+fn expect_true_gauge(sample: Sample, outlet: Place? = none) {
   rim = sample.rim_center()
+  text = sample.text() + (outlet.map(overflow_line) else "")
   if not sample.can_be_gauged(rim) {
-    expect gauge_of(sample.text(), 1) fails Mistake { .. }
+    expect gauge_of(text, 1) fails Mistake { .. }
     return
   }
 
-  gauge = gauge_of(sample.text(), 1)
+  gauge = gauge_of(text, 1)
   length = sample.stick_length(rim)
   expect (F64(gauge.rim_at()) / 10.0 - length).abs() < 0.1
   expect gauge.dip.rests_on_obstruction == sample.rests_on_obstruction(rim)
@@ -22,7 +24,8 @@ fn expect_true_gauge(sample: Sample) {
     (0, F64(gauge.undetected()) / 1000.0),
     (gauge.overflow_at(), F64(gauge.capacity()) / 1000.0),
   ] + gauge.marks.map(mark => (mark.at, F64(mark.liters)))
-  spill = sample.spill_height(rim)
+  var spill = sample.spill_height(rim)
+  if outlet is some(place) { spill = min(spill, sample.height_of(place)) }
   for (at, liters) in readings {
     level = sample.height_of(sample.down_stick(rim, length - F64(at) / 10.0))
     counted = F64(heights.partition_point(height => height < level)) * liters_per_point
@@ -31,6 +34,8 @@ fn expect_true_gauge(sample: Sample) {
     if at == gauge.overflow_at() { expect level > spill - 0.2 }
   }
 }
+
+fn overflow_line(place: Place) -> Text { "\noverflow at={place.x},{place.y},{place.z}" }
 
 test "each mark holds its volume, between the tip and the overflow" (drawn: Sample) {
   set_time_limit(120s)
@@ -80,6 +85,40 @@ test "so it does where the stick only grazes an obstruction" {
     has_sump: false,
     pipe: Pipe { along: 0, up: 0, shortfall: 0, taper: 0 },
   })
+}
+
+type PercentUp = Int where -20 <= it <= 130  // Of the way from the tip's level to the rim's.
+
+// The pipe may be anywhere within 3 m of the tank, below the tip or above the opening.
+test "so it does with an overflow pipe, unless that's too low for any mark" (
+  drawn: Sample,
+  aside: (Offset, Offset),
+  up: PercentUp,
+) {
+  set_time_limit(120s)
+  sample = drawn.with_pipe_inside()
+  rim = sample.rim_center()
+  if not sample.can_be_gauged(rim) { return }
+  tip = sample.height_of(sample.down_stick(rim, sample.stick_length(rim)))
+  level = tip + (sample.spill_height(rim) - tip) * (F64(up) + 0.5) / 100.0
+  outlet = sample.leveled(Place { x: 50.0 * F64(aside.0), y: 50.0 * F64(aside.1), z: level })
+  gauge = gauge_of(sample.text() + overflow_line(outlet), 1) catch Mistake { message } {
+    if up < 0 {
+      expect message == "line 8: the overflow pipe is at or below the level of the stick's tip"
+    } else {
+      // Without the pipe, even the first mark is above its level.
+      first = gauge_of(sample.text(), 1).marks[0]
+      down = sample.stick_length(rim) - F64(first.at) / 10.0
+      expect sample.height_of(sample.down_stick(rim, down)) > level - 0.01
+      expect message.ends_with("which has no multiple of 1 L")
+    }
+
+    return
+  }
+
+  expect up >= 0
+  if up < 100 { expect gauge.stops_at_pipe() }
+  expect_true_gauge(sample, outlet)
 }
 
 // Whatever shape the roof had before the hole was cut in it, a user can only check the arrow
