@@ -56,9 +56,26 @@ spec fn ends_at_overflow(chart: [Milliliters], dip: Dip, pipe: OverflowPipe?) ->
   if 0.0 <= wet_mm <= 1e6 { -0.0001 <= wet_mm - F64(chart.size - 1) / 10.0 <= 0.1001 } else { true }
 }
 
+// Whether a reading is no further up the stick than `wet_mm`, with the same allowances.
+spec fn is_within(at: Tenths, wet_mm: F64) -> Bool {
+  if 0.0 <= wet_mm <= 1e6 { F64(at) / 10.0 - wet_mm <= 0.0001 } else { true }
+}
+
 // If no step is chosen, this picks one that gives every mark room for its number.
 pub fn Gauge.of(description: Description, chosen_step: Step?) -> Gauge {
   claim if succeeds and chosen_step is some(chosen) { result.step == chosen }
+
+  claim if succeeds { identical(result.pipe, description.pipe) }
+
+  // No mark is above the level where the pipe runs, and no pipe lets one be above the opening's.
+  claim if succeeds and description.pipe is some(given) {
+    result.dip.wet_length_at(given.at) > 0.0
+      and every mark in result.marks { is_within(mark.at, result.dip.wet_length_at(given.at)) }
+  }
+
+  claim if succeeds {
+    every mark in result.marks { is_within(mark.at, result.dip.wet_length()) }
+  }
 
   // Between any two dips of a run, the gauge changes by exactly what the meter counted.
   claim if succeeds {
@@ -106,14 +123,20 @@ pub fn Gauge.of(description: Description, chosen_step: Step?) -> Gauge {
 }
 
 fn chart_of(dip: Dip, pipe: OverflowPipe?) -> Chart {
+  require dip.wet_length() >= 0.0
+  require if pipe is some(given) { dip.wet_length_at(given.at) >= 0.0 }
   claim ends_at_overflow(result, dip, pipe)
+  claim every at in 1..result.size { is_within(at, dip.wet_length()) }
+  claim if pipe is some(given) {
+    every at in 1..result.size { is_within(at, dip.wet_length_at(given.at)) }
+  }
 
   slices = Slices.of(dip.tank)
 
   // The liquid leaves by whichever is lower, so a pipe can't take the chart past the opening.
-  var last = last_tenth(dip.wet_length())
-  if pipe is some(given) { last = min(last, last_tenth(dip.wet_length_at(given.at))) }
-  List.filled_by(last + 1, at => {
+  var wet_length = dip.wet_length()
+  if pipe is some(given) { wet_length = min(wet_length, dip.wet_length_at(given.at)) }
+  List.filled_by(last_tenth(wet_length) + 1, at => {
     cubic_mm = slices.volume_at(dip.level_at(F64(at) / 10.0))
     Milliliters((cubic_mm / 1000.0).round().to_int() else panic("a tank is finite"))
   })
@@ -121,6 +144,10 @@ fn chart_of(dip: Dip, pipe: OverflowPipe?) -> Chart {
 
 // This rounds down, so that no reading is above the level where the tank overflows.
 fn last_tenth(wet_length: F64) -> Tenths {
+  claim if 0.0 <= wet_length <= 1e6 {
+    0 <= result <= 10_000_001 and -0.00002 <= wet_length - F64(result) / 10.0 <= 0.10002
+  }
+
   ((wet_length + tolerance) * 10.0).floor().to_int() else panic("a stick is finite")
 }
 
