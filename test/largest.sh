@@ -41,3 +41,17 @@ grep -q 'class="metered"' pictures/strips-114.svg
 echo 'metered dips=empty:8100000000,full:10000000000' >> huge
 "$PROGRAM" huge pictures > table
 grep -q 'overflows above 1,900,000,000.0 L' table
+
+# A pipe at the tall tank's last tenth of a millimeter but one, as far from the stick as it can be.
+echo 'overflow at=-100000,100000,99999.9' >> tall
+"$PROGRAM" tall pictures --step 1 > table 2> warnings
+grep -q 'The overflow pipe runs above 999,999.0 L, at 99,999.9 mm' table
+tail -n 1 table | grep -q ' 999,999     99,999.9$'
+test -s pictures/strips-114.svg
+
+# The largest tank is filled to a pipe that's level with its middle, and so holds half as much.
+grep -v metered huge > half
+echo 'overflow at=50000,0,50000' >> half
+"$PROGRAM" half pictures > table
+grep -Eq 'The overflow pipe runs above 916,(2[7-9]|3[01])[0-9],' table
+test -s pictures/strips-228.svg
