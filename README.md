@@ -45,6 +45,7 @@ inside the tank. A point is `along,across,up`, measured as if the tank stood lev
 | `body barrel diameters=0:600,450:720,900:600` | The same, with a diameter at each height. |
 | `tilt toward-drain= to-right=` | Which way it slopes down, in degrees (`2`) or as fall over level distance (`35/1000`). Each is optional, may be negative, and is 45 degrees at most. With both, `to-right` is a roll about the tank's own length. |
 | `opening along= diameter= across= neck=` | A round hole in the top. `neck` is the height of its flat rim above the highest point of the hole's edge, so measure the neck's shortest side. The last two are optional. |
+| `overflow at=POINT` | Where the liquid starts to run away down an overflow pipe, as described below. |
 | `stick plumb` or `stick square` | The stick hangs straight down (the default), or is square to the tank's floor. |
 | `obstruction SOLID` | Something that takes up room. It has to reach into the body, an extra or the neck, and 1 mm is enough. Repeat it as you need. |
 | `extra SOLID` | More room, such as a sump. It has to touch or overlap the body, or another extra that does. |
@@ -60,6 +61,23 @@ diameter=`, which tapers if you add `to-diameter=`. Solids may overlap each othe
 The tank is taken to be vented, and its liquid to find one level throughout. A wall across it isn't
 refused, but the marks can't be trusted below the top of that wall, where the stick only sees its own
 side. See examples/ for a hopper and a boat's tank.
+
+## An overflow pipe
+
+A tank with an overflow pipe never fills past it. Give the point where the liquid starts to run away,
+on one line anywhere in the description:
+
+    overflow at=2400,0,1000
+
+The point tilts with the tank, and only its level matters. It may be outside the tank, as where a pipe
+bends upward. It takes up no room, and isn't drawn. The gauge stops at the last whole tenth of a
+millimeter of the stick at or below that level, and the strips are shaded from there up. They still
+reach the rim's arrow. With that line added to examples/paddock.tank, the summary says:
+
+    The overflow pipe runs above 2,790.8 L, at 1,028.4 mm.
+
+A pipe at or below the level of the stick's tip is refused. If the opening would overflow before the
+liquid reached the pipe, the gauge stops at the opening, and you get a warning.
 
 ## Correcting the gauge with a meter
 
@@ -80,7 +98,8 @@ These are one tank's fill, and another's draw-off:
 Each line is a run of two or more dips. The meter may start anywhere, and has to rise at each dip.
 The wet lengths have to all rise or all fall. Numbers are from 0 to 10000000000, with one decimal at
 most. `empty` means no liquid at all, and may only come first. A dry stick isn't enough, since there
-may be liquid that it can't detect. `full` is the overflow's distance, as it's printed.
+may be liquid that it can't detect. `full` is the overflow's distance, as it's printed, so with an
+overflow pipe, fill the tank until the pipe runs.
 
 Two neighboring dips make a leg, which holds exactly the metered liters, shared out in proportion to
 what the shape holds at each level. Every other stretch holds what the shape says, so the volumes
@@ -107,14 +126,16 @@ The correction has limits:
 
 ## What's proved, and what's tested
 
-The program first works out where the stick's tip rests, how far up it the rim and the overflow are,
-and a chart of what the tank holds at each tenth of a millimeter of the stick. Given those, it's
-proved of every gauge that the program makes that:
+The program first works out where the stick's tip rests, how far up it the rim is, how much of it is
+wet when the opening overflows and when any overflow pipe runs, and a chart of what the tank holds at
+each tenth of a millimeter of the stick. Given those, it's proved of every gauge that the program
+makes that:
 
 - It has at least one mark, and uses your step if you gave one. Every marked volume is a whole
   multiple of the step, and both volume and distance rise from each mark to the next.
 - Each mark is at the tenth of a millimeter where the chart reaches its volume.
-- The chart ends at the last whole tenth of a millimeter before the overflow, give or take 0.0001 mm.
+- The chart ends at the last whole tenth of a millimeter before the opening overflows or the pipe
+  runs, whichever comes first, and no mark is above either. Both are give or take 0.0001 mm.
   (The proof covers up to a kilometer of stick, which is more than any description needs.)
 - No mark is at the tip or past the chart's end, and no round volume between them is left out.
 - Between any two dips of a run, the chart changes by exactly what the meter counted.
@@ -140,6 +161,9 @@ don't say that a tank is accepted, or that a run can't panic. The rest is only t
   pipe, and tilts up to 45 degrees. The model also says which of them have to be refused, and
   whether the stick rests on an obstruction. A neck's rim and overflow are compared with formulas, on
   cones, domes and ellipsoids.
+- **The overflow pipe.** Its distance up the stick is compared with the same model, for pipes inside
+  and outside the tank, below the tip and above the opening. Its wording, its warning, and how the
+  strips and the section show it are checked on tanks worked out by hand.
 - **The strips as drawn.** The tests read the SVG files back, join the strips and measure what can
   be seen: each tick and its number, the rim arrow, the overflow shading, the green bar, the 100 mm
   bar, and the instructions. They assume Helvetica's size of digit. Each file asks a browser for its
@@ -151,8 +175,8 @@ don't say that a tank is accepted, or that a run can't panic. The rest is only t
   They put extras and obstructions at the wall of each body and just beyond it, to see which are
   refused, and obstructions in and around a sump and a neck.
 - **Metered lines.** Reading them, which are refused or warned of, and that the legs are only those
-  of your dips. Without such a line, two of the examples are compared byte for byte with what the
-  program gave before it had them.
+  of your dips. With no `metered` or `overflow` line, two of the examples are compared byte for byte
+  with what the program gave before it had them.
 - **The table and the files.** That includes a power cut during a run, which may leave pictures
   missing but never leaves those of two tanks together, and two runs at once in one folder, which
   take turns.

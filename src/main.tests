@@ -315,7 +315,8 @@ test "two runs at once in one folder leave the pictures of just one" with scenar
 const paddock: [u8] = embed "../examples/paddock.tank"
 const boat: [u8] = embed "../examples/boat.tank"
 
-// The hashes are of what the program printed and saved before it had `metered` lines.
+// The hashes are of what the program printed and saved before it had `metered` lines, or
+// `overflow` ones.
 test "with no metered line, the table and the pictures are as they were, byte for byte" {
   (text, paper, hash) = each(
     (paddock, Paper.a4, "5bef7c85c97e2baa52ee4f9661f7172e7b61ea4d4c81f45f4a6d67f245ef9161"),
@@ -686,4 +687,10 @@ test "a pipe that's level with the opening's overflow is said to run" {
   expect report.warnings(gauge).is_empty()
   expect report.table_of(gauge).lines()[3]
     == "The overflow pipe runs above 2,692.2 L, at 1,165.6 mm."
+}
+
+test "the README's pipe in the paddock tank gives the line that it shows" {
+  gauge = gauge_of("{paddock.utf8_lossy()}overflow at=2400,0,1000")
+  expect report.table_of(gauge).lines()[3]
+    == "The overflow pipe runs above 2,790.8 L, at 1,028.4 mm."
 }
