@@ -126,34 +126,34 @@ The correction has limits:
 
 ## What's proved, and what's tested
 
-The program first works out where the stick's tip rests, how far up it the rim is, how much of it is
-wet when the opening overflows and when any overflow pipe runs, and a chart of what the tank holds at
-each tenth of a millimeter of the stick. Given those, it's proved of every gauge that the program
-makes that:
+The program first measures the tank that you described. It finds the stick's tip, the rim, the levels
+where the opening and any pipe overflow, and a chart of what the tank holds at each tenth of a
+millimeter of the stick. **Those measurements are only tested**, so it isn't proved that the tank
+holds what a mark says. Taking them as right, these are proved of every gauge:
 
 - It has at least one mark, and uses your step if you gave one. Every marked volume is a whole
   multiple of the step, and both volume and distance rise from each mark to the next.
 - Each mark is at the tenth of a millimeter where the chart reaches its volume.
-- The chart ends at the last whole tenth of a millimeter before the opening overflows or the pipe
-  runs, whichever comes first, and no mark is above either. Both are give or take 0.0001 mm.
-  (The proof covers up to a kilometer of stick, which is more than any description needs.)
-- No mark is at the tip or past the chart's end, and no round volume between them is left out.
+- No mark is at the tip, or above the level where the opening or the pipe overflows. The chart ends at
+  the last whole tenth of a millimeter at or below the lower of those. Levels are give or take
+  0.0001 mm.
+- No round volume that the chart reaches above the tip is left out. But the chart can be a little
+  short, so a tank that holds a round volume exactly at its overflow may not get that last mark.
 - Between any two dips of a run, the chart changes by exactly what the meter counted.
-- Every mark is on a strip, and when the strips are laid end to end, every tick is at its mark's
-  distance from the tip.
+- Every mark is on a strip, and at its own distance from the tip once the strips are laid end to end.
 - The strips are all the same whole number of centimeters, fit the height of the paper, and go at
   least 15 mm past both the rim and the overflow.
 
-Given the shape's chart and the legs, it's also proved that:
+These are proved of the correction by a meter, taking its legs as right:
 
-- Each leg's liters are shared out in proportion to the shape, to the milliliter, and each tenth of a
-  millimeter outside the legs holds what the shape says. With no legs, the chart is the shape's.
+- Each leg's liters are shared out in proportion to the shape, to the milliliter. Every stretch
+  outside the legs holds what the shape says, so with no legs nothing changes.
 - The corrected volume never falls as more of the stick is wet, unless the shape's does. That the
   shape's never does is only tested.
-- Between a strip's joints, its green bars cover just what the legs cover.
+- The green bars cover the legs, and nothing else.
 
-The proofs stop at the list of strips, ticks and bars, before anything is drawn or printed. They
-don't say that a tank is accepted, or that a run can't panic. The rest is only tested:
+The proofs stop before anything is drawn or printed. They don't say which tanks are accepted, which
+step is chosen if you give none, or that the program can't crash. The rest is only tested:
 
 - **The volumes, the tip, the rim and the overflow.** Volumes are compared with formulas, to 0.01%.
   Whole gauges are compared, to 0.15 L, with a separate model that counts points. Its tanks are
