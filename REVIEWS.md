@@ -56,8 +56,9 @@ README.md or NOTES.md allows each of these, but each can give wrong marks with n
 ### What was tried, with nothing else found
 - 3,000 random tanks, with every body and end, extras, obstructions, tilts, necks and overflow pipes.
   None panicked. Of the 2,083 that were gauged, 2,077 matched a separate model on the rim and the
-  overflow (to 1.5 mm), and roughly on the undetected and full volumes (by random points). The other
-  six had a point or a corner that the model is too coarse for. The 917 refusals weren't checked.
+  overflow (to 1.5 mm), and roughly on the undetected and full volumes (by random points). The model
+  couldn't measure three, and differed on three where it seems too coarse for a point or a corner.
+  Those six weren't followed up, and the 917 refusals weren't checked.
 - A pipe at the tip, just above it, at the rim and just above it, given twice, malformed, and with
   `full` or a dip above it. The same run twice.
 - CRLF, text that isn't UTF-8, names with markup and other scripts, and a description cut at every byte.
