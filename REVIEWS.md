@@ -66,3 +66,64 @@ README.md or NOTES.md allows each of these, but each can give wrong marks with n
 - A coil of 360 pipes, bundles of over 200 tubes, 500 balls, 200 extras and a barrel of 301 diameters.
   The slowest took 18 s.
 - Six sections and two sheets, looked at in Chromium. Nothing was printed on paper.
+
+## 2027-01-07, a second review of the same code
+Two more bugs. The first is rare, but puts every mark in the wrong place. The three above are still open.
+
+### Bugs, worst first
+**1. A stick that just grazes a ball can stop in midair, and then every mark is wrong.**
+
+    body box length=2000 width=1000 height=1000
+    opening along=500 diameter=300
+    obstruction ball center=600,0,250 diameter=200
+
+- Right answer: NOTES.md says that the stick stays where it first touches something. It touches the
+  ball's side 250 mm up, so it's 750.0 mm to the rim, and can't detect 497.9 L. Passing the ball and
+  reaching the floor would be fair too. With the ball at 599.9 it gives 745.5 mm, and at 600.1, 1,000.0.
+- What it did: it gave 650.0 mm and 695.8 L, and said that the stick rests on an obstruction. The tip
+  is level with the ball's top, and the section shows it touching nothing. With the tip on the ball's
+  side, the tank holds about 600 L at the 800 L mark. Checking the rim arrow would catch it.
+- It happened with 15 of 130 balls of round sizes, each centered exactly one radius from the stick.
+
+**2. A peak that the hole cuts away is sometimes still part of the tank.** No mark was seen to change.
+
+    body upright height=1500 diameter=1400 top=cone:700
+    opening along=0 diameter=600
+
+- Right answer: a section whose roof ends at the rim, as it does with `neck=1`. NOTES.md says that where
+  a hole takes the peak off a cone or a dome, what stood above its edge isn't part of the body.
+- What it did: both views draw the whole cone over the hole, with the stick's handle shut inside it.
+- Also: `body cylinder length=100 diameter=1200 ends=dome:600`, with `opening along=50 diameter=600
+  neck=20`, is drawn bulging above its rim, which is 1,165.4 mm up. It accepts
+  `obstruction box from=30,-20,1175 to=70,20,1195`, which is in the open air above the neck, and should
+  be refused. The same shape described as an upright does refuse a box there.
+
+### For the owner to decide
+README.md or NOTES.md allows each of these, but each can give wrong marks with no warning.
+
+- **An extra that adds no room.** In the box above, with no ball, leave the minus off a sump's depth:
+  `extra box from=1400,-250,400 to=1900,250,0`. It's wholly inside the body and changes nothing, so every
+  mark is 100 L low, and the rim arrow still fits. Should it be refused, as a stray obstruction is?
+- **A tank with no vent.** `body box length=4000 width=1000 height=1000`, with
+  `tilt toward-drain=50/1000` and `opening along=300 diameter=300 neck=300`, is marked up to 4,000 L. If
+  the neck is its only vent, about 300 L of that is trapped air. Should it warn when it counts room
+  that's above the hole and outside the neck?
+- **A tip that stops on a steep wall.** `body upright height=2400 diameter=1200`, with
+  `tilt toward-drain=5` and `opening along=-450 diameter=200`, rests the stick 685 mm above the floor, on
+  a wall that's 5 degrees from plumb. A real stick would slide down and read about 780 L too much, though
+  the rim arrow would show it. Should it warn, as it does of an obstruction?
+
+### What was tried, with nothing else found
+- Refusals: 2,000 random bodies, openings and tilts, against a separate model of the stick. Both gauged
+  the same 1,599 and refused the same 360, one for a different reason. The other 41 were over the size
+  limit. Rims and overflows agreed to 0.5 mm.
+- Every mark of 20 level tanks, 0.6 m to 40 m across, against formulas. Round tanks came out up to 0.003%
+  small, which is within what README.md says. That moves a mark by up to 1 mm on a 10 m cylinder.
+- Every mark of 400 random sets of metered runs on one tank, with and without a pipe, against exact
+  fractions. Shuffled lines, and the same obstruction or extra twice.
+- 400 extras and obstructions, 1 mm inside or outside a dome. Sticks that graze pipes and a box.
+- Overlapping or cut-off text in 950 pictures, measured in Chromium. A section's two volumes can overlap
+  when their levels are very close, but its legend gives both. A4, letter and an 8 m roll each printed
+  to a PDF of one page, of the right size.
+- Odd steps, numbers and folder names, one output folder inside another, and six runs at once, 30 times.
+- A reservoir of 60 m by 40 m with 126 columns, which took 28 s.
