@@ -1,11 +1,5 @@
 # Notes
 
-## Open questions about the spec
-- What should an overflow pipe do if it's higher than the lowest point of the opening's rim? The
-  ticket has the gauge follow the pipe, but rule 7 forbids marks above the rim. For now the gauge stops
-  at the opening, is worded as if there were no pipe, and warns of the `overflow` line. It could be
-  refused instead.
-
 ## Rules that must always hold
 1. When the wet line is at a mark, the tank holds what the mark says.
 2. Every marked volume is a whole multiple of my step, and the volumes rise along the stick.
@@ -34,6 +28,8 @@
   the highest point of the hole's edge, even where that's lower than a peak that was cut away.
 - A stick that's blocked, that hits the neck, or that would still be dry at overflow is refused.
 - A round volume exactly at the brim, or at the overflow pipe, is marked.
+- If the overflow pipe is higher than the lowest point of the opening's rim, the gauge stops at the
+  opening, is worded as if there were no pipe, and warns of the `overflow` line.
 - If the pipe and the opening overflow in the same tenth of a millimeter of the stick, it's the pipe
   that's said to run, with no warning.
 - A pipe that's above the tip, but too low for any mark, is refused as a step with no marks is.
