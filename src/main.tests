@@ -694,3 +694,25 @@ test "the README's pipe in the paddock tank gives the line that it shows" {
   expect report.table_of(gauge).lines()[3]
     == "The overflow pipe runs above 2,790.8 L, at 1,028.4 mm."
 }
+
+const long_box = "body box length=2000 width=1000 height=1000\nopening along=500 diameter=300\n"
+
+test "the stick passes a ball that it only grazes, and rests on one that's any closer"
+    with scenarios {
+  tank = "{long_box}obstruction ball center=600,0,250 diameter=200"
+  expect_table(tank, 400, """
+    Tank
+    The stick is 1,000.0 mm from its tip to the rim of the opening.
+    It can't detect the lowest 0.0 L.
+    The opening overflows above 1,995.8 L, at 1,000.0 mm.
+
+        Liters  mm from tip
+           400        200.4
+           800        402.1
+         1,200        602.1
+         1,600        802.1
+
+    """)
+  closer = gauge_of(tank.replace("600,", "599.9,"))
+  expect closer.rim_at() == 7455 and closer.dip.rests_on_obstruction
+}
