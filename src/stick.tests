@@ -136,6 +136,56 @@ test "the stick rests on an obstruction that's in its way" {
   expect is_close(dip.length, 750.0) and dip.rests_on_obstruction
 }
 
+// Level directions that give the solids round measurements, as a user's have.
+const sideways: List<Point> = [vec3(1.0, 0.0, 0.0), vec3(0.0, -1.0, 0.0), vec3(-0.6, 0.8, 0.0)]
+
+// Returns a ball, a level pipe, a slanting one and a tapered one. The side of each is `radius` from
+// `center`, in the direction opposite to `away`.
+fn round_solids(center: Point, radius: F64, away: Point, up: Point) -> List<Solid> {
+  level = away.cross(up).scale(150.0)
+  slanting = level + up.scale(300.0)
+  [
+    solid.ball(center, 2.0 * radius),
+    solid.pipe(center - level, center + level, 2.0 * radius, 2.0 * radius),
+    solid.pipe(center - slanting, center + slanting, 2.0 * radius, 2.0 * radius),
+    solid.pipe(center - level, center + level, 3.0 * radius, radius),
+  ]
+}
+
+test "the tip is on a round side that's in its way, and on the floor if it only grazes one" (
+  height: Percent,
+  tilt: Degrees?,
+) {
+  set_time_limit(120s)
+  attitude = tilted(F64(tilt else 0), 0.0)
+  room = solid.box(vec3(-2000.0, -2000.0, 0.0), vec3(2000.0, 2000.0, 1000.0))
+  to_floor = 1000.0 / attitude.up.z
+  down = 400.0 + 4.0 * F64(height)
+  for way in sideways {
+    away = attitude.lengthwise.scale(way.x) + attitude.sideways.scale(way.y)
+    for (radius, overlap) in [(100.0, 0.0), (75.0, 0.0), (12.5, 0.0), (75.0, 0.01), (75.0, -0.01)] {
+      center = vec3(500.0, 0.0, 1000.0) - attitude.up.scale(down) + away.scale(radius - overlap)
+      half_chord = (overlap * (2.0 * radius - overlap)).sqrt()
+      stretches = [1.0, 1.0, 5.0.sqrt(), 1.0]  // The stick meets the slanting pipe obliquely.
+      for index, round in round_solids(center, radius, away, attitude.up) {
+        dip = Dip.of(Tank { spaces: [room], obstructions: [round], attitude }, hole(500.0), :plumb)
+        length = if overlap > 0.0 { down - half_chord * stretches[index] } else { to_floor }
+        expect (dip.length - length).abs() < 1e-3 and dip.rests_on_obstruction == (overlap > 0.0)
+      }
+    }
+  }
+}
+
+test "the stick doesn't go through the floor where it grazes a round sump" {
+  for radius in 50..=250 by 25 {
+    for up in 0..radius by 25 {
+      var tank = cylinder()
+      tank.spaces.push(solid.ball(vec3(1500.0 + F64(radius), 0.0, F64(up)), F64(2 * radius)))
+      expect (Dip.of(tank, hole(), :plumb).length - 1000.0).abs() < 1e-3
+    }
+  }
+}
+
 // The plate reaches into a sump, and so it's allowed. Under the stick it's outside the tank.
 test "the stick rests on an obstruction only if that's in the tank, and not just under its floor" {
   (along, top, rests) = each((1500.0, 0.0, false), (1500.0, 1.0, true), (200.0, 0.0, true))
