@@ -16,11 +16,14 @@
 11. A description with no `metered` or `overflow` line gives exactly the table and pictures that it
     gave before there were such lines.
 12. No mark is above the level where the overflow pipe runs.
+13. The stick's tip always touches a wall or an obstruction.
 
 ## Other rules
 - The stick is a line with no thickness. It goes through the center of the opening, and stays where
   it first touches a wall or an obstruction, without sliding. It's said to rest on an obstruction,
   in a warning and in the section, only when it does, and not when one is under the floor or beside it.
+- The stick passes a ball that it only grazes, or the round side of a pipe that crosses its path. It
+  rests on the very edge of a box or a pipe whose side it would run along.
 - The opening overflows at the lowest point of its rim. With no neck, the rim follows the wall.
 - The rim's distance and its arrow are where a ruler laid across the hole meets the stick. On a
   rounded roof the ruler lies as high as it can, which on a cylinder is lengthwise.

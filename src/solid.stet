@@ -55,6 +55,14 @@ pub fn Solid.span(self, line: Line) -> Span? {
   }
 }
 
+// Whether the line crosses a round side of the solid, and goes less than `depth` into it.
+pub fn Solid.is_grazed_by(self, line: Line, depth: F64) -> Bool {
+  match self {
+    :block(_) => false
+    :turned(turned) => turned.is_grazed_by(line, depth)
+  }
+}
+
 // Returns points on the surface, with every corner, and enough of the curves to outline them.
 pub fn Solid.surface(self) -> List<Point> {
   match self {
@@ -200,22 +208,30 @@ fn Turned.local(self, vector: Point) -> Point {
   )
 }
 
-fn Turned.span(self, line: Line) -> Span? {
-  start = @local(line.origin - @base)
-  rate = @local(line.direction)
-  between_ends = try whole_line.where_within(start.z, rate.z, Span { from: 0.0, to: 1.0 })
-
-  // At each distance along the line, this is positive outside the ring there, and negative inside.
-  excess = Quadratic {
+// At each distance along a line, this is positive outside the ring there, and negative inside.
+// `start` and `rate` are the line's origin and direction, in local parts.
+fn Turned.excess(self, start: Point, rate: Point) -> Quadratic {
+  Quadratic {
     constant: start.xy().length_squared() - @profile.at(start.z),
     linear: 2.0 * start.xy().dot(rate.xy())
       - rate.z * (@profile.linear + 2.0 * @profile.square * start.z),
     square: rate.xy().length_squared() - @profile.square * rate.z * rate.z,
   }
+}
+
+fn Turned.span(self, line: Line) -> Span? {
+  start = @local(line.origin - @base)
+  rate = @local(line.direction)
+  between_ends = try whole_line.where_within(start.z, rate.z, Span { from: 0.0, to: 1.0 })
+  excess = @excess(start, rate)
+  (low_root, high_root) = excess.roots()
+
+  // This line touches the side at one point at most. If that point were tested below, a long part
+  // of the line would be taken to be inside.
+  if excess.square > 0.0 and not (low_root < high_root) { return none }
 
   // The roots cut the line into as many as three parts. The solid is convex, so those that are
   // inside it adjoin.
-  (low_root, high_root) = excess.roots()
   var inside: Span? = none, from = between_ends.from
   for to in [low_root, high_root, between_ends.to] {
     if not (from < to <= between_ends.to) { continue }
@@ -224,6 +240,15 @@ fn Turned.span(self, line: Line) -> Span? {
   }
 
   inside
+}
+
+fn Turned.is_grazed_by(self, line: Line, depth: F64) -> Bool {
+  span = @span(line) else return false
+  deepest = @local(line.at(span.middle()) - @base)
+  crosses = @excess(deepest, @local(line.direction)).square > 0.0
+  spoke = @first.scale(deepest.x) + @second.scale(deepest.y)
+  size = deepest.xy().length()
+  crosses and spoke.length() * (@ring_size(deepest.z) - size) < depth * size
 }
 
 // Returns how much the ring at t is scaled by. Rounding can take the profile just below 0 at a tip.

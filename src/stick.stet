@@ -55,7 +55,8 @@ pub fn Dip.of(body: Tank, opening: Opening, aim: Aim) -> Dip {
   }
 
   descent = Line { origin: mouth.center, direction: -upward }
-  open = tank.open_spans(descent)
+  in_the_way = tank.obstructions.filter(solid => not solid.is_grazed_by(descent, tolerance))
+  open = Tank { ..tank, obstructions: in_the_way }.open_spans(descent)
   way_in = open.first_where(span => span.from <= tolerance < span.to) else fail Problem.blocked
   length = way_in.to
 
