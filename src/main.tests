@@ -716,3 +716,37 @@ test "the stick passes a ball that it only grazes, and rests on one that's any c
   closer = gauge_of(tank.replace("600,", "599.9,"))
   expect closer.rim_at() == 7455 and closer.dip.rests_on_obstruction
 }
+
+test "an extra that's wholly inside the body is refused, and the folder is left alone"
+    with scenarios {
+  domed = """
+    body cylinder length=2400 diameter=1200 ends=dome:250
+    opening along=1900 diameter=400
+    extra pipe from=300,0,-150 to=300,0,100 diameter=200
+    extra ball center=0,0,600 diameter=400
+    extra ball center=900,0,600 diameter=400
+    """
+  (text, line) = each(("{long_box}extra box from=1400,-250,400 to=1900,250,0", 3), (domed, 4))
+  with_tank(text, () => {
+    write_file("out/section.svg", "old")
+    expect run_command("tank out --step 200")
+      == refusal("line {line}: this extra is wholly inside the body, so it adds no room")
+    expect read_file("out/section.svg") == "old" and read_file("out/strips-1.svg") is none
+  })
+}
+
+test "an extra that stands out of the body by 1 mm is counted" with scenarios {
+  expect_table("{long_box}extra box from=1400,-300,-1 to=1900,300,400", 500, """
+    Tank
+    The stick is 1,000.0 mm from its tip to the rim of the opening.
+    It can't detect the lowest 0.3 L.
+    The opening overflows above 2,000.3 L, at 1,000.0 mm.
+
+        Liters  mm from tip
+           500        249.9
+         1,000        499.9
+         1,500        749.9
+         2,000        999.9
+
+    """)
+}
