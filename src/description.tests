@@ -270,6 +270,58 @@ test "extras are accepted if they lead to the tank, in any order, and refused if
   }
 }
 
+const adds_no_room = "line 1: this extra is wholly inside the body, so it adds no room"
+
+// Many of these are in two or more of a body's pieces, and wholly in none.
+test "an extra that's flush with the walls is refused, and 1 mm out it's accepted" {
+  cube = "box length=1000 width=1000 height=1000"
+  drum = "cylinder length=2000 diameter=1000 drain-end=dome:500 far-end=cone:300"
+  oval = "oval length=2000 width=2000 height=1000 ends=ellipsoid:200"
+  hopper = "upright height=1500 diameter=1400 bottom=cone:600"
+  waist = "0:1000,400:600,900:1000"
+  out = each(0, 1)
+  (shape, solid) = each(
+    (cube, "box from=0,-500,0 to={1000 + out},500,1000"),
+    (cube, "ball center=500,{out},500 diameter=1000"),
+    (cube, "pipe from=500,0,{-out} to=500,0,1000 diameter=1000"),
+    (drum, "pipe from=0,0,500 to=2000,0,500 diameter={1000 + 2 * out}"),
+    (drum, "ball center={-out},0,500 diameter=1000"),
+    (drum, "pipe from=2000,0,500 to={2300 + out},0,500 diameter=1000 to-diameter=0"),
+    (drum, "box from=-300,0,500 to=2000,{240 + 2 * out},820"),
+    (oval, "box from=0,-600,{100 - 2 * out} to=2000,600,900"),
+    (hopper, "pipe from=0,0,0 to=0,0,{-600 - out} diameter=1400 to-diameter=0"),
+    (hopper, "pipe from=0,0,-300 to=0,0,{1500 + out} diameter=700"),
+    ("trough length=900 widths={waist}", "box from=0,-300,100 to=900,{300 + 2 * out},850"),
+    ("barrel diameters={waist}", "pipe from=0,0,50 to=0,0,900 diameter={600 + 3 * out}"),
+    ("barrel diameters={waist}", "ball center=0,0,500 diameter={632 + 3 * out}"),
+  )
+
+  expect mistake("extra {solid}\nbody {shape}\n{opening_line}")
+    == if out == 0 { adds_no_room } else { "accepted" }
+}
+
+test "so it is in any direction, and at any size" (toward: (Offset, Offset, Offset)) {
+  set_time_limit(120s)
+  offset = vec3(F64(toward.0) + 0.5, F64(toward.1) + 0.5, -F64(toward.2).abs())
+  outward = offset.normalize_or_zero()
+  for radius in [10.0, 700.0, 50_000.0] {
+    // The body's bottom is half of a sphere around the origin.
+    bowl = "body upright height={radius} diameter={2.0 * radius} bottom=dome:{radius}"
+    for out in [-1.0, 0.0, 1.0] {
+      reach = radius + out
+      for solid in [
+        "ball center={point_text(outward.scale(reach - 0.1 * radius))} diameter={0.2 * radius}",
+        "pipe from=0,0,0 to={point_text(outward.scale(0.8 * reach))} diameter={1.2 * reach}",
+        "pipe from=0,0,1 to={point_text(outward.scale(reach))} diameter=2 to-diameter=0",
+        "box from=0,0,1 to={point_text(outward.scale(reach))}",
+      ] {
+        expect mistake("extra {solid}\n{bowl}\n{opening_line}")
+          == if out > 0.0 { "accepted" } else { adds_no_room }
+      }
+    }
+  }
+}
+
 fn stray_obstruction(line: Int) -> Text {
   "line {line}: this obstruction doesn't reach into the tank"
 }
