@@ -9,7 +9,7 @@
 5. The section shows the liquid that the stick can't detect, and says how much it is.
 6. A misspelled word or an impossible number is refused with the reason, and is never ignored.
 7. No mark is above the level where the real rim would overflow.
-8. Every obstruction that I describe is in the tank, or I'm told which one isn't.
+8. Every extra reaches outside the body, and every obstruction into the tank, or I'm told which doesn't.
 9. Between any two dips of a run, the gauge changes by exactly what the meter counted.
 10. However it's corrected, the volume never falls as more of the stick is wet, and the rules above
     still hold.
@@ -45,6 +45,9 @@
   apart get a warning. Where marks are under 5 mm apart, all are drawn but only the roundest numbered.
 - A tank's strips are all the same whole number of centimeters, and go at least 15 mm past the rim.
 - An `extra` that meets the tank at even one point is counted. One that only meets the neck is refused.
+- The first extra that's wholly inside the body is refused, with its line, even if it's flush with the
+  walls. Standing out by 1 mm is always enough, even inside another extra. The body is taken as it was
+  before the hole was cut. An extra that doesn't touch the tank is reported before one that's inside it.
 - An obstruction has to reach into the body, an extra or the neck, or the first that doesn't is
   refused, with its line. Touching a wall from outside isn't enough, and 1 mm always is, even inside
   another obstruction or above the overflow.

@@ -48,7 +48,7 @@ inside the tank. A point is `along,across,up`, measured as if the tank stood lev
 | `overflow at=POINT` | Where the liquid starts to run away down an overflow pipe, as described below. |
 | `stick plumb` or `stick square` | The stick hangs straight down (the default), or is square to the tank's floor. |
 | `obstruction SOLID` | Something that takes up room. It has to reach into the body, an extra or the neck, and 1 mm is enough. Repeat it as you need. |
-| `extra SOLID` | More room, such as a sump. It has to touch or overlap the body, or another extra that does. |
+| `extra SOLID` | More room, such as a sump. It has to touch or overlap the body, or another extra that does. It also has to stand out of the body, and 1 mm is enough. |
 | `metered dips=empty:0,242:500,409:1000` | A run of dips that corrects the gauge, as described below. Repeat it as you need. |
 | `name TEXT` | A title for the pictures. |
 
@@ -173,7 +173,8 @@ step is chosen if you give none, or that the program can't crash. The rest is on
   its levels and the numbers on its stick. Its volumes are checked on tanks worked out by hand.
 - **Descriptions.** For every shape and field, the tests misspell each word and spoil each number.
   They put extras and obstructions at the wall of each body and just beyond it, to see which are
-  refused, and obstructions in and around a sump and a neck.
+  refused, and obstructions in and around a sump and a neck. They also put extras flush with the walls
+  from inside, and 1 mm out.
 - **Metered lines.** Reading them, which are refused or warned of, and that the legs are only those
   of your dips. With no `metered` or `overflow` line, two of the examples are compared byte for byte
   with what the program gave before it had them.

@@ -1,6 +1,7 @@
 // Finds whether two solids touch or overlap. They're convex, so they do unless a plane parts them.
+// Also finds whether one is wholly inside a tank's body.
 import vectors { vec3 }
-import ./solid { Line, Point, Solid }
+import ./solid { Point, Solid, vertical }
 
 // In millimeters. It's well under the smallest size that a description can give.
 const least_gap = 0.01
@@ -14,9 +15,27 @@ pub fn touches(first: Solid, second: Solid) -> Bool { is_gap_under(first, second
 // Whether a solid reaches into any of the others, and doesn't just meet them.
 pub fn reaches_into(solid: Solid, others: [Solid]) -> Bool {
   // Its middle is usually inside one, which saves a search.
-  line = Line { origin: solid.middle(), direction: vec3(0.0, 0.0, 1.0) }
-  others.any(other => other.span(line) is some(span) and span.has(0.0))
-    or others.any(other => is_gap_under(solid, other, -least_gap))
+  is_in(others, solid.middle()) or others.any(other => is_gap_under(solid, other, -least_gap))
+}
+
+// Whether all of a solid is in the body, even if it's flush with the walls. A body is convex from
+// the top of one of its pieces to the next, so a rib is inside if it is there and at its ends.
+pub fn is_within(solid: Solid, body: [Solid]) -> Bool {
+  middle = solid.middle()
+  seams = body.map(piece => piece.reach(vertical))
+  is_in(body, middle) and solid.all_ribs((one_end, other_end) => {
+    (from, to) = (nudged(one_end, middle), nudged(other_end, middle))
+    is_in(body, from) and is_in(body, to) and seams.all(height => {
+      share = (height - from.z) / (to.z - from.z)
+      not (0.0 < share < 1.0) or is_in(body, from.mix(to, share))
+    })
+  })
+}
+
+pub fn is_in(solids: [Solid], point: Point) -> Bool { solids.any(solid => solid.has(point)) }
+
+fn nudged(point: Point, toward: Point) -> Point {
+  point + (toward - point).normalize_or_zero().scale(least_gap)
 }
 
 // Solids that overlap have a negative gap in every direction.

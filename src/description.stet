@@ -44,6 +44,10 @@ pub fn parse(text: Str) -> Description {
     fail mistake_on(line_number, "this extra doesn't touch the tank, so no liquid could reach it")
   }
 
+  if draft.extras.first_where(extra => contact.is_within(extra.solid, draft.body)) is some(lost) {
+    fail mistake_on(lost.line_number, "this extra is wholly inside the body, so it adds no room")
+  }
+
   spaces = draft.body + draft.extras.map(extra => extra.solid)
   obstructions = draft.obstructions.map(obstruction => obstruction.solid)
   tank = Tank { spaces, obstructions, attitude: draft.attitude }

@@ -250,13 +250,14 @@ test "extras are accepted if they lead to the tank, in any order, and refused if
   sample = Sample { ..drawn.with_pipe_inside(), neck: 0, has_sump: false }
   direction = vec3(F64(toward.0), F64(toward.1), F64(toward.2) - 0.5).normalize_or_zero()
   way = way_out(sample, direction)
+  diagonal = direction.map(part => 1.0.copysign(part))
   for gap in [0.0, 15.0] {
     (near, far) = (point_text(way.at(gap)), point_text(way.at(400.0)))
     pipe = "extra pipe from={near} to={far} diameter=2 to-diameter=30"
     far_ball = "extra ball center={far} diameter=100"
     for extras in [
       "extra ball center={near} diameter=2",
-      "extra box from={near} to={point_text(way.at(gap) + vec3(1.0, 1.0, -1.0))}",
+      "extra box from={near} to={point_text(way.at(gap) + diagonal)}",
       "{pipe}\n{far_ball}",
       "{far_ball}\n{pipe}",
     ] {
@@ -300,24 +301,30 @@ test "an extra that's flush with the walls is refused, and 1 mm out it's accepte
     == if out == 0 { adds_no_room } else { "accepted" }
 }
 
-test "so it is in any direction, and at any size" (toward: (Offset, Offset, Offset)) {
+table Bowl | radius: F64 {
+  small    | 10.0
+  usual    | 700.0
+  largest  | 50_000.0
+}
+
+test "so it is in any direction, and at any size" (toward: (Offset, Offset, Offset), size: Bowl) {
   set_time_limit(120s)
   offset = vec3(F64(toward.0) + 0.5, F64(toward.1) + 0.5, -F64(toward.2).abs())
   outward = offset.normalize_or_zero()
-  for radius in [10.0, 700.0, 50_000.0] {
-    // The body's bottom is half of a sphere around the origin.
-    bowl = "body upright height={radius} diameter={2.0 * radius} bottom=dome:{radius}"
-    for out in [-1.0, 0.0, 1.0] {
-      reach = radius + out
-      for solid in [
-        "ball center={point_text(outward.scale(reach - 0.1 * radius))} diameter={0.2 * radius}",
-        "pipe from=0,0,0 to={point_text(outward.scale(0.8 * reach))} diameter={1.2 * reach}",
-        "pipe from=0,0,1 to={point_text(outward.scale(reach))} diameter=2 to-diameter=0",
-        "box from=0,0,1 to={point_text(outward.scale(reach))}",
-      ] {
-        expect mistake("extra {solid}\n{bowl}\n{opening_line}")
-          == if out > 0.0 { "accepted" } else { adds_no_room }
-      }
+  radius = size.radius
+
+  // The body's bottom is half of a sphere around the origin.
+  bowl = "body upright height={radius} diameter={2.0 * radius} bottom=dome:{radius}"
+  for out in [-1.0, 0.0, 1.0] {
+    reach = radius + out
+    for solid in [
+      "ball center={point_text(outward.scale(reach - 0.1 * radius))} diameter={0.2 * radius}",
+      "pipe from=0,0,0 to={point_text(outward.scale(0.8 * reach))} diameter={1.2 * reach}",
+      "pipe from=0,0,1 to={point_text(outward.scale(reach))} diameter=2 to-diameter=0",
+      "box from=0,0,1 to={point_text(outward.scale(reach))}",
+    ] {
+      expect mistake("extra {solid}\n{bowl}\n{opening_line}")
+        == if out > 0.0 { "accepted" } else { adds_no_room }
     }
   }
 }
@@ -338,7 +345,7 @@ test "an obstruction is accepted just where the model has a body, a sump or a ne
   offset = vec3(F64(toward.0), F64(toward.1), F64(toward.2) - 0.5)
   way = way_out(sample, offset.normalize_or_zero())
   by_rim = vec3(rim.x, rim.y, rim.z) + offset
-  by_sump = vec3(rim.x - F64(sample.along) - 105.0, 0.0, -35.0) + offset
+  by_sump = vec3(rim.x - F64(sample.along) - 105.0, 0.0, -95.0) + offset
   steps = [-3.0, 0.0, 3.0]
   for center in [way.at(0.0), way.at(8.0), by_rim, by_sump] {
     Point { x, y, z } = center

@@ -55,7 +55,7 @@ pub fn Sample.text(self) -> Text {
   }
 
   x = @middle()
-  sump = if @has_sump { "extra box from={x - 140},-40,-70 to={x - 70},40,60" } else { "" }
+  sump = if @has_sump { "extra box from={x - 140},-40,-130 to={x - 70},40,60" } else { "" }
   pipe_end = "{x - 110 + @pipe.along},{400 - @pipe.shortfall},{120 + @pipe.up}"
   """
     body {@form.name} {body}
@@ -174,7 +174,7 @@ pub fn Sample.is_inside(self, place: Place, rim: Place) -> Bool {
   Place { x, y, z } = place
   from_middle = x - F64(@middle())
   if @neck > 0 and (x - rim.x).hypot(y - rim.y) <= 40.0 and z >= 200.0 { return z <= rim.z }
-  in_sump = @has_sump and -140.0 <= from_middle <= -70.0 and y.abs() <= 40.0 and -70.0 <= z <= 60.0
+  in_sump = @has_sump and -140.0 <= from_middle <= -70.0 and y.abs() <= 40.0 and -130.0 <= z <= 60.0
   @body_has(place) or in_sump
 }
 

@@ -6,6 +6,8 @@ import vectors { Vec3, vec3 }
 
 pub type Point = Vec3<F64>
 
+pub const vertical: Point = vec3(0.0, 0.0, 1.0)
+
 // `direction` has length 1, so a distance along the line is in millimeters.
 pub data Line { origin: Point, direction: Point }
 
@@ -55,6 +57,11 @@ pub fn Solid.span(self, line: Line) -> Span? {
   }
 }
 
+// Whether the point is inside the solid. One that's on its surface may go either way.
+pub fn Solid.has(self, point: Point) -> Bool {
+  @span(Line { origin: point, direction: vertical }) is some(span) and span.has(0.0)
+}
+
 // Whether the line crosses a round side of the solid, and goes less than `depth` into it.
 pub fn Solid.is_grazed_by(self, line: Line, depth: F64) -> Bool {
   match self {
@@ -68,6 +75,16 @@ pub fn Solid.surface(self) -> List<Point> {
   match self {
     :block(block) => block.corners()
     :turned(turned) => turned.rings()
+  }
+}
+
+// Whether `test` holds for the two ends of every rib. Ribs are straight lines that run along a
+// solid's side, and make a cage that a box, a pipe or a ball stands out of by `max_sag` at most.
+pub fn Solid.all_ribs(self, test: fn(Point, Point) -> Bool) -> Bool {
+  match self {
+    :block(block) =>
+      block.corners().chunks(4).all(end => { test(end[0], end[2]) and test(end[1], end[3]) })
+    :turned(turned) => turned.all_ribs(test)
   }
 }
 
@@ -270,20 +287,40 @@ fn Turned.reach(self, direction: Point) -> F64 {
 
 const points_per_ring = 256
 const rings_per_curve = 48
+const max_sag = 0.25  // In millimeters.
+
+// Returns t for each of some rings. Only a profile that bulges needs rings between its ends.
+// They're closest near the ends.
+fn Turned.ring_places(self, gaps_per_curve: Int) -> List<F64> {
+  gaps = if @profile.square < 0.0 { gaps_per_curve } else { 1 }
+  List.filled_by(gaps + 1, ring => (1.0 - (pi * F64(ring) / F64(gaps)).cos()) / 2.0)
+}
+
+// Returns the ways from the center of a full-sized ring to points that are spread around it.
+fn Turned.spokes(self, count: Int) -> List<Point> {
+  List.filled_by(count, index => {
+    angle = tau * F64(index) / F64(count)
+    @first.scale(angle.cos()) + @second.scale(angle.sin())
+  })
+}
+
+fn Turned.point_at(self, t: F64, spoke: Point) -> Point {
+  @base + @axis.scale(t) + spoke.scale(@ring_size(t))
+}
 
 fn Turned.rings(self) -> List<Point> {
-  // Only a profile that bulges needs rings between its ends. They're closest near the ends.
-  gaps = if @profile.square < 0.0 { rings_per_curve } else { 1 }
-  var points = List<Point>()
-  for ring in 0..=gaps {
-    t = (1.0 - (pi * F64(ring) / F64(gaps)).cos()) / 2.0
-    size = @ring_size(t)
-    for index in 0..points_per_ring {
-      angle = tau * F64(index) / F64(points_per_ring)
-      spoke = @first.scale(angle.cos()) + @second.scale(angle.sin())
-      points.push(@base + @axis.scale(t) + spoke.scale(size))
-    }
-  }
+  spokes = @spokes(points_per_ring)
+  @ring_places(rings_per_curve).flat_map(t => spokes.map(spoke => @point_at(t, spoke)))
+}
 
-  points
+fn Turned.all_ribs(self, test: fn(Point, Point) -> Bool) -> Bool {
+  widest = max(@ring_size(0.5), max(@ring_size(0.0), @ring_size(1.0)))
+  radius = widest * max(@first.length(), @second.length())
+  needed = (pi * (radius / max_sag).sqrt()).ceil().to_int() else panic("a solid is finite")
+  count = max(needed, points_per_ring)
+  places = @ring_places(count / 2)
+  @spokes(count).all(spoke => {
+    rib = places.map(t => @point_at(t, spoke))
+    every i in 1..rib.size { test(rib[i - 1], rib[i]) }
+  })
 }

@@ -1,7 +1,7 @@
 // Puts a stick into a tank: where it comes to rest, and the level at which the opening overflows.
 import math { tau }
 import vectors { vec3 }
-import ./solid { Line, Point, Solid }
+import ./solid { Line, Point, Solid, vertical }
 import ./tank { Tank, spans_inside, tolerance }
 
 // A round hole in the top of the tank. If `neck` isn't 0, the rim is flat, and is that far above
@@ -85,7 +85,6 @@ pub fn room_in(body: Tank, opening: Opening) -> List<Solid> {
   room
 }
 
-const vertical: Point = vec3(0.0, 0.0, 1.0)
 const points_per_rim = 720
 const angle_tolerance = 1e-10  // In radians. On the widest rim, that's less than `tolerance`.
 
