@@ -750,3 +750,28 @@ test "an extra that stands out of the body by 1 mm is counted" with scenarios {
 
     """)
 }
+
+test "the user is warned of a tip on a steep wall, and still gets the table" with scenarios {
+  tank = """
+    body box length=1500 width=1000 height=2000
+    tilt toward-drain=80/1000
+    opening along=120 diameter=200
+    """
+  stdout = """
+    Tank
+    The stick is 1,504.8 mm from its tip to the rim of the opening.
+    It can't detect the lowest 660.0 L.
+    The opening overflows above 2,912.4 L, at 1,496.8 mm.
+
+        Liters  mm from tip
+         1,000        226.0
+         1,500        558.3
+         2,000        890.5
+         2,500      1,222.8
+
+    """
+  stderr = "dipstick: warning: the stick stops on a steep wall, and may slide down it\n"
+  with_tank(tank, () => {
+    expect run_command("tank out --step 500") == CommandResult { stdout, stderr }
+  })
+}
