@@ -24,6 +24,8 @@
   in a warning and in the section, only when it does, and not when one is under the floor or beside it.
 - The stick passes a ball that it only grazes, or the round side of a pipe that crosses its path. It
   rests on the very edge of a box or a pipe whose side it would run along.
+- In a corner, a steep wall is warned of only if the tip could slide on down it. So it isn't at the
+  foot of a wall, or at the point of a cone.
 - The opening overflows at the lowest point of its rim. With no neck, the rim follows the wall.
 - The rim's distance and its arrow are where a ruler laid across the hole meets the stick. On a
   rounded roof the ruler lies as high as it can, which on a cylinder is lengthwise.

@@ -62,6 +62,10 @@ The tank is taken to be vented, and its liquid to find one level throughout. A w
 refused, but the marks can't be trusted below the top of that wall, where the stick only sees its own
 side. See examples/ for a hopper and a boat's tank.
 
+The stick is taken to stay where its tip first touches. You get a warning if that's on an obstruction,
+or on a wall that's less than 30 degrees from the stick's own line. A real stick may slide down such a
+wall, and would then read too much.
+
 ## An overflow pipe
 
 A tank with an overflow pipe never fills past it. Give the point where the liquid starts to run away,
@@ -161,6 +165,9 @@ step is chosen if you give none, or that the program can't crash. The rest is on
   pipe, and tilts up to 45 degrees. The model also says which of them have to be refused, and
   whether the stick rests on an obstruction. A neck's rim and overflow are compared with formulas, on
   cones, domes and ellipsoids.
+- **A graze, and a steep wall.** The tip is compared with formulas beside balls and pipes that the stick
+  just misses, grazes or just hits. The warning is tried on flat, conical and round walls, down to half a
+  degree either side of its limit.
 - **The overflow pipe.** Its distance up the stick is compared with the same model, for pipes inside
   and outside the tank, below the tip and above the opening. Its wording, its warning, and how the
   strips and the section show it are checked on tanks worked out by hand.

@@ -29,6 +29,10 @@ pub fn warnings(gauge: Gauge) -> List<Text> {
     found.push("the stick rests on an obstruction, and not on the floor")
   }
 
+  if gauge.dip.stops_on_steep_wall {
+    found.push("the stick stops on a steep wall, and may slide down it")
+  }
+
   if gauge.pipe is some(pipe) and not gauge.stops_at_pipe() {
     reason = "the opening overflows before the liquid reaches the overflow pipe"
     found.push("line {pipe.line_number}: {reason}, so the gauge stops at the opening")

@@ -1,6 +1,7 @@
 // Puts a stick into a tank: where it comes to rest, and the level at which the opening overflows.
 import math { tau }
 import vectors { vec3 }
+import ./contact
 import ./solid { Line, Point, Solid, vertical }
 import ./tank { Tank, spans_inside, tolerance }
 
@@ -26,6 +27,7 @@ pub data Dip {
   rim: List<Point>,
   spill_level: F64,  // The level of the rim's lowest point.
   rests_on_obstruction: Bool,
+  stops_on_steep_wall: Bool,
 }
 
 // Returns the level of the point that's this far up the stick.
@@ -73,9 +75,36 @@ pub fn Dip.of(body: Tank, opening: Opening, aim: Aim) -> Dip {
   })
 
   stick = Line { origin: descent.at(length), direction: upward }
-  dip = Dip { tank, stick, length, rim: mouth.rim, spill_level, rests_on_obstruction }
+  dip = Dip {
+    tank,
+    stick,
+    length,
+    rim: mouth.rim,
+    spill_level,
+    rests_on_obstruction,
+    stops_on_steep_wall: not rests_on_obstruction and may_slide(stick, tank.spaces),
+  }
+
   if dip.wet_length() <= tolerance { fail Problem.always_dry }
   dip
+}
+
+// A wall is steep if it's less than this from the stick's own line.
+const steep_degrees = 30.0
+
+// In millimeters. It's far more than rounding, but too short for a wall to curve.
+const trial_slide = 0.001
+
+// Whether the tip could go on at `steep_degrees` from its own line, toward any side. Asking that of
+// all the spaces at once means that a seam between two is never taken for a wall.
+fn may_slide(stick: Line, spaces: [Solid]) -> Bool {
+  one_side = stick.direction.unit_perpendicular() else panic("a stick has a direction")
+  other_side = stick.direction.cross(one_side)
+  aside = trial_slide * steep_degrees.to_radians().tan()
+  rim_angles().any(angle => {
+    sideways = one_side.scale(angle.cos()) + other_side.scale(angle.sin())
+    contact.is_in(spaces, stick.at(-trial_slide) + sideways.scale(aside))
+  })
 }
 
 // Returns the solids that make up the inside of a tank, once its opening is cut and has its neck.
