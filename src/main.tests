@@ -775,3 +775,45 @@ test "the user is warned of a tip on a steep wall, and still gets the table" wit
     expect run_command("tank out --step 500") == CommandResult { stdout, stderr }
   })
 }
+
+test "a round volume exactly at the pipe is marked, where the walls lean" with scenarios {
+  opening = "opening along=500 diameter=300"
+  narrowing = "body trough length=6000 widths=0:3000,1200:600\n{opening}\noverflow at=0,0,1000"
+  expect_table(narrowing, 2000, """
+    Tank
+    The stick is 1,200.0 mm from its tip to the rim of the opening.
+    It can't detect the lowest 0.0 L.
+    The overflow pipe runs above 12,000.0 L, at 1,000.0 mm.
+
+        Liters  mm from tip
+         2,000        115.6
+         4,000        241.7
+         6,000        382.0
+         8,000        542.6
+        10,000        736.3
+        12,000      1,000.0
+
+    """)
+}
+
+test "so it is above a shoulder" with scenarios {
+  tank = """
+    body trough length=4000 widths=0:1200,1500:1200,1900:400
+    opening along=500 diameter=300
+    overflow at=0,0,1750
+    """
+  expect_table(tank, 1630, """
+    Tank
+    The stick is 1,900.0 mm from its tip to the rim of the opening.
+    It can't detect the lowest 0.0 L.
+    The overflow pipe runs above 8,150.0 L, at 1,750.0 mm.
+
+        Liters  mm from tip
+         1,630        339.6
+         3,260        679.2
+         4,890      1,018.8
+         6,520      1,358.4
+         8,150      1,750.0
+
+    """)
+}
