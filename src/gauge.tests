@@ -2,7 +2,9 @@
 import math { pi }
 import vectors { vec3 }
 import ./helpers { gauge_of, is_close }
-import ./model { Form, Offset, Pipe, Place, Sample, counting_error_liters, liters_per_point }
+import ./model {
+  Degrees, Form, Offset, Pipe, Place, Sample, counting_error_liters, liters_per_point,
+}
 
 // `outlet` is where an overflow pipe begins. It has to be high enough to leave room for a mark.
 fn expect_true_gauge(sample: Sample, outlet: Place? = none) {
@@ -151,6 +153,67 @@ test "a round volume that's a hair above the overflow isn't marked" {
   )
 
   expect gauge.overflow_at() == 3949 and gauge.marks.last()?.liters == 31_500
+}
+
+// The tank holds exactly `liters` at its overflow, which is `mm` up the stick. It has to be marked
+// there, unless a pebble of 2 mL is put in it.
+fn expect_last_mark(tank: Str, liters: Int, mm: Int) {
+  gauge = gauge_of(tank, liters)
+  expect gauge.marks == [Mark { liters, at: 10 * mm }] and gauge.chart.is_sorted()
+  pebble = "obstruction box from=0,-10,0 to=10,10,10"
+  expect gauge_of("{tank}\n{pebble}", liters) fails Mistake { .. }
+}
+
+type Count = Int where 1 <= it <= 10
+type Flare = Int where -10 <= it <= 10
+
+test "any trough's last round volume is marked, at its pipe or its brim, and with a meter" (
+  size: (Count, Count, Count),
+  flare: Flare,
+  headroom: Count?,
+) {
+  set_time_limit(120s)
+
+  // The trough is built of courses that are 200 mm high.
+  (meters, wet) = (size.0, size.2)
+  courses = wet + (headroom else 0)
+  bottom = 400 * size.1 + max(-80 * flare * courses, 0)
+  tank = """
+    body trough length={1000 * meters} widths=0:{bottom},{200 * courses}:{bottom + 80 * flare * courses}
+    opening along=500 diameter=300
+    {if headroom is none { "" } else { "overflow at=0,0,{200 * wet}" }}
+    """
+  liters = meters * wet * (bottom + 40 * flare * wet) / 5
+  expect_last_mark(tank, liters, 200 * wet)
+
+  // The meter finds a liter more in the upper half of the depth.
+  lower_half = meters * wet * (bottom + 20 * flare * wet) / 10
+  run = "metered dips={100 * wet}:0,full:{liters - lower_half + 1}"
+  expect_last_mark("{tank}\n{run}", liters + 1, 200 * wet)
+}
+
+test "so is that of a box at any tilt, which is half full at a pipe through its center" (
+  size: (Count, Count, Count),
+  tilt: (Degrees, Degrees),
+) {
+  set_time_limit(120s)
+  (length, width, height) = (1000 * size.0, 500 * size.1, 400 * size.2)
+  tank = """
+    body box length={length} width={width} height={height}
+    tilt toward-drain={tilt.0.abs()} to-right={tilt.1}
+    opening along={length / 2} diameter=50
+    overflow at={length / 2},0,{height / 2}
+    stick square
+    """
+  expect_last_mark(tank, length * width * height / 2_000_000, height / 2)
+}
+
+// It holds 7,853,981.6 L.
+test "a large round tank's last round volume is marked, though it's within a liter of the brim" {
+  set_time_limit(120s)
+  tank = "body cylinder length=100000 diameter=10000\nopening along=500 diameter=20 neck=1"
+  expect gauge_of(tank, 7_853_981).marks.size == 1
+  expect gauge_of(tank, 7_853_982) fails Mistake { .. }
 }
 
 test "the liquid in a neck counts" {
