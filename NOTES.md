@@ -1,10 +1,16 @@
 # Notes
 
+## Open questions about the spec
+- Should a round volume be marked if it's exactly at a pipe or a brim that falls between two tenths of
+  a millimeter of the stick, as it usually does with a plumb stick in a tilted tank? A mark's distance
+  is rounded up, which would put this one above the overflow, against rules 7 and 12. For now it isn't
+  marked, and the summary gives the slightly smaller volume at the tenth below.
+
 ## Rules that must always hold
 1. When the wet line is at a mark, the tank holds what the mark says.
 2. Every marked volume is a whole multiple of my step, and the volumes rise along the stick.
 3. There's no mark where the stick would be dry or the tank would overflow, at its opening or down
-   its overflow pipe, and no round volume between those two is missing.
+   its overflow pipe, and no round volume is missing from the tip right up to the overflow.
 4. Once the strips are joined, every mark is at its true distance from the tip, across every joint.
 5. The section shows the liquid that the stick can't detect, and says how much it is.
 6. A misspelled word or an impossible number is refused with the reason, and is never ignored.
@@ -32,7 +38,11 @@
 - A neck is square to the tank's floor, and the liquid in it counts. Its rim is flat, and `neck` above
   the highest point of the hole's edge, even where that's lower than a peak that was cut away.
 - A stick that's blocked, that hits the neck, or that would still be dry at overflow is refused.
-- A round volume exactly at the brim, or at the overflow pipe, is marked.
+- A round volume exactly at the brim, or at the overflow pipe, is marked. That's judged to the
+  milliliter, at the overflow's distance as it's printed.
+- A tank that holds very nearly a round volume is measured again, more finely. That's used only if it
+  changes the last mark, and then for the whole gauge. So the summary can differ by up to 0.01% from
+  one step to another.
 - If the overflow pipe is higher than the lowest point of the opening's rim, the gauge stops at the
   opening, is worded as if there were no pipe, and warns of the `overflow` line.
 - If the pipe and the opening overflow in the same tenth of a millimeter of the stick, it's the pipe

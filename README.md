@@ -141,8 +141,7 @@ holds what a mark says. Taking them as right, these are proved of every gauge:
 - No mark is at the tip, or above the level where the opening or the pipe overflows. The chart ends at
   the last whole tenth of a millimeter at or below the lower of those. Levels are give or take
   0.0001 mm.
-- No round volume that the chart reaches above the tip is left out. But the chart can be a little
-  short, so a tank that holds a round volume exactly at its overflow may not get that last mark.
+- No round volume that the chart reaches above the tip is left out.
 - Between any two dips of a run, the chart changes by exactly what the meter counted.
 - Every mark is on a strip, and at its own distance from the tip once the strips are laid end to end.
 - The strips are all the same whole number of centimeters, fit the height of the paper, and go at
@@ -165,6 +164,9 @@ step is chosen if you give none, or that the program can't crash. The rest is on
   pipe, and tilts up to 45 degrees. The model also says which of them have to be refused, and
   whether the stick rests on an obstruction. A neck's rim and overflow are compared with formulas, on
   cones, domes and ellipsoids.
+- **The last mark.** A round volume exactly at the pipe or the brim is marked, and one that's 2 mL more
+  than the tank holds isn't. That's compared with formulas for troughs, with and without a meter, and
+  for boxes at any tilt.
 - **A graze, and a steep wall.** The tip is compared with formulas beside balls and pipes that the stick
   just misses, grazes or just hits. The warning is tried on flat, conical and round walls, down to half a
   degree either side of its limit.

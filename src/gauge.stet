@@ -4,7 +4,7 @@ import ./description { Description, OverflowPipe }
 import ./fields { Mistake, mistake_on }
 import ./marks { Chart, Mark, Milliliters, Step, Tenths, is_readable, is_true, liters_text }
 import ./runs
-import ./slices { Slices }
+import ./slices { Grade, Slices }
 import ./stick { Aim, Dip }
 import ./tank { tolerance }
 
@@ -92,14 +92,19 @@ pub fn Gauge.of(description: Description, chosen_step: Step?) -> Gauge {
     fail mistake_on(given.line_number, message)
   }
 
-  shape = chart_of(dip, pipe)
-  legs = runs.legs_of(description.runs, shape)
-  chart = correction.apply(shape, legs)
-  prove every run in description.runs { run.agrees_with(chart) } by {
-    runs.legs_add_up(run, legs, chart)
+  var (legs, chart) = measure(description, dip, :ordinary)
+  step = chosen_step else marks.step_for_gap(chart, label_gap)
+
+  // Fine slices could shift the marks of a stick that's in use, so they're only used if they add or
+  // remove one.
+  if ends_near_multiple(chart, step) {
+    (fine_legs, fine_chart) = measure(description, dip, :fine)
+    if steps_held(fine_chart, step) != steps_held(chart, step) {
+      legs = fine_legs
+      chart = fine_chart
+    }
   }
 
-  step = chosen_step else marks.step_for_gap(chart, label_gap)
   placed = marks.place(chart, step) else {
     advice = "try --step {marks.step_for_gap(chart, legible_gap)}"
     fail Mistake { message: "with a step of {step} L, two marks would be in one place; {advice}" }
@@ -122,7 +127,49 @@ pub fn Gauge.of(description: Description, chosen_step: Step?) -> Gauge {
   }
 }
 
-fn chart_of(dip: Dip, pipe: OverflowPipe?) -> Chart {
+// Returns the legs of the description's runs, and the chart as they correct it.
+fn measure(description: Description, dip: Dip, grade: Grade) -> (List<Leg>, Chart) {
+  require dip.wet_length() >= 0.0
+  require if description.pipe is some(given) { dip.wet_length_at(given.at) >= 0.0 }
+  claim if succeeds { ends_at_overflow(result.1, dip, description.pipe) }
+  claim if succeeds {
+    every at in 1..result.1.size { is_within(at, dip.wet_length()) }
+  }
+
+  claim if succeeds and description.pipe is some(given) {
+    every at in 1..result.1.size { is_within(at, dip.wet_length_at(given.at)) }
+  }
+
+  claim if succeeds {
+    every leg in result.0 { gain(result.1, leg.from, leg.to) == leg.metered }
+  }
+
+  claim if succeeds {
+    every run in description.runs { run.agrees_with(result.1) }
+  }
+
+  shape = chart_of(dip, description.pipe, grade)
+  legs = runs.legs_of(description.runs, shape)
+  chart = correction.apply(shape, legs)
+  prove every run in description.runs { run.agrees_with(chart) } by {
+    runs.legs_add_up(run, legs, chart)
+  }
+
+  (legs, chart)
+}
+
+fn steps_held(chart: Chart, step: Step) -> Int { chart[chart.size - 1] / (step * 1000) }
+
+// Whether ordinary slices may have put the chart's end on the wrong side of a round volume. Beyond
+// their 0.01%, a sharp change in area can cost as much as the widest tenth of a millimeter holds.
+fn ends_near_multiple(chart: Chart, step: Step) -> Bool {
+  capacity = chart[chart.size - 1]
+  doubt = capacity / 10_000 + marks.most_held_in(chart, 1)
+  over = capacity % (step * 1000)
+  min(over, step * 1000 - over) <= doubt
+}
+
+fn chart_of(dip: Dip, pipe: OverflowPipe?, grade: Grade) -> Chart {
   require dip.wet_length() >= 0.0
   require if pipe is some(given) { dip.wet_length_at(given.at) >= 0.0 }
   claim ends_at_overflow(result, dip, pipe)
@@ -131,7 +178,7 @@ fn chart_of(dip: Dip, pipe: OverflowPipe?) -> Chart {
     every at in 1..result.size { is_within(at, dip.wet_length_at(given.at)) }
   }
 
-  slices = Slices.of(dip.tank)
+  slices = Slices.of(dip.tank, grade)
 
   // The liquid leaves by whichever is lower, so a pipe can't take the chart past the opening.
   var wet_length = dip.wet_length()

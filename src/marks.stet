@@ -83,11 +83,7 @@ pub fn place(chart: Chart, step: Step) -> List<Mark>? {
 pub fn step_for_gap(chart: Chart, gap: Tenths) -> Step {
   require gap > 0
 
-  var most = 0
-  for at in 0..chart.size {
-    most = max(most, chart[min(at + gap, chart.size - 1)] - chart[at])
-  }
-
+  most = most_held_in(chart, gap)
   var power = 1
   loop {
     for digit in [1, 2, 5] {
@@ -96,6 +92,16 @@ pub fn step_for_gap(chart: Chart, gap: Tenths) -> Step {
 
     power *= 10
   }
+}
+
+// Returns the most that any stretch of the stick holds, if it's `gap` long.
+pub fn most_held_in(chart: Chart, gap: Tenths) -> Int {
+  var most = 0
+  for at in 0..chart.size {
+    most = max(most, chart[min(at + gap, chart.size - 1)] - chart[at])
+  }
+
+  most
 }
 
 // Returns a distance in millimeters, such as "1,204.5".

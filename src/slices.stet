@@ -1,18 +1,37 @@
 // Finds the volume below any level, by adding up thin level slices.
 import math { pi }
-import ./solid { Line, Point, Solid, Span }
+import ./solid { Line, Point, Quadratic, Solid, Span }
 import ./tank { Attitude, Tank, tolerance }
 
 const mean_slice_mm = 0.5
 const min_slices_per_layer = 16
-const cells_per_band = 4
 const cell_error = 1e-5  // As a share of the band's area.
 
-// `below` is the volume under the slice, in cubic millimeters.
-type Slice { levels: Span, area: F64, below: F64 }
+// Ordinary slices are good to 0.01%, and fine ones to a fraction of a milliliter.
+pub type Grade = ordinary | fine
+
+const fine_error = 5.0  // In cubic millimeters, for each fine slice or cell.
+const fine_resolution = tolerance / 1000.0
+
+// A layer is first cut about this thin, so that fine slices don't miss where two solids cross.
+const mean_stretch_mm = 16.0
+const max_stretches_per_layer = 64
+
+// An area's edges are found to within `resolution`, and each of its cells to `max_cell_error`.
+// `shares` are how far across a band the ends and middles of its cells are.
+type Accuracy { resolution: F64, max_cell_error: F64, shares: List<F64> }
+
+const even_cells: List<F64> = [0.0, 0.125, 0.25, 0.375, 0.5, 0.625, 0.75, 0.875, 1.0]
+
+// Round measurements can put two corners where, in even cells, each hides the other's error.
+const uneven_cells: List<F64> = [0.0, 0.1093, 0.2186, 0.3527, 0.4868, 0.6071, 0.7274, 0.8637, 1.0]
+
+// `area` is by the height above the slice's bottom. `below` is the volume under the slice, in cubic
+// millimeters.
+type Slice { levels: Span, area: Quadratic, below: F64 }
 
 fn Slice.volume_at(self, level: F64) -> F64 {
-  @below + @area * (min(level, @levels.to) - @levels.from)
+  @below + @area.integral(min(level, @levels.to) - @levels.from)
 }
 
 pub type Slices { from_bottom: List<Slice> }
@@ -25,28 +44,96 @@ pub fn Slices.volume_at(self, level: F64) -> F64 {
 
 // Slices the whole tank. A new layer begins wherever a solid begins or ends, so that no slice
 // straddles a level face, and even the thinnest solid has slices of its own.
-pub fn Slices.of(tank: Tank) -> Slices {
+pub fn Slices.of(tank: Tank, grade: Grade = :ordinary) -> Slices {
   pieces = tank.spaces.map(solid => Piece(solid, false, tank.attitude))
     + tank.obstructions.map(solid => Piece(solid, true, tank.attitude))
-  var from_bottom = List<Slice>(), below = 0.0
-  for layer in split_at_ends(pieces.map(piece => piece.levels)) {
+  var slices = Slices { from_bottom: [] }
+  for layer in split_at_ends(pieces.map(piece => piece.levels), tolerance) {
     present = pieces.filter(piece => piece.levels.has(layer.middle()))
     if present.all(piece => piece.is_obstruction) { continue }
-    needed = (layer.length() / mean_slice_mm).ceil().to_int() else panic("a tank's size is finite")
-    count = max(needed, min_slices_per_layer)
-    for index in 0..count {
-      levels = Span {
-        from: slice_edge(layer, index, count),
-        to: slice_edge(layer, index + 1, count),
-      }
-
-      slice = Slice { levels, area: area_at(present, tank.attitude, levels.middle()), below }
-      below = slice.volume_at(levels.to)
-      from_bottom.push(slice)
+    match grade {
+      :ordinary => slices.add_ordinary(layer, present, tank.attitude)
+      :fine => slices.add_fine(layer, present, tank.attitude)
     }
   }
 
-  Slices { from_bottom }
+  slices
+}
+
+fn Slices.add(edit self, levels: Span, area: Quadratic) {
+  below = if @from_bottom.last() is some(last) { last.volume_at(last.levels.to) } else { 0.0 }
+  @from_bottom.push(Slice { levels, area, below })
+}
+
+// An ordinary slice has the area at its middle all the way through.
+fn Slices.add_ordinary(edit self, layer: Span, pieces: [Piece], attitude: Attitude) {
+  accuracy = Accuracy { resolution: tolerance, max_cell_error: F64.infinity(), shares: even_cells }
+  count = max(parts_in(layer, mean_slice_mm), min_slices_per_layer)
+  for index in 0..count {
+    levels = slice_of(layer, index, count)
+    area = area_at(pieces, attitude, levels.middle(), accuracy)
+    @add(levels, Quadratic { constant: area, linear: 0.0, square: 0.0 })
+  }
+}
+
+// A fine slice's area follows a parabola, and the slice is as thin as that needs to fit.
+fn Slices.add_fine(edit self, layer: Span, pieces: [Piece], attitude: Attitude) {
+  accuracy = Accuracy {
+    resolution: fine_resolution,
+    max_cell_error: fine_error / layer.length(),
+    shares: uneven_cells,
+  }
+
+  count = min(parts_in(layer, mean_stretch_mm), max_stretches_per_layer)
+  for index in 0..count {
+    @follow(slice_of(layer, index, count), level => {
+      // The area may jump at the layer's ends, so they're sampled from just inside.
+      inside = level.clamp(layer.from + fine_resolution, layer.to - fine_resolution)
+      Sample { at: level, value: area_at(pieces, attitude, inside, accuracy) }
+    })
+  }
+}
+
+// Halves each stretch until its parabola also fits the samples a quarter of the way from each end.
+fn Slices.follow(edit self, levels: Span, sample_at: fn(F64) -> Sample) {
+  var stretches: List<(Sample, Sample, Sample)> = [
+    (sample_at(levels.from), sample_at(levels.middle()), sample_at(levels.to)),
+  ]
+  while stretches.pop() is some((bottom, middle, top)) {
+    lower = sample_at((bottom.at + middle.at) / 2.0)
+    upper = sample_at((middle.at + top.at) / 2.0)
+    area = parabola(bottom, middle, top)
+    misfit = [lower, upper].sum(sample => (area.at(sample.at - bottom.at) - sample.value).abs())
+    height = top.at - bottom.at
+    if misfit * height <= fine_error or height < fine_resolution {
+      @add(Span { from: bottom.at, to: middle.at }, parabola(bottom, lower, middle))
+      @add(Span { from: middle.at, to: top.at }, parabola(middle, upper, top))
+    } else {
+      stretches.push((middle, upper, top))
+      stretches.push((bottom, lower, middle))
+    }
+  }
+}
+
+// Returns the parabola through evenly spaced samples, by the distance from the first. If it would
+// sag so far that it might go below 0, it's held up, since the volume would then fall.
+fn parabola(first: Sample, middle: Sample, last: Sample) -> Quadratic {
+  // As in a Bézier curve.
+  control = max(2.0 * middle.value - (first.value + last.value) / 2.0, 0.0)
+  length = last.at - first.at
+  Quadratic {
+    constant: first.value,
+    linear: 2.0 * (control - first.value) / length,
+    square: (first.value - 2.0 * control + last.value) / (length * length),
+  }
+}
+
+fn parts_in(layer: Span, height: F64) -> Int {
+  (layer.length() / height).ceil().to_int() else panic("a tank's size is finite")
+}
+
+fn slice_of(layer: Span, index: Int, count: Int) -> Span {
+  Span { from: slice_edge(layer, index, count), to: slice_edge(layer, index + 1, count) }
 }
 
 // Slices are thinnest at a layer's top and bottom, where a round wall turns fastest.
@@ -57,12 +144,12 @@ fn slice_edge(layer: Span, index: Int, count: Int) -> F64 {
 fn part_way(span: Span, share: F64) -> F64 { span.from + span.length() * share }
 
 // Returns the stretches between one end of any span and the next, in order.
-fn split_at_ends(spans: [Span]) -> List<Span> {
+fn split_at_ends(spans: [Span], resolution: F64) -> List<Span> {
   var ends = spans.map(span => span.from) + spans.map(span => span.to), parts = List<Span>()
   ends.sort_by(end => end)
   for index in 1..ends.size {
     part = Span { from: ends[index - 1], to: ends[index] }
-    if part.length() > tolerance { parts.push(part) }
+    if part.length() > resolution { parts.push(part) }
   }
 
   parts
@@ -99,7 +186,7 @@ fn line_at(attitude: Attitude, level: F64, sideways: F64) -> Line {
 }
 
 // Returns how far the piece reaches to each side at a level that passes through it.
-fn Piece.breadth_at(self, attitude: Attitude, level: F64) -> Span {
+fn Piece.breadth_at(self, attitude: Attitude, level: F64, resolution: F64) -> Span {
   // The solid is convex, so the way from its center to its top or its bottom is inside it.
   center_level = attitude.level(@center)
   extreme = if level < center_level { @lowest } else { @highest }
@@ -107,15 +194,22 @@ fn Piece.breadth_at(self, attitude: Attitude, level: F64) -> Span {
   inside = @center.mix(extreme, share).dot(attitude.sideways)
 
   Span {
-    from: @edge_between(attitude, level, inside, inside - 2.0 * @diameter),
-    to: @edge_between(attitude, level, inside, inside + 2.0 * @diameter),
+    from: @edge_between(attitude, level, inside, inside - 2.0 * @diameter, resolution),
+    to: @edge_between(attitude, level, inside, inside + 2.0 * @diameter, resolution),
   }
 }
 
 // Bisects between two distances sideways, of which only the first passes through the piece.
-fn Piece.edge_between(self, attitude: Attitude, level: F64, inside: F64, outside: F64) -> F64 {
+fn Piece.edge_between(
+  self,
+  attitude: Attitude,
+  level: F64,
+  inside: F64,
+  outside: F64,
+  resolution: F64,
+) -> F64 {
   var hit = inside, miss = outside
-  while (miss - hit).abs() > tolerance / 10.0 {
+  while (miss - hit).abs() > resolution / 10.0 {
     middle = (hit + miss) / 2.0
     if @solid.span(line_at(attitude, level, middle)) is none { miss = middle } else { hit = middle }
   }
@@ -125,10 +219,10 @@ fn Piece.edge_between(self, attitude: Attitude, level: F64, inside: F64, outside
 
 // Returns the area of the liquid's surface at a level, given the pieces that it passes through.
 // The surface is split into bands at each piece's edges, so its length never jumps within a band.
-fn area_at(pieces: [Piece], attitude: Attitude, level: F64) -> F64 {
-  breadths = pieces.map(piece => piece.breadth_at(attitude, level))
+fn area_at(pieces: [Piece], attitude: Attitude, level: F64, accuracy: Accuracy) -> F64 {
+  breadths = pieces.map(piece => piece.breadth_at(attitude, level, accuracy.resolution))
   var area = 0.0
-  for band in split_at_ends(breadths) {
+  for band in split_at_ends(breadths, accuracy.resolution) {
     var nearby = Tank { spaces: [], obstructions: [], attitude }
     for index, piece in pieces {
       if not breadths[index].has(band.middle()) { continue }
@@ -136,7 +230,7 @@ fn area_at(pieces: [Piece], attitude: Attitude, level: F64) -> F64 {
       solids.push(piece.solid)
     }
 
-    area += integrate(band, sideways => {
+    area += integrate(band, accuracy, sideways => {
       nearby.open_spans(line_at(attitude, level, sideways)).sum(span => span.length())
     })
   }
@@ -147,18 +241,19 @@ fn area_at(pieces: [Piece], attitude: Attitude, level: F64) -> F64 {
 type Sample { at: F64, value: F64 }
 
 // Integrates by Simpson's rule, with more samples wherever the function bends or has a corner.
-fn integrate(band: Span, f: fn(F64) -> F64) -> F64 {
+fn integrate(band: Span, accuracy: Accuracy, f: fn(F64) -> F64) -> F64 {
   // The function may jump at the band's edges, so they're sampled from just inside.
-  inner = Span { from: band.from + tolerance / 4.0, to: band.to - tolerance / 4.0 }
-  samples = List.filled_by(2 * cells_per_band + 1, index => {
-    at = part_way(inner, F64(index) / F64(2 * cells_per_band))
+  margin = accuracy.resolution / 4.0
+  inner = Span { from: band.from + margin, to: band.to - margin }
+  samples = accuracy.shares.map(share => {
+    at = part_way(inner, share)
     Sample { at, value: f(at) }
   })
 
   mean = samples.sum(sample => sample.value) / F64(samples.size)
-  allowed_error = cell_error * max(mean, 1.0) * band.length()
+  allowed_error = min(cell_error * max(mean, 1.0) * band.length(), accuracy.max_cell_error)
   var total = 0.0
-  for index in 0..cells_per_band {
+  for index in 0..samples.size / 2 {
     total += refine(
       samples[2 * index],
       samples[2 * index + 1],

@@ -71,3 +71,23 @@ test "obstructions count once where they overlap, and not at all outside the tan
   slices = slice(cube(), tilted(0.0, 0.0), [first, second])
   expect is_close(slices.volume_at(100.0), 100.0 * 400.0 * 100.0)
 }
+
+// In even cells, two corners of this one's surface hid an error of 0.7 L.
+test "fine slices find a tilted box's volume to a tenth of a milliliter" {
+  room = box(vec3(0.0, -1000.0, 0.0), vec3(6000.0, 1000.0, 2800.0))
+  slices = Slices.of(Tank { spaces: [room], obstructions: [], attitude: tilted(18.0, 45.0) }, :fine)
+  expect (slices.volume_at(full) - 33.6e9).abs() < 100.0
+}
+
+// Where they cross, the rods share a Steinmetz solid.
+test "so they do a drum's, with two thin rods that cross in it" {
+  rods = [
+    pipe(vec3(350.0, 0.0, 100.0), vec3(550.0, 0.0, 300.0), 12.0, 12.0),
+    pipe(vec3(470.0, 0.0, 100.0), vec3(270.0, 0.0, 300.0), 12.0, 12.0),
+  ]
+
+  attitude = each(tilted(0.0, 0.0), tilted(3.0, 0.0))
+  slices = Slices.of(Tank { spaces: [drum()], obstructions: rods, attitude }, :fine)
+  displaced = 2.0 * pi * 36.0 * 200.0 * 2.0.sqrt() - 16.0 / 3.0 * 216.0
+  expect (slices.volume_at(full) - (pi * 200.0 * 200.0 * 900.0 - displaced)).abs() < 100.0
+}

@@ -153,7 +153,12 @@ fn Block.corners(self) -> List<Point> {
 // The polynomial `constant + linear * t + square * t * t`.
 pub data Quadratic { constant: F64, linear: F64, square: F64 }
 
-fn Quadratic.at(self, t: F64) -> F64 { @constant + t * (@linear + t * @square) }
+pub fn Quadratic.at(self, t: F64) -> F64 { @constant + t * (@linear + t * @square) }
+
+// Returns the integral from 0 to t.
+pub fn Quadratic.integral(self, t: F64) -> F64 {
+  t * (@constant + t * (@linear / 2.0 + t * @square / 3.0))
+}
 
 // Returns where the sign changes, in order. Those that don't exist are infinite or not a number.
 fn Quadratic.roots(self) -> (F64, F64) {
