@@ -817,3 +817,17 @@ test "so it is above a shoulder" with scenarios {
 
     """)
 }
+
+test "an obstruction in the open air, where a lying tank's top was, is refused" with scenarios {
+  tank = """
+    body cylinder length=100 diameter=1200 ends=dome:600
+    opening along=50 diameter=600 neck=20
+    obstruction box from=30,-20,1175 to=70,20,1195
+    """
+  with_tank(tank, () => {
+    write_file("out/section.svg", "old")
+    expect run_command("tank out --step 100")
+      == refusal("line 3: this obstruction doesn't reach into the tank")
+    expect read_file("out/section.svg") == "old" and read_file("out/strips-1.svg") is none
+  })
+}

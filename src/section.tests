@@ -140,6 +140,14 @@ test "a collar is the top of the tank, though the peak that was cut away was hig
   }
 }
 
+test "with no neck, the roof ends at the rim" {
+  tank = "body upright height=1500 diameter=1400 top=cone:700\nopening along=0 diameter=600"
+  for view in Picture.of(draw(gauge_of(tank))).groups() {
+    rim = stroked(view, overflow_color).top_left().y
+    expect view[0].top_left().y == rim and (stroked(view, "#22303a").top_left().y - rim).abs() < 0.2
+  }
+}
+
 // The baffle is under the stick, and is given as far wider than the tank, which cuts it off.
 test "an obstruction that sticks out of one view doesn't hide the liquid in the other" {
   baffle = "obstruction box from=780,-5000,0 to=820,5000,100"
