@@ -340,7 +340,7 @@ test "an obstruction is accepted just where the model has a body, a sump or a ne
   toward: (Offset, Offset, Offset),
 ) {
   set_time_limit(120s)
-  sample = Sample { ..drawn.with_pipe_inside(), neck: max(drawn.neck, 1) }
+  sample = drawn.with_pipe_inside()
   rim = sample.rim_center()
   offset = vec3(F64(toward.0), F64(toward.1), F64(toward.2) - 0.5)
   way = way_out(sample, offset.normalize_or_zero())

@@ -831,3 +831,27 @@ test "an obstruction in the open air, where a lying tank's top was, is refused" 
     expect read_file("out/section.svg") == "old" and read_file("out/strips-1.svg") is none
   })
 }
+
+// The hashes are of the tables that the program printed when it cut away fewer peaks.
+test "cutting a peak away moves no mark" {
+  (body, opening, hash) = each(
+    (
+      "body upright height=1500 diameter=1400 top=cone:700",
+      "along=0 diameter=600",
+      "465ebcfb8f75537b",
+    ),
+    (
+      "body upright height=1500 diameter=1400 top=dome:700",
+      "along=90 diameter=600 neck=20",
+      "5c4203032e47fc2e",
+    ),
+    (
+      "body cylinder length=100 diameter=2400 ends=dome:1200",
+      "along=50 diameter=900 neck=20",
+      "fefdd1b773fba3ff",
+    ),
+  )
+
+  gauge = gauge_of("{body}\nopening {opening}\ntilt toward-drain=10", 1)
+  expect codec.hex(sha256.sha256(report.table_of(gauge))).starts_with(hash)
+}

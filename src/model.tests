@@ -174,8 +174,17 @@ pub fn Sample.is_inside(self, place: Place, rim: Place) -> Bool {
   Place { x, y, z } = place
   from_middle = x - F64(@middle())
   if @neck > 0 and (x - rim.x).hypot(y - rim.y) <= 40.0 and z >= 200.0 { return z <= rim.z }
+  if @is_cut_away(place, rim) { return false }
   in_sump = @has_sump and -140.0 <= from_middle <= -70.0 and y.abs() <= 40.0 and -130.0 <= z <= 60.0
   @body_has(place) or in_sump
+}
+
+// Only a tank that stands on end is short enough to have a peak in the hole. The hole's edge is
+// highest where it's nearest the axis.
+fn Sample.is_cut_away(self, place: Place, rim: Place) -> Bool {
+  @form is :upright | :barrel
+    and (place.x - rim.x).hypot(place.y - rim.y) <= 40.0
+    and place.z > @roof(rim.x.hypot(rim.y) - 40.0, 0.0).z
 }
 
 pub fn Sample.is_obstructed(self, place: Place) -> Bool {

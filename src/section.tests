@@ -1,5 +1,9 @@
+import vectors { vec3 }
+import ./bodies { EndShape }
+import ./description
+import ./fields { Mistake }
 import ./helpers { between, gauge_of }
-import ./model { Place, Sample }
+import ./model { Neck, Offset, Place, Sample }
 import ./pictures { Dot, Picture, Shape, number }
 
 const box_tank = "body box length=1000 width=500 height=400\nopening along=800 diameter=100\n"
@@ -319,4 +323,66 @@ test "the liquid stops at the overflow pipe's distance, and the tank is drawn as
     expect view[0] == plain_view[0] and stick_in(view) == stick_in(plain_view)
     expect stroked(view, overflow_color) == stroked(plain_view, overflow_color)
   }
+}
+
+type Peak = upright | barrel | cylinder | oval | box_extra | pipe_extra | ball_extra | loose_extra
+
+// Each has a top that's within 100 of the origin in plan. The turret is beside the hole, and stays.
+fn Peak.tank(self, end: EndShape) -> Text {
+  flat_roof = "body upright height=600 diameter=900"
+  turret = "extra box from=-20,280,300 to=20,340,1000"
+  peaked = match self {
+    :upright => "{flat_roof} top={end.name}:300"
+    :barrel => "body barrel diameters=0:800,500:800,700:200,800:100 top={end.name}:50"
+    :cylinder => "body cylinder length=50 diameter=800 ends={end.name}:400"
+    :oval => "body oval length=50 width=900 height=700 ends={end.name}:350"
+    :box_extra => "{flat_roof}\nextra box from=-50,-50,500 to=50,50,700"
+    :pipe_extra => "{flat_roof}\nextra pipe from=-300,0,300 to=30,20,700 diameter=80"
+    :ball_extra => "{flat_roof}\nextra ball center=0,0,600 diameter=180"
+    :loose_extra => "{flat_roof}\nextra pipe from=-50,0,640 to=50,0,640 diameter=80"
+  }
+
+  "{peaked}\n{turret}"
+}
+
+test "on any body, what stood in the hole above its edge is gone, and nothing else is" (
+  peak: Peak,
+  end: EndShape,
+  aside: (Offset, Offset),
+  neck: Neck?,
+) {
+  set_time_limit(120s)
+  (x, y) = (F64(aside.0), F64(aside.1))
+  text = "{peak.tank(end)}\nopening along={x} across={y} diameter=400 neck={neck else 0}"
+  gauge = gauge_of(text)
+  rim = gauge.dip.rim.map(point => point.z).max() else panic("a rim has points")
+  edge = rim - F64(neck else 0)
+
+  // What's drawn in the hole goes as high as the rim, and no higher.
+  in_hole = gauge.dip.tank.spaces
+    .flat_map(solid => solid.surface())
+    .filter(point => (point.x - x).hypot(point.y - y) < 200.1)
+  expect in_hole.map(point => point.z).max() is some(top) and (top - rim).abs() < 0.1
+
+  // A small obstruction fits wherever the tank is left, and nowhere above the rim.
+  described = description.parse(text).tank.spaces
+  for z in [edge - 50.0, edge - 0.2, rim + 1.2, rim + 20.0] {
+    for point in [vec3(0.0, 0.0, z), vec3(-50.0, 15.0, z), vec3(0.0, 310.0, z)] {
+      is_left = described.any(solid => solid.has(point)) and (z < edge or point.y > 300.0)
+      if not is_left and z < edge { continue }  // It may be in the neck.
+      expect gauge.dip.tank.spaces.any(solid => solid.has(point)) == is_left
+      with_ball = "obstruction ball center={point.x},{point.y},{z} diameter=2\n{text}"
+      if is_left {
+        expect description.parse(with_ball) succeeds
+      } else {
+        expect description.parse(with_ball) fails Mistake {
+          message: "line 1: this obstruction doesn't reach into the tank",
+        }
+      }
+    }
+  }
+
+  // So does a lid, if it comes 1 mm below the rim.
+  lid = "obstruction box from=-260,-260,{rim - 1.0} to=260,260,2000"
+  expect description.parse("{lid}\n{text}") succeeds
 }
