@@ -20,7 +20,8 @@
 10. However it's corrected, the volume never falls as more of the stick is wet, and the rules above
     still hold.
 11. A description with no `metered` or `overflow` line gives exactly the table and pictures that it
-    gave before there were such lines.
+    gave before there were such lines. This yields to the rules here about a graze, an extra inside the
+    body, a steep wall, the last mark and a peak that's cut away, and to nothing else.
 12. No mark is above the level where the overflow pipe runs.
 13. The stick's tip always touches a wall or an obstruction.
 
@@ -63,8 +64,9 @@
 - An obstruction has to reach into the body, an extra or the neck, or the first that doesn't is
   refused, with its line. Touching a wall from outside isn't enough, and 1 mm always is, even inside
   another obstruction or above the overflow.
-- Where a hole takes the peak off a cone or a dome, what stood above the hole's edge isn't part of the
-  body. An obstruction there is refused, unless it reaches into the neck.
+- On any body or extra, with or without a neck, what stood inside the hole and above the highest point
+  of its edge is gone. It isn't drawn, and an obstruction there is refused, unless it reaches into the
+  neck. Cutting it away moves no mark.
 - An oval's dome is spherical as seen from the side, and stretched to the tank's width.
 - `#` begins a comment, except in a name.
 - A dip's numbers are plain digits, with at most one more after a point. `0048.5` is accepted, and

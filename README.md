@@ -44,7 +44,7 @@ inside the tank. A point is `along,across,up`, measured as if the tank stood lev
 | `body upright height= diameter=` | A round tank that stands on end. `height` leaves out the ends. |
 | `body barrel diameters=0:600,450:720,900:600` | The same, with a diameter at each height. |
 | `tilt toward-drain= to-right=` | Which way it slopes down, in degrees (`2`) or as fall over level distance (`35/1000`). Each is optional, may be negative, and is 45 degrees at most. With both, `to-right` is a roll about the tank's own length. |
-| `opening along= diameter= across= neck=` | A round hole in the top. `neck` is the height of its flat rim above the highest point of the hole's edge, so measure the neck's shortest side. The last two are optional. |
+| `opening along= diameter= across= neck=` | A round hole in the top. What stood inside it, above the highest point of its edge, is cut away. `neck` is the height of its flat rim above the highest point of the hole's edge, so measure the neck's shortest side. The last two are optional. |
 | `overflow at=POINT` | Where the liquid starts to run away down an overflow pipe, as described below. |
 | `stick plumb` or `stick square` | The stick hangs straight down (the default), or is square to the tank's floor. |
 | `obstruction SOLID` | Something that takes up room. It has to reach into the body, an extra or the neck, and 1 mm is enough. Repeat it as you need. |
@@ -179,7 +179,8 @@ step is chosen if you give none, or that the program can't crash. The rest is on
   own size of page. That was tried by hand in Chromium, printing to PDF, but never on a real
   printer.
 - **The section.** Its colors are compared with the same model, point by point in both views, as are
-  its levels and the numbers on its stick. Its volumes are checked on tanks worked out by hand.
+  its levels and the numbers on its stick. Its volumes are checked on tanks worked out by hand. That
+  the hole cuts off a peak, and nothing else, is tried on standing and lying bodies and on extras.
 - **Descriptions.** For every shape and field, the tests misspell each word and spoil each number.
   They put extras and obstructions at the wall of each body and just beyond it, to see which are
   refused, and obstructions in and around a sump and a neck. They also put extras flush with the walls

@@ -1,13 +1,10 @@
 // Finds whether two solids touch or overlap. They're convex, so they do unless a plane parts them.
 // Also finds whether one is wholly inside a tank's body.
 import vectors { vec3 }
-import ./solid { Point, Solid, vertical }
+import ./solid { Point, Solid, Span, passing, vertical }
 
 // In millimeters. It's well under the smallest size that a description can give.
 const least_gap = 0.01
-
-// Each round leaves two thirds of the range, so this is enough for the largest solids.
-const search_rounds = 50
 
 // Whether the solids overlap, or meet at even one point.
 pub fn touches(first: Solid, second: Solid) -> Bool { is_gap_under(first, second, least_gap) }
@@ -26,8 +23,8 @@ pub fn is_within(solid: Solid, body: [Solid]) -> Bool {
   is_in(body, middle) and solid.all_ribs((one_end, other_end) => {
     (from, to) = (nudged(one_end, middle), nudged(other_end, middle))
     is_in(body, from) and is_in(body, to) and seams.all(height => {
-      share = (height - from.z) / (to.z - from.z)
-      not (0.0 < share < 1.0) or is_in(body, from.mix(to, share))
+      on_seam = passing(from, to, height) else return true
+      is_in(body, on_seam)
     })
   })
 }
@@ -59,16 +56,8 @@ fn gap(first: Solid, second: Solid, direction: Point) -> F64 {
 fn widest_gap(first: Solid, second: Solid, face: Point) -> F64 {
   one_side = vec3(face.y, face.z, face.x)
   other_side = vec3(face.z, face.x, face.y)
-  peak(u => peak(v => gap(first, second, face + one_side.scale(u) + other_side.scale(v))))
-}
+  side = Span { from: -1.0, to: 1.0 }
 
-// Returns the highest value between -1 and 1 of a concave function, which the gap is on any line.
-fn peak(f: fn(F64) -> F64) -> F64 {
-  var low = -1.0, high = 1.0
-  for _ in 0..search_rounds {
-    third = (high - low) / 3.0
-    if f(low + third) < f(high - third) { low += third } else { high -= third }
-  }
-
-  f((low + high) / 2.0)
+  // The gap is concave on any line.
+  side.peak(u => side.peak(v => gap(first, second, face + one_side.scale(u) + other_side.scale(v))))
 }

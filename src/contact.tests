@@ -17,7 +17,7 @@ test "a solid reaches as far as the points of its surface" (toward: (Offset, Off
     solids += bodies.lying(60.0, 90.0, 50.0, End { shape, depth: 3.0 }, End { shape, depth: 25.0 })
   }
 
-  for solid in solids {
+  for solid in solids + solids.filter_map(whole => whole.up_to(41.0)) {
     furthest = solid.surface().map(point => point.dot(direction)).max() else panic("it has points")
     expect -1e-5 < solid.reach(direction) - furthest < 0.05
   }

@@ -233,7 +233,8 @@ fn way_out(sample: Sample, direction: Point) -> Line {
   var origin = vec3(rim.x - F64(sample.along), 0.0, 150.0)
   loop {
     next = origin + direction.scale(0.02)
-    if not sample.is_inside(Place { x: next.x, y: next.y, z: next.z }, rim) { break }
+    place = Place { x: next.x, y: next.y, z: next.z }
+    if not (sample.body_has(place) or sample.is_inside(place, rim)) { break }
     origin = next
   }
 

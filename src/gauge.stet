@@ -178,7 +178,7 @@ fn chart_of(dip: Dip, pipe: OverflowPipe?, grade: Grade) -> Chart {
     every at in 1..result.size { is_within(at, dip.wet_length_at(given.at)) }
   }
 
-  slices = Slices.of(dip.tank, grade)
+  slices = Slices.of(dip.to_slice, grade)
 
   // The liquid leaves by whichever is lower, so a pipe can't take the chart past the opening.
   var wet_length = dip.wet_length()

@@ -88,7 +88,8 @@ fn Sample.round_has(self, on_axis: F64, off_axis: F64, radius: F64) -> Bool {
   @cap_has(@far_cap, on_axis - F64(@length), off_axis, radius)
 }
 
-fn Sample.body_has(self, place: Place) -> Bool {
+// This is the body as it was before the hole was cut.
+pub fn Sample.body_has(self, place: Place) -> Bool {
   Place { x, y, z } = place
   half = F64(@width) / 2.0
   match @form {

@@ -353,16 +353,24 @@ test "on any body, what stood in the hole above its edge is gone, and nothing el
 ) {
   set_time_limit(120s)
   (x, y) = (F64(aside.0), F64(aside.1))
-  text = "{peak.tank(end)}\nopening along={x} across={y} diameter=400 neck={neck else 0}"
+  holed = "{peak.tank(end)}\nopening along={x} across={y} diameter=400"
+  text = "{holed} neck={neck else 0}"
   gauge = gauge_of(text)
-  rim = gauge.dip.rim.map(point => point.z).max() else panic("a rim has points")
-  edge = rim - F64(neck else 0)
+
+  // The edge's highest point may be between two points of a bare rim, so it's found from a flat
+  // one.
+  edge = gauge_of("{holed} neck=1").dip.rim[0].z - 1.0
+  rim = edge + F64(neck else 0)
 
   // What's drawn in the hole goes as high as the rim, and no higher.
   in_hole = gauge.dip.tank.spaces
     .flat_map(solid => solid.surface())
     .filter(point => (point.x - x).hypot(point.y - y) < 200.1)
-  expect in_hole.map(point => point.z).max() is some(top) and (top - rim).abs() < 0.1
+  if peak == :loose_extra and rim == edge {
+    expect in_hole.is_empty()  // All of it is gone, and the flat roof has no corners there.
+  } else {
+    expect in_hole.map(point => point.z).max() is some(top) and (top - rim).abs() < 0.1
+  }
 
   // A small obstruction fits wherever the tank is left, and nowhere above the rim.
   described = description.parse(text).tank.spaces

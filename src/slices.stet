@@ -1,6 +1,6 @@
 // Finds the volume below any level, by adding up thin level slices.
 import math { pi }
-import ./solid { Line, Point, Quadratic, Solid, Span }
+import ./solid { Line, Point, Quadratic, Solid, Span, center_of }
 import ./tank { Attitude, Tank, tolerance }
 
 const mean_slice_mm = 0.5
@@ -170,9 +170,8 @@ fn Piece.new(solid: Solid, is_obstruction: Bool, attitude: Attitude) -> Piece {
   points = solid.surface()
   lowest = points.min_by(point => attitude.level(point)) else panic("a solid has a surface")
   highest = points.max_by(point => attitude.level(point)) else panic("a solid has a surface")
-  var total = Point.zero(), diameter = 0.0
-  for point in points { total += point }
-  center = total.scale(1.0 / F64(points.size))
+  center = center_of(points)
+  var diameter = 0.0
   for point in points { diameter = max(diameter, 2.0 * (point - center).length()) }
 
   levels = Span { from: attitude.level(lowest), to: attitude.level(highest) }

@@ -8,6 +8,18 @@ pub type Point = Vec3<F64>
 
 pub const vertical: Point = vec3(0.0, 0.0, 1.0)
 
+pub fn center_of(points: [Point]) -> Point {
+  var total = Point.zero()
+  for point in points { total += point }
+  total.scale(1.0 / F64(points.size))
+}
+
+// Returns where the straight way between two points passes a height, if it does.
+pub fn passing(from: Point, to: Point, height: F64) -> Point? {
+  share = (height - from.z) / (to.z - from.z)
+  if 0.0 < share < 1.0 { from.mix(to, share) } else { none }
+}
+
 // `direction` has length 1, so a distance along the line is in millimeters.
 pub data Line { origin: Point, direction: Point }
 
@@ -21,6 +33,20 @@ pub fn Span.length(self) -> F64 { @to - @from }
 pub fn Span.middle(self) -> F64 { (@from + @to) / 2.0 }
 
 pub fn Span.has(self, value: F64) -> Bool { @from <= value <= @to }
+
+// Each round leaves two thirds of the range, so this is enough for the largest solids.
+const search_rounds = 50
+
+// Returns the highest value that a concave function has in the span.
+pub fn Span.peak(self, f: fn(F64) -> F64) -> F64 {
+  var low = @from, high = @to
+  for _ in 0..search_rounds {
+    third = (high - low) / 3.0
+    if f(low + third) < f(high - third) { low += third } else { high -= third }
+  }
+
+  f((low + high) / 2.0)
+}
 
 // Narrows a span to where `start + rate * distance` is at most `limit`.
 fn Span.where_at_most(self, start: F64, rate: F64, limit: F64) -> Span? {
@@ -74,7 +100,7 @@ pub fn Solid.is_grazed_by(self, line: Line, depth: F64) -> Bool {
 pub fn Solid.surface(self) -> List<Point> {
   match self {
     :block(block) => block.corners()
-    :turned(turned) => turned.rings()
+    :turned(turned) => turned.surface()
   }
 }
 
@@ -100,7 +126,15 @@ pub fn Solid.reach(self, direction: Point) -> F64 {
 pub fn Solid.middle(self) -> Point {
   match self {
     :block(block) => vec3(block.along.middle(), block.center_across, block.up.middle())
-    :turned(turned) => turned.base + turned.axis.scale(0.5)
+    :turned(turned) => turned.middle()
+  }
+}
+
+// Returns the part of the solid that's no higher than this, if there is any.
+pub fn Solid.up_to(self, height: F64) -> Solid? {
+  match self {
+    :block(block) => block.up_to(height)
+    :turned(turned) => turned.up_to(height)
   }
 }
 
@@ -139,6 +173,12 @@ fn Block.reach(self, direction: Point) -> F64 {
   lengthwise + direction.y * @center_across + max(bottom, top)
 }
 
+fn Block.up_to(self, height: F64) -> Solid? {
+  up = try @up.where_at_most(0.0, 1.0, height)
+  top_width = @bottom_width + (@top_width - @bottom_width) * up.length() / @up.length()
+  :block(Block { ..self, up, top_width })
+}
+
 fn Block.corners(self) -> List<Point> {
   var corners = List<Point>()
   for x in [@along.from, @along.to] {
@@ -173,7 +213,14 @@ fn Quadratic.roots(self) -> (F64, F64) {
 // A round or oval solid, such as a cylinder, a cone or a dome. It's a stack of rings, from `base`
 // at t = 0 to `base + axis` at t = 1. A ring's half-axes are `first` and `second`, both scaled by
 // the square root of `profile` at t. The three vectors are at right angles to each other.
-pub data Turned { base: Point, axis: Point, first: Point, second: Point, profile: Quadratic }
+pub data Turned {
+  base: Point,
+  axis: Point,
+  first: Point,
+  second: Point,
+  profile: Quadratic,
+  ceiling: F64? = none,  // The height at which its top has been cut off, across the rings.
+}
 
 // Returns a cylinder between two points, or a cone's frustum if the diameters differ.
 pub fn pipe(from: Point, to: Point, from_diameter: F64, to_diameter: F64) -> Solid {
@@ -203,8 +250,15 @@ pub fn ball(center: Point, diameter: F64) -> Solid {
 
 pub fn Turned.stands_on_end(self) -> Bool { @axis.x == 0.0 and @axis.y == 0.0 }
 
-// Returns the rings whose centers are no higher than this, if there are any.
-pub fn Turned.up_to(self, height: F64) -> Solid? {
+// In millimeters. Anything thinner that's left under a ceiling can't be measured or drawn.
+const least_stump = 0.01
+
+fn Turned.up_to(self, height: F64) -> Solid? {
+  if not @stands_on_end() {
+    if @surface().all(point => point.z > height - least_stump) { return none }
+    return :turned(Turned { ..self, ceiling: height })
+  }
+
   kept = try Span { from: 0.0, to: 1.0 }.where_at_most(@base.z, @axis.z, height)
   share = kept.length()
   profile = Quadratic {
@@ -244,7 +298,12 @@ fn Turned.excess(self, start: Point, rate: Point) -> Quadratic {
 fn Turned.span(self, line: Line) -> Span? {
   start = @local(line.origin - @base)
   rate = @local(line.direction)
-  between_ends = try whole_line.where_within(start.z, rate.z, Span { from: 0.0, to: 1.0 })
+  var uncut = whole_line
+  if @ceiling is some(height) {
+    uncut = try uncut.where_at_most(line.origin.z, line.direction.z, height)
+  }
+
+  between_ends = try uncut.where_within(start.z, rate.z, Span { from: 0.0, to: 1.0 })
   excess = @excess(start, rate)
   (low_root, high_root) = excess.roots()
 
@@ -277,6 +336,16 @@ fn Turned.is_grazed_by(self, line: Line, depth: F64) -> Bool {
 fn Turned.ring_size(self, t: F64) -> F64 { max(@profile.at(t), 0.0).sqrt() }
 
 fn Turned.reach(self, direction: Point) -> F64 {
+  height = @ceiling else return @uncut_reach(direction)
+
+  // Leaning the direction down, and adding back what that costs at the ceiling, can only overstate
+  // the reach of a point below it. The least such bound is exact (Lagrange duality).
+  breadth = @uncut_reach(direction) + @uncut_reach(-direction)
+  leans = Span { from: 0.0, to: breadth / (height + @uncut_reach(-vertical)) }
+  -leans.peak(lean => -@uncut_reach(direction - vertical.scale(lean)) - lean * height)
+}
+
+fn Turned.uncut_reach(self, direction: Point) -> F64 {
   rise = direction.dot(@axis)
   spread = direction.dot(@first).hypot(direction.dot(@second))
   ends = max(spread * @ring_size(0.0), rise + spread * @ring_size(1.0))
@@ -313,9 +382,26 @@ fn Turned.point_at(self, t: F64, spoke: Point) -> Point {
   @base + @axis.scale(t) + spoke.scale(@ring_size(t))
 }
 
-fn Turned.rings(self) -> List<Point> {
+fn Turned.surface(self) -> List<Point> {
   spokes = @spokes(points_per_ring)
-  @ring_places(rings_per_curve).flat_map(t => spokes.map(spoke => @point_at(t, spoke)))
+  points = @ring_places(rings_per_curve).flat_map(t => spokes.map(spoke => @point_at(t, spoke)))
+  height = @ceiling else return points
+
+  // The cut's edge is wherever the ceiling passes between a point and the next, around or along.
+  var kept = points.filter(point => point.z <= height)
+  for index, point in points {
+    around = index - index % points_per_ring + (index + 1) % points_per_ring
+    for neighbor in [around, index + points_per_ring] {
+      next = points.get(neighbor) else continue
+      if passing(point, next, height) is some(on_edge) { kept.push(on_edge) }
+    }
+  }
+
+  kept
+}
+
+fn Turned.middle(self) -> Point {
+  if @ceiling is none { @base + @axis.scale(0.5) } else { center_of(@surface()) }
 }
 
 fn Turned.all_ribs(self, test: fn(Point, Point) -> Bool) -> Bool {

@@ -21,9 +21,10 @@ pub table Problem  | message: Str {
 
 // A stick at rest in a tank.
 pub data Dip {
-  tank: Tank,   // The neck is one of its spaces.
-  stick: Line,  // From the tip, upward.
-  length: F64,  // From the tip to the center of the rim.
+  tank: Tank,      // The neck is one of its spaces.
+  to_slice: Tank,  // It holds the same liquid, but may still have its peak.
+  stick: Line,     // From the tip, upward.
+  length: F64,     // From the tip to the center of the rim.
   rim: List<Point>,
   spill_level: F64,  // The level of the rim's lowest point.
   rests_on_obstruction: Bool,
@@ -47,9 +48,13 @@ pub fn Dip.wet_length_at(self, point: Point) -> F64 { @distance_to(@tank.attitud
 // Lowers the stick through the center of the opening, until its tip touches something.
 pub fn Dip.of(body: Tank, opening: Opening, aim: Aim) -> Dip {
   mouth = Mouth(body, opening)
-  walls = if opening.neck > 0.0 { without_peak(body, opening) } else { body.spaces }
-  var tank = Tank { ..body, spaces: walls }
-  if mouth.neck is some(neck) { tank.spaces.push(neck) }
+
+  // A peak is in the neck or above the overflow, so it adds nothing to any volume. But cutting it
+  // shifts the slices, which could move a mark. So the tank is sliced with just the cut that sticks
+  // already in use were measured with.
+  sliced_walls = if opening.neck > 0.0 { without_standing_peak(body, opening) } else { body.spaces }
+  walls = without_peak(sliced_walls, opening, highest_edge(body, opening))
+  tank = Tank { ..body, spaces: mouth.with_neck(walls) }
 
   upward = match aim {
     :plumb => tank.attitude.up
@@ -77,6 +82,7 @@ pub fn Dip.of(body: Tank, opening: Opening, aim: Aim) -> Dip {
   stick = Line { origin: descent.at(length), direction: upward }
   dip = Dip {
     tank,
+    to_slice: Tank { ..body, spaces: mouth.with_neck(sliced_walls) },
     stick,
     length,
     rim: mouth.rim,
@@ -109,9 +115,7 @@ fn may_slide(stick: Line, spaces: [Solid]) -> Bool {
 
 // Returns the solids that make up the inside of a tank, once its opening is cut and has its neck.
 pub fn room_in(body: Tank, opening: Opening) -> List<Solid> {
-  var room = without_peak(body, opening)
-  if Mouth(body, opening).neck is some(neck) { room.push(neck) }
-  room
+  Mouth(body, opening).with_neck(without_peak(body.spaces, opening, highest_edge(body, opening)))
 }
 
 const points_per_rim = 720
@@ -140,19 +144,37 @@ fn Mouth.new(body: Tank, opening: Opening) -> Mouth {
   Mouth { center, rim, neck: solid.pipe(base, center, opening.diameter, opening.diameter) }
 }
 
+fn Mouth.with_neck(self, take walls: List<Solid>) -> List<Solid> {
+  if @neck is some(neck) { walls.push(neck) }
+  walls
+}
+
 fn highest_edge(body: Tank, opening: Opening) -> F64 {
   -lowest_around(angle => -hole_point(body, opening, angle).z)
 }
 
-// Returns the tank's spaces, less any round peak that stood in the hole, above all of its edge.
-fn without_peak(body: Tank, opening: Opening) -> List<Solid> {
+// Returns the tank's spaces, less any round peak that stood on end in the hole.
+fn without_standing_peak(body: Tank, opening: Opening) -> List<Solid> {
   edge = highest_edge(body, opening)
   body.spaces.filter_map(space => {
     :turned(turned) = space else return space
-    off_center = (turned.base.x - opening.along).hypot(turned.base.y - opening.across)
-    is_peak = turned.stands_on_end() and off_center < opening.diameter / 2.0
-    if is_peak { turned.up_to(edge) } else { space }
+    is_peak = turned.stands_on_end() and opening.surrounds(turned.base)
+    if is_peak { space.up_to(edge) } else { space }
   })
+}
+
+// Returns the spaces, less whatever stood in the hole above the highest point of its edge. A space
+// is convex, so what it has up there is all in the hole, or all beside it.
+fn without_peak(spaces: [Solid], opening: Opening, edge: F64) -> List<Solid> {
+  spaces.filter_map(space => {
+    top = space.surface().filter(point => point.z > edge + tolerance)
+    is_peak = not top.is_empty() and top.all(point => opening.surrounds(point))
+    if is_peak { space.up_to(edge) } else { space }
+  })
+}
+
+fn Opening.surrounds(self, point: Point) -> Bool {
+  (point.x - @along).hypot(point.y - @across) < @diameter / 2.0
 }
 
 fn rim_angles() -> List<F64> {
