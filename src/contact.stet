@@ -19,12 +19,14 @@ pub fn reaches_into(solid: Solid, others: [Solid]) -> Bool {
 // the top of one of its pieces to the next, so a rib is inside if it is there and at its ends.
 pub fn is_within(solid: Solid, body: [Solid]) -> Bool {
   middle = solid.middle()
-  seams = body.map(piece => piece.reach(vertical))
-  is_in(body, middle) and solid.all_ribs((one_end, other_end) => {
+  (bottom, top) = (-solid.reach(-vertical), solid.reach(vertical))
+  pieces = body.filter(piece => -piece.reach(-vertical) < top and piece.reach(vertical) > bottom)
+  seams = pieces.map(piece => piece.reach(vertical))
+  is_in(pieces, middle) and solid.all_ribs((one_end, other_end) => {
     (from, to) = (nudged(one_end, middle), nudged(other_end, middle))
-    is_in(body, from) and is_in(body, to) and seams.all(height => {
+    is_in(pieces, from) and is_in(pieces, to) and seams.all(height => {
       on_seam = passing(from, to, height) else return true
-      is_in(body, on_seam)
+      is_in(pieces, on_seam)
     })
   })
 }
