@@ -42,7 +42,7 @@
 - A round volume exactly at the brim, or at the overflow pipe, is marked. That's judged to the
   milliliter, at the overflow's distance as it's printed.
 - A tank that holds very nearly a round volume is measured again, more finely. That's used only if it
-  changes the last mark, and then for the whole gauge. So the summary can differ by up to 0.01% from
+  changes the last mark, and then for the whole gauge. So the summary can differ very slightly from
   one step to another.
 - If the overflow pipe is higher than the lowest point of the opening's rim, the gauge stops at the
   opening, is worded as if there were no pipe, and warns of the `overflow` line.

@@ -1,5 +1,8 @@
 # Reviews
 
+Of the bugs below, two are still open: a stick that hits the neck can be accepted, and the automatic
+step isn't always the smallest. The owner has decided on an extra that adds no room, and on a steep wall.
+
 ## 2027-01-07, after the overflow pipe was added
 Three small bugs. None puts a mark more than 0.1 mm out of place, or above the overflow.
 
