@@ -13,17 +13,41 @@ const box_tank = """
 
   """
 
+const drum_tank = "body cylinder length=2400 diameter=1200\nopening along=1900 diameter=400\n"
+const long_box = "body box length=2000 width=1000 height=1000\nopening along=500 diameter=300\n"
+
+// Each millimeter of depth is a liter.
+const cube_body = "body box length=1000 width=1000 height=1000"
+
+fn cube(along: Int = 500) -> Text { "{cube_body}\nopening along={along} diameter=100\n" }
+
 // Runs a test's commands on a machine where the file "tank" has this description.
 fn with_tank(text: Str, scene: fn()) {
   scenarios.run(main, autostart: false, files: [("tank", text.bytes)], scene)
 }
 
-fn refusal(message: Str) -> CommandResult {
-  CommandResult { exit_code: 1, stderr: "dipstick: tank: {message}\n" }
+// With no step, the program chooses one.
+fn run_with(step: Step?) -> CommandResult {
+  run_command(if step is some(liters) { "tank out --step {liters}" } else { "tank out" })
+}
+
+// Expects a run that prints just this table, and just this warning if there is one.
+fn expect_table(text: Str, step: Step?, stdout: Str, warning: Str? = none) {
+  stderr = warning.map(words => "dipstick: warning: {words}\n") else ""
+  with_tank(text, () => { expect run_with(step) == CommandResult { stdout, stderr } })
+}
+
+// Expects a run that prints just this reason, and leaves the folder alone.
+fn expect_refusal(text: Str, step: Step?, message: Str) {
+  with_tank(text, () => {
+    write_file("out/section.svg", "old")
+    expect run_with(step) == CommandResult { exit_code: 1, stderr: "dipstick: tank: {message}\n" }
+    expect read_file("out/section.svg") == "old" and read_file("out/strips-1.svg") is none
+  })
 }
 
 test "a level box is marked evenly, up to its brim" with scenarios {
-  stdout = """
+  expect_table(box_tank, 50, """
     Box
     The stick is 400.0 mm from its tip to the rim of the opening.
     It can't detect the lowest 0.0 L.
@@ -35,10 +59,7 @@ test "a level box is marked evenly, up to its brim" with scenarios {
            150        300.0
            200        400.0
 
-    """
-  with_tank(box_tank, () => {
-    expect run_command("tank out --step 50") == CommandResult { stdout }
-  })
+    """)
 }
 
 // The floor falls 80 mm from the tip to the drain end, which hides 500 * 800 * 80 / 2 cubic mm. The
@@ -46,7 +67,8 @@ test "a level box is marked evenly, up to its brim" with scenarios {
 // tank holds half a liter for each millimeter of depth at its middle, which is 30 more than the
 // stick reads. When it overflows, a wedge of air 25 mm deep is left at the far end.
 test "a sloping box has no marks where the stick is dry or the opening overflows" with scenarios {
-  stdout = """
+  tank = "{box_tank}tilt toward-drain=1/10\nstick square"
+  expect_table(tank, 50, """
     Box
     The stick is 400.0 mm from its tip to the rim of the opening.
     It can't detect the lowest 16.0 L.
@@ -57,21 +79,14 @@ test "a sloping box has no marks where the stick is dry or the opening overflows
            100        170.0
            150        270.0
 
-    """
-  with_tank("{box_tank}tilt toward-drain=1/10\nstick square", () => {
-    expect run_command("tank out --step 50") == CommandResult { stdout }
-
-    // Before the floor is covered, the liquid is a wedge, and holds 2500 * (80 + reading)² cubic
-    // mm.
-    rows = run_command("tank out").stdout.lines()[6..].map(row => row.words().list().join(" "))
-    expect rows[..3] == ["20 9.5", "25 20.0", "30 30.0"] and rows[rows.size - 1] == "195 375.3"
-  })
+    """)
 }
 
-// Expects a run that prints just this table, and no warning.
-fn expect_table(text: Str, step: Int, stdout: Str) {
-  with_tank(text, () => {
-    expect run_command("tank out --step {step}") == CommandResult { stdout }
+// Before the floor is covered, the liquid is a wedge, and holds 2500 * (80 + reading)² cubic mm.
+test "a sloping box's lowest marks follow the wedge of liquid on its floor" with scenarios {
+  with_tank("{box_tank}tilt toward-drain=1/10\nstick square", () => {
+    rows = run_command("tank out").stdout.lines()[6..].map(row => row.words().list().join(" "))
+    expect rows[..3] == ["20 9.5", "25 20.0", "30 30.0"] and rows[rows.size - 1] == "195 375.3"
   })
 }
 
@@ -143,7 +158,7 @@ test "the user is warned of a stick on an obstruction, and of crowded marks" wit
 }
 
 test "a pump that's beside the stick gets no warning, even in the section" with scenarios {
-  tank = "{cube_tank}obstruction box from=100,-100,0 to=400,100,300"
+  tank = "{cube(along: 800)}obstruction box from=100,-100,0 to=400,100,300"
   expect_table(tank, 200, """
     Tank
     The stick is 1,000.0 mm from its tip to the rim of the opening.
@@ -168,12 +183,13 @@ test "the step that the warning suggests gets no warning" with scenarios {
 }
 
 test "a step that gives no marks, or two in one place, is refused" with scenarios {
-  with_tank("body box length=8000 width=5000 height=50\nopening along=100 diameter=50", () => {
-    expect run_command("tank out --step 1")
-      == refusal("with a step of 1 L, two marks would be in one place; try --step 50")
-    expect run_command("tank out --step 2001")
-      == refusal("the stick reads from 0.0 L to 2,000.0 L, which has no multiple of 2001 L")
-  })
+  tank = "body box length=8000 width=5000 height=50\nopening along=100 diameter=50"
+  (step, message) = each(
+    (1, "with a step of 1 L, two marks would be in one place; try --step 50"),
+    (2001, "the stick reads from 0.0 L to 2,000.0 L, which has no multiple of 2001 L"),
+  )
+
+  expect_refusal(tank, step, message)
 }
 
 test "a mistake in the description is refused" with scenarios {
@@ -182,32 +198,24 @@ test "a mistake in the description is refused" with scenarios {
     (box_tank.replace("800", "990"), "the opening isn't wholly on top of the tank"),
   )
 
-  with_tank(text, () => { expect run_command("tank out") == refusal(message) })
+  expect_refusal(text, none, message)
 }
-
-const drum_tank = "body cylinder length=2400 diameter=1200\nopening along=1900 diameter=400\n"
-const cube_tank = "body box length=1000 width=1000 height=1000\nopening along=800 diameter=100\n"
 
 // One is past the far end, one is against the underside of the floor, and one is beside the curve.
 test "an obstruction outside the tank is refused, and the folder is left alone" with scenarios {
   ball = "obstruction ball center=200,0,500 diameter=100\n"
   (text, line) = each(
     ("{drum_tank}obstruction box from=3500,-120,0 to=7000,120,320", 3),
-    ("{cube_tank}{ball}obstruction box from=100,-100,-300 to=400,100,0", 4),
+    ("{cube(along: 800)}{ball}obstruction box from=100,-100,-300 to=400,100,0", 4),
     ("{drum_tank}obstruction ball center=1000,550,50 diameter=100", 3),
   )
 
-  with_tank(text, () => {
-    write_file("out/section.svg", "old")
-    expect run_command("tank out --step 100")
-      == refusal("line {line}: this obstruction doesn't reach into the tank")
-    expect read_file("out/section.svg") == "old" and read_file("out/strips-1.svg") is none
-  })
+  expect_refusal(text, 100, "line {line}: this obstruction doesn't reach into the tank")
 }
 
 test "an obstruction may be in an extra or a neck that's described after it" with scenarios {
   tank = """
-    body box length=1000 width=1000 height=1000
+    {cube_body}
     obstruction box from=150,-50,-150 to=250,50,-50
     obstruction box from=650,-50,1050 to=750,50,1150
     extra box from=100,-100,-200 to=300,100,0
@@ -329,11 +337,7 @@ test "with no metered line, the table and the pictures are as they were, byte fo
 }
 
 test "a fill from empty puts the marks at its dips, and shifts those above it" with scenarios {
-  tank = """
-    body box length=1000 width=1000 height=1000
-    opening along=500 diameter=100
-    metered dips=empty:0,243.1:250,484.6:500,730.3:750
-    """
+  tank = "{cube()}metered dips=empty:0,243.1:250,484.6:500,730.3:750"
   expect_table(tank, 125, """
     Tank
     The stick is 1,000.0 mm from its tip to the rim of the opening.
@@ -414,7 +418,7 @@ test "runs may be anywhere and share an end, and the automatic step follows them
     opening along=500 diameter=100
     metered dips=empty:0,20:19.3
     """
-  stdout = """
+  expect_table(tank, none, """
     Tank
     The stick is 60.0 mm from its tip to the rim of the opening.
     It can't detect the lowest 0.0 L.
@@ -430,17 +434,15 @@ test "runs may be anywhere and share an end, and the automatic step follows them
             50         50.2
             60         60.0
 
-    """
-  with_tank(tank, () => { expect run_command("tank out") == CommandResult { stdout } })
+    """)
 }
 
 test "a run that's malformed or doesn't fit is refused, and the folder is left alone"
     with scenarios {
-  cube = "body box length=1000 width=1000 height=1000\nopening along=500 diameter=100\n"
   (text, message) = each(
-    ("{cube}metered dips=100:0", "line 3: a run needs two or more dips"),
+    ("{cube()}metered dips=100:0", "line 3: a run needs two or more dips"),
     (
-      "{cube}metered dips=400:0,900:505\nmetered dips=empty:0,400.1:404",
+      "{cube()}metered dips=400:0,900:505\nmetered dips=empty:0,400.1:404",
       "line 4: this run overlaps an earlier one on the stick",
     ),
     (
@@ -448,25 +450,16 @@ test "a run that's malformed or doesn't fit is refused, and the folder is left a
       "line 2: a dip of 1,170.0 mm is above the overflow, at 1,165.6 mm",
     ),
     (
-      "{cube}metered dips=100:0,300:202,800:335",
+      "{cube()}metered dips=100:0,300:202,800:335",
       "line 3: a leg is under half what the shape gives: from 300.0 mm to 800.0 mm, the meter gave 133.0 L and the shape 500.0 L",
     ),
   )
 
-  with_tank(text, () => {
-    write_file("out/section.svg", "old")
-    expect run_command("tank out --step 100") == refusal(message)
-    expect read_file("out/section.svg") == "old" and read_file("out/strips-1.svg") is none
-  })
+  expect_refusal(text, 100, message)
 }
 
 test "a draw-off and a fill are both used, and the one that's 10% out is warned of" with scenarios {
-  tank = """
-    body box length=1000 width=1000 height=1000
-    opening along=500 diameter=100
-    metered dips=900:48210.5,700:48414.5,520:48587.3
-    metered dips=100:0,310:231
-    """
+  tank = "{cube()}metered dips=900:48210.5,700:48414.5,520:48587.3\nmetered dips=100:0,310:231"
   stdout = """
     Tank
     The stick is 1,000.0 mm from its tip to the rim of the opening.
@@ -485,10 +478,8 @@ test "a draw-off and a fill are both used, and the one that's 10% out is warned 
            900        882.6
 
     """
-  stderr = "dipstick: warning: line 4: a leg differs from the shape by more than 5%: from 100.0 mm to 310.0 mm, the meter gave 231.0 L and the shape 210.0 L\n"
-  with_tank(tank, () => {
-    expect run_command("tank out --step 150") == CommandResult { stdout, stderr }
-  })
+  warning = "line 4: a leg differs from the shape by more than 5%: from 100.0 mm to 310.0 mm, the meter gave 231.0 L and the shape 210.0 L"
+  expect_table(tank, 150, stdout, warning)
 }
 
 test "the README's fill of the paddock tank gives the legs that it shows" {
@@ -504,11 +495,7 @@ test "the README's fill of the paddock tank gives the legs that it shows" {
 
 test "the gauge stops at an overflow pipe, and a round volume exactly there is marked"
     with scenarios {
-  tank = """
-    body box length=1000 width=1000 height=1000
-    opening along=500 diameter=100
-    overflow at=1000,0,750
-    """
+  tank = "{cube()}overflow at=1000,0,750"
   expect_table(tank, 250, """
     Tank
     The stick is 1,000.0 mm from its tip to the rim of the opening.
@@ -598,7 +585,7 @@ test "the automatic step ignores what's above the pipe" with scenarios {
     opening along=500 diameter=100
     overflow at=0,0,32
     """
-  stdout = """
+  expect_table(tank, none, """
     Tank
     The stick is 100.0 mm from its tip to the rim of the opening.
     It can't detect the lowest 0.0 L.
@@ -611,11 +598,9 @@ test "the automatic step ignores what's above the pipe" with scenarios {
             20         22.3
             25         27.8
 
-    """
-  with_tank(tank, () => { expect run_command("tank out") == CommandResult { stdout } })
+    """)
 }
 
-const hatched_cube = "body box length=1000 width=1000 height=1000\nopening along=500 diameter=100\n"
 const too_low = "the overflow pipe is at or below the level of the stick's tip"
 
 test "a bad overflow line, or a dip above it, is refused, and the folder is left alone"
@@ -629,32 +614,25 @@ test "a bad overflow line, or a dip above it, is refused, and the folder is left
     """
   (text, message) = each(
     (
-      "{hatched_cube}metered dips=100:0,850.1:750\noverflow at=1000,0,850",
+      "{cube()}metered dips=100:0,850.1:750\noverflow at=1000,0,850",
       "line 3: a dip of 850.1 mm is above the overflow, at 850.0 mm",
     ),
     (sloping, "line 3: {too_low}"),
     (sloping.replace("0,0,60", "0,0,70"), "line 3: {too_low}"),  // Just level with the tip.
-    ("{hatched_cube}overflow at=0,0,0", "line 3: {too_low}"),
+    ("{cube()}overflow at=0,0,0", "line 3: {too_low}"),
+    ("{cube()}obstruction box from=0,-50,0 to=600,50,90\noverflow at=0,0,90", "line 4: {too_low}"),
     (
-      "{hatched_cube}obstruction box from=0,-50,0 to=600,50,90\noverflow at=0,0,90",
-      "line 4: {too_low}",
-    ),
-    (
-      "{hatched_cube}overflow at=0,0,0.05",
+      "{cube()}overflow at=0,0,0.05",
       "the stick reads from 0.0 L to 0.0 L, which has no multiple of 100 L",
     ),
     (
-      "{hatched_cube}overflow at=1000,0,850\noverflow at=0,0,800",
+      "{cube()}overflow at=1000,0,850\noverflow at=0,0,800",
       "line 4: there's already a line for overflow",
     ),
-    ("{hatched_cube}overflow", "line 3: at is missing"),
+    ("{cube()}overflow", "line 3: at is missing"),
   )
 
-  with_tank(text, () => {
-    write_file("out/section.svg", "old")
-    expect run_command("tank out --step 100") == refusal(message)
-    expect read_file("out/section.svg") == "old" and read_file("out/strips-1.svg") is none
-  })
+  expect_refusal(text, 100, message)
 }
 
 fn table_and_pictures(gauge: Gauge) -> List<Text> {
@@ -671,14 +649,11 @@ test "a pipe that's above the opening's overflow changes neither the table nor t
 
 test "the user is warned of such a pipe, and still can't dip above the opening" with scenarios {
   tank = "{drum_tank}overflow at=0,0,1190\n"
-  stdout = report.table_of(gauge_of(drum_tank))
-  stderr = "dipstick: warning: line 3: the opening overflows before the liquid reaches the overflow pipe, so the gauge stops at the opening\n"
-  with_tank(tank, () => {
-    expect run_command("tank out") == CommandResult { stdout, stderr }
-    write_file("tank", "{tank}metered dips=300:0,1170:2160")
-    expect run_command("tank out")
-      == refusal("line 4: a dip of 1,170.0 mm is above the overflow, at 1,165.6 mm")
-  })
+  warning = "line 3: the opening overflows before the liquid reaches the overflow pipe, so the gauge stops at the opening"
+  expect_table(tank, none, report.table_of(gauge_of(drum_tank)), warning)
+
+  message = "line 4: a dip of 1,170.0 mm is above the overflow, at 1,165.6 mm"
+  expect_refusal("{tank}metered dips=300:0,1170:2160", none, message)
 }
 
 // The volume is the cylinder's, less a segment that's 34.4 mm deep.
@@ -694,8 +669,6 @@ test "the README's pipe in the paddock tank gives the line that it shows" {
   expect report.table_of(gauge).lines()[3]
     == "The overflow pipe runs above 2,790.8 L, at 1,028.4 mm."
 }
-
-const long_box = "body box length=2000 width=1000 height=1000\nopening along=500 diameter=300\n"
 
 test "the stick passes a ball that it only grazes, and rests on one that's any closer"
     with scenarios {
@@ -727,12 +700,7 @@ test "an extra that's wholly inside the body is refused, and the folder is left 
     extra ball center=900,0,600 diameter=400
     """
   (text, line) = each(("{long_box}extra box from=1400,-250,400 to=1900,250,0", 3), (domed, 4))
-  with_tank(text, () => {
-    write_file("out/section.svg", "old")
-    expect run_command("tank out --step 200")
-      == refusal("line {line}: this extra is wholly inside the body, so it adds no room")
-    expect read_file("out/section.svg") == "old" and read_file("out/strips-1.svg") is none
-  })
+  expect_refusal(text, 200, "line {line}: this extra is wholly inside the body, so it adds no room")
 }
 
 test "an extra that stands out of the body by 1 mm is counted" with scenarios {
@@ -770,10 +738,8 @@ test "the user is warned of a tip on a steep wall, and still gets the table" wit
          2,500      1,222.8
 
     """
-  stderr = "dipstick: warning: the stick stops on a steep wall, and may slide down it\n"
-  with_tank(tank, () => {
-    expect run_command("tank out --step 500") == CommandResult { stdout, stderr }
-  })
+  warning = "the stick stops on a steep wall, and may slide down it"
+  expect_table(tank, 500, stdout, warning)
 }
 
 test "a round volume exactly at the pipe is marked, where the walls lean" with scenarios {
@@ -824,12 +790,7 @@ test "an obstruction in the open air, where a lying tank's top was, is refused" 
     opening along=50 diameter=600 neck=20
     obstruction box from=30,-20,1175 to=70,20,1195
     """
-  with_tank(tank, () => {
-    write_file("out/section.svg", "old")
-    expect run_command("tank out --step 100")
-      == refusal("line 3: this obstruction doesn't reach into the tank")
-    expect read_file("out/section.svg") == "old" and read_file("out/strips-1.svg") is none
-  })
+  expect_refusal(tank, 100, "line 3: this obstruction doesn't reach into the tank")
 }
 
 // The hashes are of the tables that the program printed when it cut away fewer peaks.
