@@ -8,9 +8,3 @@ pub fn is_close(measured: F64, exact: F64) -> Bool {
 }
 
 pub fn gauge_of(text: Str, step: Step? = none) -> Gauge { Gauge.of(description.parse(text), step) }
-
-// Returns the text between `before` and the next `after`.
-pub fn between(text: Str, before: Str, after: Str) -> Text {
-  (_, some(rest)) = text.cut_text(before) else panic("the text has {before}")
-  rest.cut_text(after).0
-}

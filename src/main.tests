@@ -3,7 +3,8 @@ import codec
 import sha256
 import system { FakeDisk }
 import server/scenarios { CommandResult, check_concurrent, read_file, run_command, write_file }
-import ./helpers { between, gauge_of }
+import ./helpers { gauge_of }
+import ./pictures { Picture }
 
 // Each millimeter of depth is half a liter.
 const box_tank = """
@@ -172,7 +173,7 @@ test "a pump that's beside the stick gets no warning, even in the section" with 
            800        818.0
 
     """)
-  expect not section.draw(gauge_of(tank, 200)).contains("rests on an obstruction")
+  expect not Picture.of(section.draw(gauge_of(tank, 200))).says("rests on an obstruction")
 }
 
 test "the step that the warning suggests gets no warning" with scenarios {
@@ -261,17 +262,19 @@ test "the files are the pictures for this tank, step and paper, in order" with s
   })
 }
 
+fn picture_in(path: Str) -> Picture { Picture.of(read_file(path) else panic("{path} was saved")) }
+
 test "a new run leaves none of the old sheets, and keeps other files" with scenarios {
   with_tank(box_tank.replace("400", "1500"), () => {
     expect run_command("tank out").exit_code == 0
-    expect read_file("out/strips-2.svg") is some(sheet) and sheet.contains("Sheet 2 of 2")
+    expect picture_in("out/strips-2.svg").says("Sheet 2 of 2")
 
     others = ["out/strips-2.svg.bak", "out/strips-02.svg", "out/strips-old.svg", "out/2.svg"]
     for name in others { write_file(name, "mine") }
     expect run_command("tank out --paper roll").exit_code == 0
-    expect read_file("out/strips-1.svg") is some(roll) and roll.contains("Sheet 1 of 1")
+    expect picture_in("out/strips-1.svg").says("Sheet 1 of 1")
     expect read_file("out/strips-2.svg") is none
-    expect read_file("out/section.svg") is some(picture) and picture.contains("up to 750.0 L")
+    expect picture_in("out/section.svg").says("up to 750.0 L")
     for name in others { expect read_file(name) == "mine" }
   })
 }
@@ -296,7 +299,7 @@ test "a folder that can't be written exits with 3, and prints no table" with sce
 // Returns the names of the tanks that the folder has pictures of.
 fn tanks_in(folder: Path) -> Set<Text> {
   pictures = io.list_names(folder).filter(name => name.ends_with(".svg"))
-  Set.of(pictures.map(name => between(io.read_text("{folder}/{name}"), "<title>", ":")))
+  Set.of(pictures.map(name => Picture.of(io.read_text("{folder}/{name}")).title.cut(':').0))
 }
 
 test "wherever the power fails, pictures of two tanks are never left together"

@@ -15,9 +15,9 @@ pub data Shape {
 }
 
 // The shapes are in the order that they're painted.
-pub data Picture { size: Dot, shapes: List<Shape> }
+pub data Picture { title: Text, size: Dot, shapes: List<Shape> }
 
-pub fn number(text: Str) -> F64 { text.to_float() else panic("{text} is a number") }
+fn number(text: Str) -> F64 { text.to_float() else panic("{text} is a number") }
 
 pub fn Shape.get(self, name: Str) -> Text { @attributes.get(name) else "" }
 
@@ -80,15 +80,20 @@ pub fn Picture.color_at(self, dot: Dot) -> Text {
 }
 
 // A picture has one gradient at most, whose colors change sharply and only with height.
+pub fn Picture.gradient(self) -> Shape {
+  @shapes.first_where(shape => shape.name == "linearGradient") else panic("there's a gradient")
+}
+
+pub fn Picture.stops(self) -> List<Shape> { @shapes.filter(shape => shape.name == "stop") }
+
 pub fn Picture.paint_at(self, shape: Shape, dot: Dot) -> Text {
   if not shape.get("fill").starts_with("url(") { return shape.get("fill") }
-  gradient =
-    @shapes.first_where(other => other.name == "linearGradient") else panic("there's a gradient")
+  gradient = @gradient()
   if shape.get("fill") != "url(#{gradient.get("id")})" { panic("the fill is that gradient") }
   [from, to] = gradient.dots() else panic("a gradient has two ends")
   if from.x != to.x or gradient.get("gradientUnits") != "userSpaceOnUse" { panic("it's upright") }
 
-  stops = @shapes.filter(other => other.name == "stop")
+  stops = @stops()
   share = (dot.y - from.y) / (to.y - from.y)
   (stops.last_where(stop => stop.number("offset") <= share) else stops[0]).get("stop-color")
 }
@@ -97,13 +102,15 @@ pub fn Picture.texts(self) -> List<Text> {
   @shapes.filter(shape => shape.name == "text").map(shape => shape.words)
 }
 
+pub fn Picture.says(self, words: Str) -> Bool { @texts().any(text => text.contains(words)) }
+
 pub fn Picture.groups(self) -> List<List<Shape>> {
   @shapes.filter(shape => shape.group is not none).group_by(shape => shape.group).values()
 }
 
 pub fn Picture.of(svg: Str) -> Picture {
   var shapes = List<Shape>(), open = List<Element>(), clips = Map<Text, List<List<Dot>>>()
-  var size = Dot.zero(), groups = 0, style = ""
+  var size = Dot.zero(), groups = 0, title = "", style = ""
   for event in read_tags(svg) {
     match event {
       :open(name, own) => {
@@ -125,7 +132,9 @@ pub fn Picture.of(svg: Str) -> Picture {
           clips["url(#{parent.shape.get("id")})"] = element.shape.outlines
         } else if name == "style" {
           style = element.shape.words
-        } else if element.shape.name is not "svg" | "g" | "clipPath" | "title" {
+        } else if name == "title" {
+          title = element.shape.words
+        } else if element.shape.name is not "svg" | "g" | "clipPath" {
           shapes.push(element.shape)
         }
       }
@@ -135,9 +144,9 @@ pub fn Picture.of(svg: Str) -> Picture {
   if not open.is_empty() { panic("every tag is closed") }
 
   // Otherwise a browser picks the paper, adds margins, and shrinks the picture to fit between them.
-  (width, height) = ((size.x / 10.0).to_fixed(1), (size.y / 10.0).to_fixed(1))
-  if style != "@page \{ size: {width}mm {height}mm; margin: 0 }" { panic("it prints at full size") }
-  Picture { size, shapes }
+  page = "size: {in_mm(size.x)} {in_mm(size.y)}; margin: 0"
+  if style != "@page \{ {page} }" { panic("it prints at full size") }
+  Picture { title, size, shapes }
 }
 
 type Event = open(Text, Map<Text, Text>) | text(Text) | close(Text)
@@ -172,28 +181,35 @@ fn read_attributes(text: Str) -> Map<Text, Text> {
   found
 }
 
+// The ampersand is last, so that nothing is unescaped twice.
+const escapes: List<(Text, Text)> = [
+  ("&#39;", "'"),
+  ("&quot;", "\""),
+  ("&lt;", "<"),
+  ("&gt;", ">"),
+  ("&amp;", "&"),
+]
+
 fn unescaped(text: Str) -> Text {
-  var plain: Text = text
-  for (code, char) in [
-    ("&#39;", "'"),
-    ("&quot;", "\""),
-    ("&lt;", "<"),
-    ("&gt;", ">"),
-    ("&amp;", "&"),
-  ] {
-    plain = plain.replace(code, char)
+  if text.contains(">") or text.count("&") != escapes.sum(((code, _)) => text.count(code)) {
+    panic("{text} is escaped")
   }
 
+  var plain: Text = text
+  for (code, char) in escapes { plain = plain.replace(code, char) }
   plain
 }
 
-fn paper_size(svg: Map<Text, Text>) -> Dot {
-  [width, height] = ["width", "height"].map(name => {
-    (number(svg[name].strip_suffix("mm") else panic("the {name} is in mm")) * 10.0).round()
-  }) else panic("there are two sides")
+fn in_mm(tenths: F64) -> Text { "{(tenths / 10.0).to_fixed(1)}mm" }
 
-  if svg["viewBox"] != "0 0 {width} {height}" { panic("one unit is a tenth of a millimeter") }
-  vec2(width, height)
+fn paper_size(svg: Map<Text, Text>) -> Dot {
+  ["0", "0", across, down] = svg["viewBox"].words().list() else panic("the view begins at 0,0")
+  size = vec2(number(across), number(down))
+  if svg["width"] != in_mm(size.x) or svg["height"] != in_mm(size.y) {
+    panic("one unit is a tenth of a millimeter")
+  }
+
+  size
 }
 
 // A tag that's being read. `origin` is where its own 0,0 is on the paper.

@@ -2,53 +2,50 @@ import vectors { vec3 }
 import ./bodies { EndShape }
 import ./description
 import ./fields { Mistake }
-import ./helpers { between, gauge_of }
+import ./helpers { gauge_of }
 import ./model { Neck, Offset, Place, Sample }
-import ./pictures { Dot, Picture, Shape, number }
+import ./pictures { Dot, Picture, Shape }
 
 const box_tank = "body box length=1000 width=500 height=400\nopening along=800 diameter=100\n"
 
 // Returns the corners of what's cut in each view, on the page.
-fn cuts(picture: Str) -> List<List<Spot>> {
-  picture.split_text(`class="cut" d="`).list()[1..].map(rest => {
-    rest.cut('"').0.replace("M", " ").replace("Z", " ").words().map(pair => {
-      vec2(number(pair.cut(',').0), number(pair.cut(',').1 else panic("a spot has two numbers")))
-    })
-  })
+fn cuts(picture: Picture) -> List<List<Dot>> {
+  picture.shapes.filter(shape => shape.get("class") == "cut").map(shape => shape.dots())
+}
+
+// From the bottom of the tank to its top.
+fn liquid_colors(picture: Picture) -> List<Text> {
+  picture.stops().map(stop => stop.get("stop-color"))
 }
 
 // The floor falls 1 in 10 over the 800 mm from the tip to the drain end.
 test "the liquid below the tip is shown in its own color, at its true depth, with its volume" {
-  picture = draw(gauge_of("{box_tank}tilt toward-drain=1/10\nstick square"))
-  expect picture.contains("can&#39;t detect the lowest 16.0 L")
+  picture = Picture.of(draw(gauge_of("{box_tank}tilt toward-drain=1/10\nstick square")))
+  expect picture.says("can't detect the lowest 16.0 L")
 
-  paint = between(picture, "<linearGradient", "</linearGradient>")
-  (bottom, top) = (number(between(paint, `y1="`, `"`)), number(between(paint, `y2="`, `"`)))
+  [bottom, top] = picture.gradient().dots() else panic("a gradient has two ends")
   side = cuts(picture)[0]
-  lowest = side.max_by(spot => spot.y) else panic("the cut has corners")
-  highest = side.min_by(spot => spot.y) else panic("the cut has corners")
-  expect (lowest.y - bottom).abs() < 2.0 and (highest.y - top).abs() < 2.0
+  lowest = side.max_by(dot => dot.y) else panic("the cut has corners")
+  highest = side.min_by(dot => dot.y) else panic("the cut has corners")
+  expect (lowest.y - bottom.y).abs() < 2.0 and (highest.y - top.y).abs() < 2.0
   expect lowest.x < highest.x
 
   // The tank is 100 higher at its far end, and 400 tall. It overflows 25 below its highest point.
-  stops = paint.lines().filter(line => line.starts_with("<stop")).map(line => {
-    (number(between(line, `offset="`, `"`)), between(line, `color="`, `"`))
-  })
-
-  expect stops.map(stop => stop.0) == [80.0 / 500.0, 80.0 / 500.0, 475.0 / 500.0, 475.0 / 500.0]
-  expect stops.map(stop => stop.1) == [undetected_color, measured_color, measured_color, "white"]
+  expect picture.stops().map(stop => stop.number("offset"))
+    == [80.0 / 500.0, 80.0 / 500.0, 475.0 / 500.0, 475.0 / 500.0]
+  expect liquid_colors(picture) == [undetected_color, measured_color, measured_color, "white"]
 }
 
 test "a stick that reaches the bottom misses nothing" {
-  picture = draw(gauge_of(box_tank))
-  expect picture.contains("no liquid that it can&#39;t detect")
-  expect not between(picture, "<linearGradient", "</linearGradient>").contains(undetected_color)
+  picture = Picture.of(draw(gauge_of(box_tank)))
+  expect picture.says("no liquid that it can't detect")
+  expect not liquid_colors(picture).has(undetected_color)
 }
 
 test "even a little undetected liquid is reported" {
-  picture = draw(gauge_of("{box_tank}extra box from=0,0,-10 to=100,100,0"))
-  expect picture.contains("can&#39;t detect the lowest 0.1 L")
-  expect between(picture, "<linearGradient", "</linearGradient>").contains(undetected_color)
+  picture = Picture.of(draw(gauge_of("{box_tank}extra box from=0,0,-10 to=100,100,0")))
+  expect picture.says("can't detect the lowest 0.1 L")
+  expect liquid_colors(picture).has(undetected_color)
 }
 
 test "both views are on the page, side by side, whatever the tank's proportions" {
@@ -58,11 +55,11 @@ test "both views are on the page, side by side, whatever the tank's proportions"
     "upright height=5000 diameter=400 bottom=cone:900",
   )
 
-  [side, end] = cuts(draw(gauge_of("body {body}\nopening along=100 diameter=50")))
-    else panic("there are two views")
-  for spot in side + end {
-    expect F64(margin + label_width) <= spot.x <= F64(page_width - margin)
-    expect views_top - 1.0 <= spot.y <= views_top + views_height + 1.0
+  picture = Picture.of(draw(gauge_of("body {body}\nopening along=100 diameter=50")))
+  [side, end] = cuts(picture) else panic("there are two views")
+  for dot in side + end {
+    expect F64(margin + label_width) <= dot.x <= F64(page_width - margin)
+    expect views_top - 1.0 <= dot.y <= views_top + views_height + 1.0
   }
 
   expect side.all(left => end.all(right => left.x + F64(label_width) < right.x))
@@ -285,7 +282,7 @@ test "a corrected section says so, has the corrected volumes, and draws the same
     Picture.of(draw(gauge_of("{tank}metered dips=empty:0,70:55,170:100,270:150,full:200", 50)))
   expect picture.texts().has("Corrected by metered dips.")
   expect picture.texts().has("It measures from there up to 200.0 L.")
-  expect picture.texts().any(text => text.contains("can't detect the lowest 17.6 L"))
+  expect picture.says("can't detect the lowest 17.6 L")
   for index, view in picture.groups() {
     plain_view = plain.groups()[index]
     [(spill, _), (tip, _)] = levels_in(plain_view) else panic("there are two levels")

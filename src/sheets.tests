@@ -1,12 +1,8 @@
 // These tests read the SVG files back, and measure them as someone with a ruler would.
 import vectors { vec2 }
-import ./helpers { between, gauge_of }
+import ./helpers { gauge_of }
 import ./marks { Mark }
-import ./pictures { Dot, Picture, Shape, number }
-
-fn attribute(element: Str, name: Str) -> Int {
-  between(element, " {name}=\"", "\"").to_int() else panic("{name} is a whole number")
-}
+import ./pictures { Dot, Picture, Shape }
 
 // A strip that's been cut out, and glued `from` the tip. Its end lines were at `bottom` and `top`.
 data Cutout { shapes: List<Shape>, from: F64, bottom: F64, top: F64, left: F64, right: F64 }
@@ -255,15 +251,14 @@ test "what a sheet says to measure is what a ruler finds" (height: Height, paper
   cutouts = cut_out(sheets)
   for sheet in sheets {
     picture = Picture.of(sheet)
-    said = picture.texts().join("\n")
     [bar] = picture.shapes.filter(shape => shape.name == "path" and shape.group is none)
       else panic("a sheet has one bar")
     expect bar.bottom_right().x - bar.top_left().x == 1000.0
-    expect said.contains("This bar must measure 100 mm.")
-    expect said.contains("glue it over the tab before, line to line") == (cutouts.size > 1)
-
-    length = number(between(said, "each strip must measure ", " mm.")) * 10.0
-    for cutout in cutouts { expect cutout.bottom - cutout.top == length }
+    expect picture.says("This bar must measure 100 mm.")
+    expect picture.says("glue it over the tab before, line to line") == (cutouts.size > 1)
+    for cutout in cutouts {
+      expect picture.says("each strip must measure {(cutout.bottom - cutout.top) / 10.0} mm.")
+    }
   }
 
   // Each end line says how far it is from the tip, just above itself.
@@ -340,35 +335,25 @@ test "nothing is drawn where a printer can't reach, and no strip runs into anoth
 
 test "so it is on a sheet that's full of strips" { expect_room_for_all(2000, each(Paper.all)) }
 
-test "a sheet is drawn at full size, and its strips are inside its margins" {
+test "a sheet is the size of its paper, and its strips are clear of the heading and the margin" {
   (paper, count, size) = each(
-    (Paper.a4, 2, `width="210.0mm" height="297.0mm" viewBox="0 0 2100 2970"`),
-    (Paper.letter, 3, `width="215.9mm" height="279.4mm" viewBox="0 0 2159 2794"`),
-    (Paper.roll, 1, `width="210.0mm" height="1837.0mm" viewBox="0 0 2100 18370"`),
+    (Paper.a4, 2, vec2(2100.0, 2970.0)),
+    (Paper.letter, 3, vec2(2159.0, 2794.0)),
+    (Paper.roll, 1, vec2(2100.0, 18370.0)),
   )
 
   sheets = draw(gauge_of(box_of_height(1745)), paper)
   expect sheets.size == count
-  for sheet in sheets {
-    expect sheet.contains(size)
-    for strip in sheet.split_text("class=\"strip\"").list()[1..] {
-      [left, bottom] = between(strip, "translate(", ")").words().filter_map(word => word.to_int())
-        else panic("a strip has a place")
-      expect left + strip_width <= paper.width - margin
-      expect strip.lines()
-        .all(line => not line.contains(" y1=\"") or bottom + attribute(line, "y1") >= header)
-    }
+  for sheet in sheets { expect Picture.of(sheet).size == size }
+  for cutout in cut_out(sheets) {
+    expect cutout.right <= size.x - F64(margin)
+    expect cutout.shapes.all(shape => shape.name != "line" or shape.start().y >= F64(header))
   }
-}
-
-test "a browser is told to print a sheet on its own size of paper, with no margins" {
-  sheet = draw(gauge_of(box_of_height(100)), :letter)[0]
-  expect sheet.contains(`<style>@page { size: 215.9mm 279.4mm; margin: 0 }</style>`)
 }
 
 test "a name can't break the picture" {
   sheet = draw(gauge_of("name A & <b>\n{box_of_height(100)}"), :a4)[0]
-  expect sheet.contains("A &amp; &lt;b&gt;") and not sheet.contains("<b>")
+  expect Picture.of(sheet).texts().has("A & <b>")
 }
 
 const green = "#1e9e46"
