@@ -47,6 +47,24 @@ fn expect_refusal(text: Str, step: Step?, message: Str) {
   })
 }
 
+// All that a run printed and saved. The pictures are its sheets in order, and then its section.
+data Output { stdout: Text, stderr: Text, pictures: List<Text> }
+
+// Expects a run that succeeds.
+fn output_of(text: Str, options: Str = "") -> Output {
+  var output = Output { stdout: "", stderr: "", pictures: [] }
+  with_tank(text, () => {
+    CommandResult { exit_code, stdout, stderr } = run_command("tank out {options}")
+    expect exit_code == 0
+    var pictures = List<Text>()
+    while read_file("out/strips-{pictures.size + 1}.svg") is some(sheet) { pictures.push(sheet) }
+    pictures.push(read_file("out/section.svg") else panic("a run saves a section"))
+    output = Output { stdout, stderr, pictures }
+  })
+
+  output
+}
+
 test "a level box is marked evenly, up to its brim" with scenarios {
   expect_table(box_tank, 50, """
     Box
@@ -85,10 +103,9 @@ test "a sloping box has no marks where the stick is dry or the opening overflows
 
 // Before the floor is covered, the liquid is a wedge, and holds 2500 * (80 + reading)² cubic mm.
 test "a sloping box's lowest marks follow the wedge of liquid on its floor" with scenarios {
-  with_tank("{box_tank}tilt toward-drain=1/10\nstick square", () => {
-    rows = run_command("tank out").stdout.lines()[6..].map(row => row.words().list().join(" "))
-    expect rows[..3] == ["20 9.5", "25 20.0", "30 30.0"] and rows[rows.size - 1] == "195 375.3"
-  })
+  output = output_of("{box_tank}tilt toward-drain=1/10\nstick square")
+  rows = output.stdout.lines()[6..].map(row => row.words().list().join(" "))
+  expect rows[..3] == ["20 9.5", "25 20.0", "30 30.0"] and rows[rows.size - 1] == "195 375.3"
 }
 
 const peaked_body = "body upright height=2000 diameter=2000 top=cone:400\n"
@@ -146,16 +163,15 @@ test "a neck on top of a cylinder is measured from its top line" with scenarios 
     """)
 }
 
+// A liter is half a millimeter deep.
+const shallow_box = "body box length=2000 width=1000 height=50\nopening along=100 diameter=50\n"
+
 test "the user is warned of a stick on an obstruction, and of crowded marks" with scenarios {
-  wide = "body box length=2000 width=1000 height=50\nopening along=100 diameter=50\n"
-  with_tank("{wide}obstruction box from=0,-50,0 to=200,50,10", () => {
-    result = run_command("tank out --step 1")
-    expect result.exit_code == 0
-    expect result.stderr.lines() == [
-      "dipstick: warning: the stick rests on an obstruction, and not on the floor",
-      "dipstick: warning: some marks are under 1.0 mm apart; try --step 2",
-    ]
-  })
+  output = output_of("{shallow_box}obstruction box from=0,-50,0 to=200,50,10", "--step 1")
+  expect output.stderr.lines() == [
+    "dipstick: warning: the stick rests on an obstruction, and not on the floor",
+    "dipstick: warning: some marks are under 1.0 mm apart; try --step 2",
+  ]
 }
 
 test "a pump that's beside the stick gets no warning, even in the section" with scenarios {
@@ -176,11 +192,8 @@ test "a pump that's beside the stick gets no warning, even in the section" with 
   expect not Picture.of(section.draw(gauge_of(tank, 200))).says("rests on an obstruction")
 }
 
-test "the step that the warning suggests gets no warning" with scenarios {
-  with_tank("body box length=2000 width=1000 height=50\nopening along=100 diameter=50", () => {
-    result = run_command("tank out --step 2")
-    expect result.exit_code == 0 and result.stderr == ""
-  })
+test "the step that's suggested for crowded marks gets no warning" with scenarios {
+  expect output_of(shallow_box, "--step 2").stderr == ""
 }
 
 test "a step that gives no marks, or two in one place, is refused" with scenarios {
@@ -251,15 +264,11 @@ test "the files are the pictures for this tank, step and paper, in order" with s
   (option, paper) =
     each(("", Paper.a4), (" --paper letter", Paper.letter), (" -p roll", Paper.roll))
   gauge = gauge_of(tall, 25)
-  drawn = sheets.draw(gauge, paper)
-  with_tank(tall, () => {
-    expect run_command("tank out -s 25{option}") == CommandResult { stdout: report.table_of(gauge) }
-    for index in 0..=drawn.size {
-      expect read_file("out/strips-{index + 1}.svg") == drawn.get(index)
-    }
-
-    expect read_file("out/section.svg") == section.draw(gauge)
-  })
+  expect output_of(tall, "-s 25{option}") == Output {
+    stdout: report.table_of(gauge),
+    stderr: "",
+    pictures: sheets.draw(gauge, paper) + [section.draw(gauge)],
+  }
 }
 
 fn picture_in(path: Str) -> Picture { Picture.of(read_file(path) else panic("{path} was saved")) }
@@ -326,17 +335,15 @@ test "two runs at once in one folder leave the pictures of just one" with scenar
 const paddock: [u8] = embed "../examples/paddock.tank"
 const boat: [u8] = embed "../examples/boat.tank"
 
-// The hashes are of what the program printed and saved before it had `metered` lines, or
-// `overflow` ones.
-test "with no metered line, the table and the pictures are as they were, byte for byte" {
+// The hashes are of the table and all the pictures, so that nothing in them changes by accident.
+test "the examples give the same table and pictures as ever, byte for byte" with scenarios {
   (text, paper, hash) = each(
-    (paddock, Paper.a4, "5bef7c85c97e2baa52ee4f9661f7172e7b61ea4d4c81f45f4a6d67f245ef9161"),
-    (boat, Paper.roll, "3604ae00039a97b0f6aeb5c3daa367fa25acf85b000a2668639608cb46e80a26"),
+    (paddock, "a4", "5bef7c85c97e2baa52ee4f9661f7172e7b61ea4d4c81f45f4a6d67f245ef9161"),
+    (boat, "roll", "3604ae00039a97b0f6aeb5c3daa367fa25acf85b000a2668639608cb46e80a26"),
   )
 
-  gauge = gauge_of(text.utf8_lossy())
-  output = report.table_of(gauge) + sheets.draw(gauge, paper).join("") + section.draw(gauge)
-  expect codec.hex(sha256.sha256(output)) == hash
+  output = output_of(text.utf8_lossy(), "--paper {paper}")
+  expect codec.hex(sha256.sha256(output.stdout + output.pictures.join(""))) == hash
 }
 
 test "a fill from empty puts the marks at its dips, and shifts those above it" with scenarios {
@@ -485,10 +492,10 @@ test "a draw-off and a fill are both used, and the one that's 10% out is warned 
   expect_table(tank, 150, stdout, warning)
 }
 
-test "the README's fill of the paddock tank gives the legs that it shows" {
-  gauge = gauge_of("{paddock.utf8_lossy()}metered dips=empty:0,242:500,409:1000,full:3068")
-  expect report.warnings(gauge).is_empty()
-  expect report.table_of(gauge).lines()[3..7] == [
+test "the README's fill of the paddock tank gives the legs that it shows" with scenarios {
+  output = output_of("{paddock.utf8_lossy()}metered dips=empty:0,242:500,409:1000,full:3068")
+  expect output.stderr == ""
+  expect output.stdout.lines()[3..7] == [
     "The opening overflows above 3,068.0 L, at 1,311.3 mm.",
     "From empty to 242.0 mm, the meter gave 500.0 L and the shape 481.4 L.",
     "From 242.0 mm to 409.0 mm, the meter gave 500.0 L and the shape 489.8 L.",
@@ -638,39 +645,35 @@ test "a bad overflow line, or a dip above it, is refused, and the folder is left
   expect_refusal(text, 100, message)
 }
 
-fn table_and_pictures(gauge: Gauge) -> List<Text> {
-  [report.table_of(gauge), section.draw(gauge)] + sheets.draw(gauge, :a4)
-}
-
 // The drum's hole has no neck, and so overflows at its sides, at 1,165.69 mm. Its rim's center is
 // at 1,200 mm.
-test "a pipe that's above the opening's overflow changes neither the table nor the pictures" {
+test "a pipe that's above the opening's overflow changes neither the table nor the pictures"
+    with scenarios {
   tank = "{drum_tank}{each("", "metered dips=empty:0,full:2700\n")}"
-  piped = "{tank}overflow at=0,0,{each("1165.7", "1190", "100000")}"
-  expect table_and_pictures(gauge_of(piped)) == table_and_pictures(gauge_of(tank))
+  piped = output_of("{tank}overflow at=0,0,{each("1165.7", "1190", "100000")}")
+  plain = output_of(tank)
+  expect piped.stdout == plain.stdout and piped.pictures == plain.pictures
 }
 
 test "the user is warned of such a pipe, and still can't dip above the opening" with scenarios {
   tank = "{drum_tank}overflow at=0,0,1190\n"
   warning = "line 3: the opening overflows before the liquid reaches the overflow pipe, so the gauge stops at the opening"
-  expect_table(tank, none, report.table_of(gauge_of(drum_tank)), warning)
+  expect_table(tank, none, output_of(drum_tank).stdout, warning)
 
   message = "line 4: a dip of 1,170.0 mm is above the overflow, at 1,165.6 mm"
   expect_refusal("{tank}metered dips=300:0,1170:2160", none, message)
 }
 
 // The volume is the cylinder's, less a segment that's 34.4 mm deep.
-test "a pipe that's level with the opening's overflow is said to run" {
-  gauge = gauge_of("{drum_tank}overflow at=0,0,{each("1165.6", "1165.69")}")
-  expect report.warnings(gauge).is_empty()
-  expect report.table_of(gauge).lines()[3]
-    == "The overflow pipe runs above 2,692.2 L, at 1,165.6 mm."
+test "a pipe that's level with the opening's overflow is said to run" with scenarios {
+  output = output_of("{drum_tank}overflow at=0,0,{each("1165.6", "1165.69")}")
+  expect output.stderr == ""
+  expect output.stdout.lines()[3] == "The overflow pipe runs above 2,692.2 L, at 1,165.6 mm."
 }
 
-test "the README's pipe in the paddock tank gives the line that it shows" {
-  gauge = gauge_of("{paddock.utf8_lossy()}overflow at=2400,0,1000")
-  expect report.table_of(gauge).lines()[3]
-    == "The overflow pipe runs above 2,790.8 L, at 1,028.4 mm."
+test "the README's pipe in the paddock tank gives the line that it shows" with scenarios {
+  output = output_of("{paddock.utf8_lossy()}overflow at=2400,0,1000")
+  expect output.stdout.lines()[3] == "The overflow pipe runs above 2,790.8 L, at 1,028.4 mm."
 }
 
 test "the stick passes a ball that it only grazes, and rests on one that's any closer"
@@ -796,8 +799,8 @@ test "an obstruction in the open air, where a lying tank's top was, is refused" 
   expect_refusal(tank, 100, "line 3: this obstruction doesn't reach into the tank")
 }
 
-// The hashes are of the tables that the program printed when it cut away fewer peaks.
-test "cutting a peak away moves no mark" {
+// The hashes are of tables with a mark at every liter, so that even a slight shift would show.
+test "cutting a peak away moves no mark" with scenarios {
   (body, opening, hash) = each(
     (
       "body upright height=1500 diameter=1400 top=cone:700",
@@ -816,6 +819,6 @@ test "cutting a peak away moves no mark" {
     ),
   )
 
-  gauge = gauge_of("{body}\nopening {opening}\ntilt toward-drain=10", 1)
-  expect codec.hex(sha256.sha256(report.table_of(gauge))).starts_with(hash)
+  output = output_of("{body}\nopening {opening}\ntilt toward-drain=10", "--step 1")
+  expect codec.hex(sha256.sha256(output.stdout)).starts_with(hash)
 }
