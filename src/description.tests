@@ -308,7 +308,10 @@ table Bowl | radius: F64 {
   largest  | 50_000.0
 }
 
-test "so it is in any direction, and at any size" (toward: (Offset, Offset, Offset), size: Bowl) {
+test "an extra has to stand out of a bowl of any size, in any direction" (
+  toward: (Offset, Offset, Offset),
+  size: Bowl,
+) {
   set_time_limit(120s)
   offset = vec3(F64(toward.0) + 0.5, F64(toward.1) + 0.5, -F64(toward.2).abs())
   outward = offset.normalize_or_zero()

@@ -44,7 +44,7 @@ test "each mark holds its volume, between the tip and the overflow" (drawn: Samp
   expect_true_gauge(drawn.with_pipe_inside())
 }
 
-test "so it does in each body at the steepest tilt, unless the stick jams in the neck" {
+test "each mark holds its volume in every body at the steepest tilt, unless the stick jams" {
   set_time_limit(120s)
   (neck, is_plumb, can_be_gauged) = each((15, true, true), (40, false, true), (40, true, false))
   sample = Sample {
@@ -69,7 +69,7 @@ test "so it does in each body at the steepest tilt, unless the stick jams in the
   expect_true_gauge(sample)
 }
 
-test "so it does where the stick only grazes an obstruction" {
+test "each mark holds its volume where the stick only grazes an obstruction" {
   expect_true_gauge(Sample {
     form: :upright,
     length: 300,
@@ -92,7 +92,7 @@ test "so it does where the stick only grazes an obstruction" {
 type PercentUp = Int where -20 <= it <= 130  // Of the way from the tip's level to the rim's.
 
 // The pipe may be anywhere within 3 m of the tank, below the tip or above the opening.
-test "so it does with an overflow pipe, unless that's too low for any mark" (
+test "each mark holds its volume with an overflow pipe, unless that's too low for any mark" (
   drawn: Sample,
   aside: (Offset, Offset),
   up: PercentUp,
@@ -192,7 +192,7 @@ test "any trough's last round volume is marked, at its pipe or its brim, and wit
   expect_last_mark("{tank}\n{run}", liters + 1, 200 * wet)
 }
 
-test "so is that of a box at any tilt, which is half full at a pipe through its center" (
+test "a box's last round volume is marked at any tilt, at an overflow pipe through its center" (
   size: (Count, Count, Count),
   tilt: (Degrees, Degrees),
 ) {

@@ -39,7 +39,7 @@ test "a round volume exactly at the pipe is marked, where the walls lean" with s
     """)
 }
 
-test "so it is above a shoulder" with scenarios {
+test "a round volume exactly at the pipe is marked, above a shoulder" with scenarios {
   tank = """
     body trough length=4000 widths=0:1200,1500:1200,1900:400
     opening along=500 diameter=300
@@ -174,7 +174,7 @@ test "a pipe that's above the opening's overflow changes neither the table nor t
   expect piped.stdout == plain.stdout and piped.pictures == plain.pictures
 }
 
-test "the user is warned of such a pipe, and still can't dip above the opening" with scenarios {
+test "a pipe above the opening is warned of, and a dip between them is refused" with scenarios {
   tank = "{drum_tank}overflow at=0,0,1190\n"
   warning = "line 3: the opening overflows before the liquid reaches the overflow pipe, so the gauge stops at the opening"
   expect_table(tank, none, output_of(drum_tank).stdout, warning)

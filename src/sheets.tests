@@ -226,13 +226,13 @@ test "the arrow is at the rim, and the shading begins at the overflow" (
 }
 
 // This stick takes 26 strips of 220 mm, so the last joint is at 5,500 mm.
-test "so they are where the rim or the overflow is below a joint, on it or above it" {
+test "the rim's arrow and the overflow's shading are true below a joint, on it or above it" {
   (height, drop) = (each(5486, 5499, 5500, 5501, 5520), each(1, 20, 45))
   expect_true_opening(draw(sloping_box(height, drop), :a4), height, height - drop)
 }
 
 // The hole's center is in a well 150 mm deep, and all of its rim is on the raised part around that.
-test "so they are where the hole takes in a dip in the roof" {
+test "the rim's arrow and the overflow's shading are true where the hole takes in a well" {
   var tank = "body box length=1000 width=1000 height=150\nopening along=500 diameter=300\n"
   for (from, to) in [
     ("0,-500", "450,500"),
@@ -333,7 +333,9 @@ test "nothing is drawn where a printer can't reach, and no strip runs into anoth
   expect_room_for_all(height, paper)
 }
 
-test "so it is on a sheet that's full of strips" { expect_room_for_all(2000, each(Paper.all)) }
+test "a sheet that's full of strips keeps them apart, and where a printer can reach" {
+  expect_room_for_all(2000, each(Paper.all))
+}
 
 test "a sheet is the size of its paper, and its strips are clear of the heading and the margin" {
   (paper, count, size) = each(
@@ -408,7 +410,7 @@ test "the green bar covers just the legs, and hides no mark or number" (
 }
 
 // The joints are at 180, 360 and 540 mm.
-test "so it does where a leg ends below a joint, on it, under its tab or past that" {
+test "the green bar is true where a leg ends below a joint, on it, under its tab or past that" {
   at = each(1799, 1800, 1801, 1850, 1900, 1901)
   (low, high) = ("{at / 10}.{at % 10}", "{at / 10 + 180}.{at % 10}")
   runs = "metered dips=empty:0,{low}:190\nmetered dips=full:0,{high}:330"
@@ -417,7 +419,7 @@ test "so it does where a leg ends below a joint, on it, under its tab or past th
   expect_true_bar(gauge, :a4, [(0, at), (at + 1800, 7000)])
 }
 
-test "so it does beside long numbers, and where a leg is wholly below the tip" {
+test "the green bar is clear of long numbers, and a leg that's wholly below the tip has none" {
   wide = "body box length=100000 width=100000 height=300\nopening along=500 diameter=100\n"
   expect_true_bar(gauge_of("{wide}metered dips=0:0,full:3100000"), :a4, [(0, 3000)])
   sump = "extra box from=0,200,-100 to=1000,300,0\n"

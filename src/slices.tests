@@ -80,7 +80,7 @@ test "fine slices find a tilted box's volume to a tenth of a milliliter" {
 }
 
 // Where they cross, the rods share a Steinmetz solid.
-test "so they do a drum's, with two thin rods that cross in it" {
+test "fine slices find a drum's volume to a tenth of a milliliter, with two rods crossing in it" {
   rods = [
     pipe(vec3(350.0, 0.0, 100.0), vec3(550.0, 0.0, 300.0), 12.0, 12.0),
     pipe(vec3(470.0, 0.0, 100.0), vec3(270.0, 0.0, 300.0), 12.0, 12.0),
