@@ -3,6 +3,7 @@
 import codec
 import sha256
 import system { FakeDisk }
+import vectors { vec2 }
 import server/scenarios { CommandResult, check_concurrent, read_file, run_command, write_file }
 import ./helpers { gauge_of }
 import ./pictures { Picture }
@@ -108,6 +109,51 @@ test "the examples give the same table and pictures as ever, byte for byte" with
 
   output = output_of(text.utf8_lossy(), "--paper {paper}")
   expect codec.hex(sha256.sha256(output.stdout + output.pictures.join(""))) == hash
+}
+
+test "a named oval tank is gauged on letter paper" with scenarios {
+  tank = """
+    name Diesel #2
+    body oval length=1500 width=1200 height=800 ends=ellipsoid:200  # inside
+    opening along=750 diameter=200
+    """
+  output = output_of(tank, "--step 300 --paper letter")
+  expect output.stderr == "" and Picture.of(output.pictures[0]).size == vec2(2159.0, 2794.0)
+  expect output.stdout == """
+    Diesel #2
+    The stick is 800.0 mm from its tip to the rim of the opening.
+    It can't detect the lowest 0.0 L.
+    The opening overflows above 1,330.9 L, at 794.4 mm.
+
+        Liters  mm from tip
+           300        225.3
+           600        369.7
+           900        509.1
+         1,200        671.1
+
+    """
+}
+
+test "a barrel is gauged on one strip of a roll, with the short options" with scenarios {
+  tank = """
+    body barrel diameters=0:600,450:720,900:600 bottom=cone:200
+    opening along=90 across=120 diameter=60
+    """
+  output = output_of(tank, "-s 75 -p roll")
+  expect output.stderr == "" and Picture.of(output.pictures[0]).groups().size == 1
+  expect output.stdout == """
+    Tank
+    The stick is 1,000.0 mm from its tip to the rim of the opening.
+    It can't detect the lowest 2.4 L.
+    The opening overflows above 327.6 L, at 1,000.0 mm.
+
+        Liters  mm from tip
+            75        283.3
+           150        491.8
+           225        683.7
+           300        906.4
+
+    """
 }
 
 fn picture_in(path: Str) -> Picture { Picture.of(read_file(path) else panic("{path} was saved")) }

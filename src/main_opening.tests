@@ -3,7 +3,7 @@ import codec
 import sha256
 import server/scenarios
 import ./helpers { gauge_of }
-import ./main { expect_table, long_box, output_of }
+import ./main { expect_refusal, expect_table, long_box, output_of }
 
 test "a neck on top of a cylinder is measured from its top line" with scenarios {
   tank = "body cylinder length=2000 diameter=1000\nopening along=1500 diameter=200 neck=100"
@@ -82,6 +82,37 @@ test "cutting a peak away moves no mark" with scenarios {
 
   output = output_of("{body}\nopening {opening}\ntilt toward-drain=10", "--step 1")
   expect codec.hex(sha256.sha256(output.stdout)).starts_with(hash)
+}
+
+// If the tank were sliced with its peak cut off, one of these marks would move.
+test "a lying tank whose peak is in the hole is sliced whole" with scenarios {
+  tank = """
+    body cylinder length=100 diameter=1600 ends=dome:800
+    opening along=50 diameter=500
+    """
+  expect_table(tank, 511, """
+    Tank
+    The stick is 1,574.6 mm from its tip to the rim of the opening.
+    It can't detect the lowest 0.0 L.
+    The opening overflows above 2,340.4 L, at 1,559.9 mm.
+
+        Liters  mm from tip
+           511        478.4
+         1,022        730.4
+         1,533        968.4
+         2,044      1,245.9
+
+    """)
+}
+
+test "a plumb stick that hits the neck is refused" with scenarios {
+  tank = """
+    body cylinder length=2000 diameter=1000
+    tilt toward-drain=20
+    opening along=1500 diameter=100 neck=300
+    """
+  message = "the stick hits the neck before it reaches the tank; try \"stick square\""
+  expect_refusal(tank, 100, message)
 }
 
 test "the stick passes a ball that it only grazes, and rests on one that's any closer"

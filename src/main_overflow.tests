@@ -61,6 +61,29 @@ test "a round volume exactly at the pipe is marked, above a shoulder" with scena
     """)
 }
 
+// The pipe is at the box's center, where it holds exactly 1,000 L. That's 501.87 mm up the stick.
+test "a round volume isn't marked at a pipe that's between two tenths of a millimeter"
+    with scenarios {
+  tank = """
+    body box length=2000 width=1000 height=1000
+    tilt toward-drain=50/1000
+    opening along=1000 diameter=200
+    overflow at=1000,0,500
+    """
+  expect_table(tank, 250, """
+    Tank
+    The stick is 1,001.2 mm from its tip to the rim of the opening.
+    It can't detect the lowest 22.6 L.
+    The overflow pipe runs above 999.9 L, at 501.8 mm.
+
+        Liters  mm from tip
+           250        127.4
+           500        252.2
+           750        377.1
+
+    """)
+}
+
 test "a pipe tilts with the tank, and its distance is rounded down" with scenarios {
   tank = """
     overflow at=0,0,543.25
@@ -178,6 +201,20 @@ test "a pipe above the opening is warned of, and a dip between them is refused" 
   tank = "{drum_tank}overflow at=0,0,1190\n"
   warning = "line 3: the opening overflows before the liquid reaches the overflow pipe, so the gauge stops at the opening"
   expect_table(tank, none, output_of(drum_tank).stdout, warning)
+  stdout = """
+    Tank
+    The stick is 1,200.0 mm from its tip to the rim of the opening.
+    It can't detect the lowest 0.0 L.
+    The opening overflows above 2,692.2 L, at 1,165.6 mm.
+
+        Liters  mm from tip
+           600        327.5
+         1,200        545.4
+         1,800        755.6
+         2,400        992.2
+
+    """
+  expect_table(tank, 600, stdout, warning)
 
   message = "line 4: a dip of 1,170.0 mm is above the overflow, at 1,165.6 mm"
   expect_refusal("{tank}metered dips=300:0,1170:2160", none, message)

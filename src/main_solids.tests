@@ -34,6 +34,42 @@ test "an extra that's wholly inside the body is refused, and the folder is left 
   expect_refusal(text, 200, "line {line}: this extra is wholly inside the body, so it adds no room")
 }
 
+test "an extra that doesn't touch the tank is refused" with scenarios {
+  tank = """
+    body cylinder length=2000 diameter=1000
+    extra box from=100,-150,-400 to=400,150,-100
+    opening along=1000 diameter=100
+    """
+  expect_refusal(
+    tank,
+    100,
+    "line 2: this extra doesn't touch the tank, so no liquid could reach it",
+  )
+}
+
+test "a stick on a tapered pipe is warned of, and can't detect the liquid around it"
+    with scenarios {
+  tank = """
+    body box length=1200 width=900 height=1000
+    opening along=500 diameter=100
+    obstruction pipe from=500,0,250 to=500,0,0 diameter=200 to-diameter=100
+    """
+  stdout = """
+    Tank
+    The stick is 750.0 mm from its tip to the rim of the opening.
+    It can't detect the lowest 265.4 L.
+    The opening overflows above 1,075.4 L, at 750.0 mm.
+
+        Liters  mm from tip
+           400        124.7
+           600        309.8
+           800        495.0
+         1,000        680.2
+
+    """
+  expect_table(tank, 200, stdout, "the stick rests on an obstruction, and not on the floor")
+}
+
 test "a pump that's beside the stick gets no warning, even in the section" with scenarios {
   tank = "{cube(along: 800)}obstruction box from=100,-100,0 to=400,100,300"
   expect_table(tank, 200, """
