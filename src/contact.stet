@@ -17,7 +17,7 @@ pub fn reaches_into(solid: Solid, others: [Solid]) -> Bool {
 
 // Whether all of a solid is in the body, even if it's flush with the walls. A body is convex from
 // the top of one of its pieces to the next, so a rib is inside if it is there and at its ends.
-pub fn is_within(solid: Solid, body: [Solid]) -> Bool {
+pub fn is_wholly_inside(solid: Solid, body: [Solid]) -> Bool {
   middle = solid.middle()
   (bottom, top) = (-solid.reach(-vertical), solid.reach(vertical))
   pieces = body.filter(piece => -piece.reach(-vertical) < top and piece.reach(vertical) > bottom)

@@ -1,28 +1,28 @@
 // Corrects the chart that a tank's shape gives, so that it agrees with a meter.
 import ./marks { Chart, Milliliters, Tenths }
 
-// A wet length, or `empty`.
-pub type Level = Tenths
+// How much of the stick is wet, or `empty`.
+pub type WetLength = Tenths
 
 // No liquid at all. That's lower than a wet length of 0, which leaves what the stick can't detect.
-pub const empty: Level = -1
+pub const empty: WetLength = -1
 
 // The stretch between two neighboring dips, with `from` the lower. `metered` is what the meter
 // counted between them, and `shaped` is what the shape holds there.
 pub data Leg {
-  from: Level,
+  from: WetLength,
   to: Tenths,
   metered: Milliliters,
   shaped: Milliliters,
   line_number: Int,
 }
 
-pub fn held_at(chart: [Milliliters], level: Level) -> Milliliters {
-  if level == empty { 0 } else { chart[level] }
+pub fn held_at(chart: [Milliliters], length: WetLength) -> Milliliters {
+  if length == empty { 0 } else { chart[length] }
 }
 
-// What a chart gains from one level up to another.
-pub spec fn gain(chart: [Milliliters], from: Level, to: Level) -> Int {
+// What a chart gains from one wet length up to another.
+pub spec fn gain(chart: [Milliliters], from: WetLength, to: WetLength) -> Int {
   (chart.get(to) else 0) - (chart.get(from) else 0)
 }
 
@@ -94,7 +94,7 @@ pub fn apply(shape: Chart, legs: [Leg]) -> Chart {
 }
 
 // Extends the chart to `last`, by what the shape holds on the way.
-fn follow_shape(edit chart: List<Milliliters>, shape: Chart, last: Level) {
+fn follow_shape(edit chart: List<Milliliters>, shape: Chart, last: WetLength) {
   proved require chart.size - 1 <= last < shape.size
   claim chart.size == last + 1 and every at in 0..(old chart).size { chart[at] == (old chart)[at] }
   claim every at in (old chart).size..chart.size {

@@ -1,4 +1,4 @@
-fn leg_of(chart: Chart, from: Level, to: Tenths, metered: Milliliters) -> Leg {
+fn leg_of(chart: Chart, from: WetLength, to: Tenths, metered: Milliliters) -> Leg {
   Leg { from, to, metered, shaped: chart[to] - held_at(chart, from), line_number: 1 }
 }
 

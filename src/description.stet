@@ -11,7 +11,7 @@ pub data Description {
   name: Text,
   tank: Tank,
   opening: Opening,
-  pipe: OverflowPipe?,
+  overflow_pipe: OverflowPipe?,
   aim: Aim,
   runs: List<Run>,
 }
@@ -44,7 +44,8 @@ pub fn parse(text: Str) -> Description {
     fail mistake_on(line_number, "this extra doesn't touch the tank, so no liquid could reach it")
   }
 
-  if draft.extras.first_where(extra => contact.is_within(extra.solid, draft.body)) is some(lost) {
+  if draft.extras.first_where(extra => contact.is_wholly_inside(extra.solid, draft.body))
+      is some(lost) {
     fail mistake_on(lost.line_number, "this extra is wholly inside the body, so it adds no room")
   }
 
@@ -59,7 +60,7 @@ pub fn parse(text: Str) -> Description {
     name: draft.name,
     tank,
     opening,
-    pipe: draft.pipe,
+    overflow_pipe: draft.overflow_pipe,
     aim: draft.aim,
     runs: draft.runs,
   }
@@ -103,7 +104,7 @@ type Draft {
   obstructions: List<Listed> = [],
   attitude: Attitude = tilted(0.0, 0.0),
   opening: Opening? = none,
-  pipe: OverflowPipe? = none,
+  overflow_pipe: OverflowPipe? = none,
   aim: Aim = :plumb,
   runs: List<Run> = [],
 }
@@ -129,7 +130,7 @@ fn Draft.add(edit self, line: Str, line_number: Int) {
     :obstruction => @obstructions.push(Listed { solid: parse_solid(rest), line_number })
     :tilt => @attitude = parse_tilt(rest)
     :opening => @opening = parse_opening(rest)
-    :overflow => @pipe = OverflowPipe { at: Fields(rest, ["at"]).point("at"), line_number }
+    :overflow => @overflow_pipe = OverflowPipe { at: Fields(rest, ["at"]).point("at"), line_number }
     :stick => @aim = parse_aim(rest)
     :metered => @runs.push(Run.parse(rest, line_number))
   }

@@ -1,7 +1,7 @@
 import vectors { vec3 }
 import ./bodies { End }
 import ./model { Offset, Place, Sample }
-import ./runs { Reading }
+import ./runs { Dip }
 import ./solid { Line, Point }
 
 const opening_line = "opening along=0 diameter=50\n"
@@ -40,10 +40,11 @@ test "a description with every kind of line" {
   }
 
   opening = Opening { along: 1800.0, across: -20.0, diameter: 450.0, neck: 80.0 }
-  readings = [Reading { depth: :empty, meter: 0 }, Reading { depth: :full, meter: 2_700_000 }]
-  run = Run { readings: copy readings[..], line_number: 11 }
-  pipe = OverflowPipe { at: vec3(2400.0, -10.0, 1000.0), line_number: 12 }
-  expect found == Description { name: "Tank #2", tank, opening, pipe, aim: :square, runs: [run] }
+  dips = [Dip { depth: :empty, meter: 0 }, Dip { depth: :full, meter: 2_700_000 }]
+  run = Run { dips: copy dips[..], line_number: 11 }
+  overflow_pipe = OverflowPipe { at: vec3(2400.0, -10.0, 1000.0), line_number: 12 }
+  expect found
+    == Description { name: "Tank #2", tank, opening, overflow_pipe, aim: :square, runs: [run] }
 }
 
 test "a tank is level and its stick is plumb, unless it says otherwise" {

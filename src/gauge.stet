@@ -5,7 +5,7 @@ import ./fields { Mistake, mistake_on }
 import ./marks { Chart, Mark, Milliliters, Step, Tenths, is_readable, is_true, liters_text }
 import ./runs
 import ./slices { Grade, Slices }
-import ./stick { Aim, Dip }
+import ./stick { Aim, Stick }
 import ./tank { tolerance }
 
 // Marks this far apart all have room for their numbers.
@@ -17,14 +17,14 @@ pub const legible_gap: Tenths = 10
 pub type Gauge {
   pub readonly name: Text,
   pub readonly aim: Aim,
-  pub readonly dip: Dip,
-  pub readonly pipe: OverflowPipe?,
+  pub readonly stick: Stick,
+  pub readonly overflow_pipe: OverflowPipe?,
   pub readonly legs: List<Leg>,  // Lowest first.
   pub readonly chart: Chart,     // Corrected by the legs.
   pub readonly step: Step,
   pub readonly marks: List<Mark>,
 }
-  claim ends_at_overflow(@chart, @dip, @pipe)
+  claim ends_at_overflow(@chart, @stick, @overflow_pipe)
 
   // Each leg holds exactly what the meter counted.
   claim every leg in @legs { gain(@chart, leg.from, leg.to) == leg.metered }
@@ -47,17 +47,17 @@ pub type Gauge {
 // Whether the chart's last reading is the last whole tenth of a millimeter before the opening
 // overflows or the pipe runs, give or take 0.0001 mm for rounding. No tank that can be described
 // needs a kilometer of stick.
-spec fn ends_at_overflow(chart: [Milliliters], dip: Dip, pipe: OverflowPipe?) -> Bool {
-  wet_mm = match pipe {
-    some(given) => min(dip.wet_length(), dip.wet_length_at(given.at))
-    none => dip.wet_length()
+spec fn ends_at_overflow(chart: [Milliliters], stick: Stick, overflow_pipe: OverflowPipe?) -> Bool {
+  wet_mm = match overflow_pipe {
+    some(given) => min(stick.wet_length(), stick.wet_length_at(given.at))
+    none => stick.wet_length()
   }
 
   if 0.0 <= wet_mm <= 1e6 { -0.0001 <= wet_mm - F64(chart.size - 1) / 10.0 <= 0.1001 } else { true }
 }
 
 // Whether a reading is no further up the stick than `wet_mm`, with the same allowances.
-spec fn is_within(at: Tenths, wet_mm: F64) -> Bool {
+spec fn is_at_or_below(at: Tenths, wet_mm: F64) -> Bool {
   if 0.0 <= wet_mm <= 1e6 { F64(at) / 10.0 - wet_mm <= 0.0001 } else { true }
 }
 
@@ -65,16 +65,17 @@ spec fn is_within(at: Tenths, wet_mm: F64) -> Bool {
 pub fn Gauge.of(description: Description, chosen_step: Step?) -> Gauge {
   claim if succeeds and chosen_step is some(chosen) { result.step == chosen }
 
-  claim if succeeds { identical(result.pipe, description.pipe) }
+  claim if succeeds { identical(result.overflow_pipe, description.overflow_pipe) }
 
   // No mark is above the level where the pipe runs, and no pipe lets one be above the opening's.
-  claim if succeeds and description.pipe is some(given) {
-    result.dip.wet_length_at(given.at) > 0.0
-      and every mark in result.marks { is_within(mark.at, result.dip.wet_length_at(given.at)) }
+  claim if succeeds and description.overflow_pipe is some(given) {
+    result.stick.wet_length_at(given.at) > 0.0 and every mark in result.marks {
+      is_at_or_below(mark.at, result.stick.wet_length_at(given.at))
+    }
   }
 
   claim if succeeds {
-    every mark in result.marks { is_within(mark.at, result.dip.wet_length()) }
+    every mark in result.marks { is_at_or_below(mark.at, result.stick.wet_length()) }
   }
 
   // Between any two dips of a run, the gauge changes by exactly what the meter counted.
@@ -82,23 +83,23 @@ pub fn Gauge.of(description: Description, chosen_step: Step?) -> Gauge {
     every run in description.runs { run.agrees_with(result.chart) }
   }
 
-  dip = Dip.of(description.tank, description.opening, description.aim) catch problem {
+  stick = Stick.of(description.tank, description.opening, description.aim) catch problem {
     fail Mistake { message: problem.message }
   }
 
-  pipe = description.pipe
-  if pipe is some(given) and dip.wet_length_at(given.at) <= tolerance {
+  overflow_pipe = description.overflow_pipe
+  if overflow_pipe is some(given) and stick.wet_length_at(given.at) <= tolerance {
     message = "the overflow pipe is at or below the level of the stick's tip"
     fail mistake_on(given.line_number, message)
   }
 
-  var (legs, chart) = measure(description, dip, :ordinary)
+  var (legs, chart) = measure(description, stick, :ordinary)
   step = chosen_step else marks.step_for_gap(chart, label_gap)
 
   // Fine slices could shift the marks of a stick that's in use, so they're only used if they add or
   // remove one.
   if ends_near_multiple(chart, step) {
-    (fine_legs, fine_chart) = measure(description, dip, :fine)
+    (fine_legs, fine_chart) = measure(description, stick, :fine)
     if steps_held(fine_chart, step) != steps_held(chart, step) {
       legs = fine_legs
       chart = fine_chart
@@ -118,8 +119,8 @@ pub fn Gauge.of(description: Description, chosen_step: Step?) -> Gauge {
   Gauge {
     name: description.name,
     aim: description.aim,
-    dip,
-    pipe,
+    stick,
+    overflow_pipe,
     legs,
     chart,
     step,
@@ -128,16 +129,16 @@ pub fn Gauge.of(description: Description, chosen_step: Step?) -> Gauge {
 }
 
 // Returns the legs of the description's runs, and the chart as they correct it.
-fn measure(description: Description, dip: Dip, grade: Grade) -> (List<Leg>, Chart) {
-  require dip.wet_length() >= 0.0
-  require if description.pipe is some(given) { dip.wet_length_at(given.at) >= 0.0 }
-  claim if succeeds { ends_at_overflow(result.1, dip, description.pipe) }
+fn measure(description: Description, stick: Stick, grade: Grade) -> (List<Leg>, Chart) {
+  require stick.wet_length() >= 0.0
+  require if description.overflow_pipe is some(given) { stick.wet_length_at(given.at) >= 0.0 }
+  claim if succeeds { ends_at_overflow(result.1, stick, description.overflow_pipe) }
   claim if succeeds {
-    every at in 1..result.1.size { is_within(at, dip.wet_length()) }
+    every at in 1..result.1.size { is_at_or_below(at, stick.wet_length()) }
   }
 
-  claim if succeeds and description.pipe is some(given) {
-    every at in 1..result.1.size { is_within(at, dip.wet_length_at(given.at)) }
+  claim if succeeds and description.overflow_pipe is some(given) {
+    every at in 1..result.1.size { is_at_or_below(at, stick.wet_length_at(given.at)) }
   }
 
   claim if succeeds {
@@ -148,7 +149,7 @@ fn measure(description: Description, dip: Dip, grade: Grade) -> (List<Leg>, Char
     every run in description.runs { run.agrees_with(result.1) }
   }
 
-  shape = chart_of(dip, description.pipe, grade)
+  shape = chart_of(stick, description.overflow_pipe, grade)
   legs = runs.legs_of(description.runs, shape)
   chart = correction.apply(shape, legs)
   prove every run in description.runs { run.agrees_with(chart) } by {
@@ -169,22 +170,22 @@ fn ends_near_multiple(chart: Chart, step: Step) -> Bool {
   min(over, step * 1000 - over) <= doubt
 }
 
-fn chart_of(dip: Dip, pipe: OverflowPipe?, grade: Grade) -> Chart {
-  require dip.wet_length() >= 0.0
-  require if pipe is some(given) { dip.wet_length_at(given.at) >= 0.0 }
-  claim ends_at_overflow(result, dip, pipe)
-  claim every at in 1..result.size { is_within(at, dip.wet_length()) }
-  claim if pipe is some(given) {
-    every at in 1..result.size { is_within(at, dip.wet_length_at(given.at)) }
+fn chart_of(stick: Stick, overflow_pipe: OverflowPipe?, grade: Grade) -> Chart {
+  require stick.wet_length() >= 0.0
+  require if overflow_pipe is some(given) { stick.wet_length_at(given.at) >= 0.0 }
+  claim ends_at_overflow(result, stick, overflow_pipe)
+  claim every at in 1..result.size { is_at_or_below(at, stick.wet_length()) }
+  claim if overflow_pipe is some(given) {
+    every at in 1..result.size { is_at_or_below(at, stick.wet_length_at(given.at)) }
   }
 
-  slices = Slices.of(dip.to_slice, grade)
+  slices = Slices.of(stick.to_slice, grade)
 
   // The liquid leaves by whichever is lower, so a pipe can't take the chart past the opening.
-  var wet_length = dip.wet_length()
-  if pipe is some(given) { wet_length = min(wet_length, dip.wet_length_at(given.at)) }
+  var wet_length = stick.wet_length()
+  if overflow_pipe is some(given) { wet_length = min(wet_length, stick.wet_length_at(given.at)) }
   List.filled_by(last_tenth(wet_length) + 1, at => {
-    cubic_mm = slices.volume_at(dip.level_at(F64(at) / 10.0))
+    cubic_mm = slices.volume_at(stick.level_at(F64(at) / 10.0))
     Milliliters((cubic_mm / 1000.0).round().to_int() else panic("a tank is finite"))
   })
 }
@@ -199,8 +200,8 @@ fn last_tenth(wet_length: F64) -> Tenths {
 }
 
 // Whether there's an overflow pipe, and the opening doesn't overflow at a lower reading.
-pub fn Gauge.stops_at_pipe(self) -> Bool {
-  @pipe is some(pipe) and last_tenth(@dip.wet_length_at(pipe.at)) == @overflow_at()
+pub fn Gauge.stops_at_overflow_pipe(self) -> Bool {
+  @overflow_pipe is some(given) and last_tenth(@stick.wet_length_at(given.at)) == @overflow_at()
 }
 
 pub fn Gauge.is_corrected(self) -> Bool { not @legs.is_empty() }
@@ -215,10 +216,14 @@ pub fn Gauge.overflow_at(self) -> Tenths { @chart.size - 1 }
 
 // Returns the level that the section shows the tank overflowing at.
 pub fn Gauge.overflow_level(self) -> F64 {
-  if @stops_at_pipe() { @dip.level_at(F64(@overflow_at()) / 10.0) } else { @dip.spill_level }
+  if @stops_at_overflow_pipe() {
+    @stick.level_at(F64(@overflow_at()) / 10.0)
+  } else {
+    @stick.spill_level
+  }
 }
 
 // Returns where the stick passes the center of the opening's rim.
 pub fn Gauge.rim_at(self) -> Tenths {
-  (@dip.length * 10.0).round().to_int() else panic("a stick is finite")
+  (@stick.length * 10.0).round().to_int() else panic("a stick is finite")
 }

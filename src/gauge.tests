@@ -18,7 +18,7 @@ fn expect_true_gauge(sample: Sample, outlet: Place? = none) {
   gauge = gauge_of(text, 1)
   length = sample.stick_length(rim)
   expect (F64(gauge.rim_at()) / 10.0 - length).abs() < 0.1
-  expect gauge.dip.rests_on_obstruction == sample.rests_on_obstruction(rim)
+  expect gauge.stick.rests_on_obstruction == sample.rests_on_obstruction(rim)
   expect gauge.chart.is_sorted()
 
   heights = sample.heights_inside(rim)
@@ -119,7 +119,7 @@ test "each mark holds its volume with an overflow pipe, unless that's too low fo
   }
 
   expect up >= 0
-  if up < 100 { expect gauge.stops_at_pipe() }
+  if up < 100 { expect gauge.stops_at_overflow_pipe() }
   expect_true_gauge(sample, outlet)
 }
 
@@ -133,7 +133,7 @@ test "with no neck, a ruler laid across the hole can meet the stick at the rim's
   rim = sample.rim_center()
   if not sample.can_be_gauged(rim) { return }
   gauge = gauge_of(sample.text(), 1)
-  marked = gauge.dip.stick.at(F64(gauge.rim_at()) / 10.0)
+  marked = gauge.stick.line.at(F64(gauge.rim_at()) / 10.0)
   edge = sample.around_rim(rim).map(place => vec3(place.x, place.y, place.z))
   half = edge.size / 2
   expect any i in 0..half { (edge[i].mix(edge[i + half], 0.5) - marked).length() < 0.06 }
@@ -325,7 +325,7 @@ test "the gauge follows the meter between any two dips of a run, and the shape e
   }
 
   gauge = gauge_of(text)
-  expect gauge.dip == plain.dip and gauge.overflow_at() == plain.overflow_at()
+  expect gauge.stick == plain.stick and gauge.overflow_at() == plain.overflow_at()
   expect gauge.chart.is_sorted()
   for dips in all {
     for (one, poured) in dips {

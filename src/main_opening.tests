@@ -132,7 +132,7 @@ test "the stick passes a ball that it only grazes, and rests on one that's any c
 
     """)
   closer = gauge_of(tank.replace("600,", "599.9,"))
-  expect closer.rim_at() == 7455 and closer.dip.rests_on_obstruction
+  expect closer.rim_at() == 7455 and closer.stick.rests_on_obstruction
 }
 
 test "the user is warned of a tip on a steep wall, and still gets the table" with scenarios {

@@ -5,7 +5,12 @@ import ./runs { doubtful_percent, leg_text }
 
 // Returns a summary and a table of the marks, which is enough to mark a stick with a tape measure.
 pub fn table_of(gauge: Gauge) -> Text {
-  overflows = if gauge.stops_at_pipe() { "The overflow pipe runs" } else { "The opening overflows" }
+  overflows = if gauge.stops_at_overflow_pipe() {
+    "The overflow pipe runs"
+  } else {
+    "The opening overflows"
+  }
+
   var text = """
     {gauge.name}
     The stick is {mm_text(gauge.rim_at())} mm from its tip to the rim of the opening.
@@ -25,17 +30,17 @@ fn row(liters: Str, distance: Str) -> Text { "{liters.pad_start(10)}  {distance.
 // Returns what the user may not have intended.
 pub fn warnings(gauge: Gauge) -> List<Text> {
   var found = List<Text>()
-  if gauge.dip.rests_on_obstruction {
+  if gauge.stick.rests_on_obstruction {
     found.push("the stick rests on an obstruction, and not on the floor")
   }
 
-  if gauge.dip.stops_on_steep_wall {
+  if gauge.stick.stops_on_steep_wall {
     found.push("the stick stops on a steep wall, and may slide down it")
   }
 
-  if gauge.pipe is some(pipe) and not gauge.stops_at_pipe() {
+  if gauge.overflow_pipe is some(given) and not gauge.stops_at_overflow_pipe() {
     reason = "the opening overflows before the liquid reaches the overflow pipe"
-    found.push("line {pipe.line_number}: {reason}, so the gauge stops at the opening")
+    found.push("line {given.line_number}: {reason}, so the gauge stops at the opening")
   }
 
   for leg in runs.doubtful(gauge.legs) {

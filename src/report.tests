@@ -51,7 +51,7 @@ fn expect_warnings(wall: Wall, degrees: F64, bearing: Bearing) {
   }
 
   // The stick meets the steep side of this ball, just above the wall.
-  tip = gauge.dip.stick.origin
+  tip = gauge.stick.line.origin
   ball = "obstruction ball center={tip.x + 9.9},{tip.y},{tip.z} diameter=20"
   expect stick_warnings(gauge_of("{tank}\n{ball}", 1))
     == ["the stick rests on an obstruction, and not on the floor"]

@@ -6,11 +6,11 @@ fn mistake_in(dips: Str) -> Text {
 }
 
 test "a run keeps its dips in order, in tenths of a millimeter and milliliters" {
-  expect run_of("empty:0,0:7,242.5:0500.1,full:10000000000.0").readings == [
-    Reading { depth: :empty, meter: 0 },
-    Reading { depth: :wet(0), meter: 7000 },
-    Reading { depth: :wet(2425), meter: 500_100 },
-    Reading { depth: :full, meter: 10_000_000_000_000 },
+  expect run_of("empty:0,0:7,242.5:0500.1,full:10000000000.0").dips == [
+    Dip { depth: :empty, meter: 0 },
+    Dip { depth: :wet(0), meter: 7000 },
+    Dip { depth: :wet(2425), meter: 500_100 },
+    Dip { depth: :full, meter: 10_000_000_000_000 },
   ]
 }
 
@@ -102,8 +102,8 @@ test "a leg where the shape holds nothing is refused" {
   expect message.starts_with("line 1: a leg is over twice")
 }
 
-type LowLevel = Int where -1 <= it <= 8
-data Reach { low: LowLevel, high: LowLevel, is_draw_off: Bool } where low < high
+type ShortLength = Int where -1 <= it <= 8
+data Reach { low: ShortLength, high: ShortLength, is_draw_off: Bool } where low < high
 
 fn Reach.dips(self) -> Text {
   if @low == empty { return "empty:0,0.{@high}:{20 + @high}" }
@@ -126,7 +126,7 @@ test "the first run to overlap an earlier one is refused, but runs may share an 
 }
 
 // Returns the line and the lower end of each leg that's warned of.
-fn doubts(lines: [Text]) -> List<(Int, Level)> {
+fn doubts(lines: [Text]) -> List<(Int, WetLength)> {
   doubtful(legs_of(runs_of(lines), even_shape)).map(leg => (leg.line_number, leg.from))
 }
 

@@ -32,8 +32,8 @@ type Panel { view: View, bounds: Bounds, origin: Spot, scale: F64 }
 
 // Returns the side view and the end view, as large as will fit beside each other.
 fn lay_out(gauge: Gauge) -> (Panel, Panel) {
-  tank = gauge.dip.tank
-  side = View { right: tank.attitude.lengthwise, up: tank.attitude.up, stick: gauge.dip.stick }
+  tank = gauge.stick.tank
+  side = View { right: tank.attitude.lengthwise, up: tank.attitude.up, stick: gauge.stick.line }
   end = View { ..side, right: tank.attitude.sideways }
   side_bounds = Bounds.of(tank.spaces.flat_map(solid => side.silhouette(solid)))
   end_bounds = Bounds.of(tank.spaces.flat_map(solid => end.silhouette(solid)))
@@ -87,7 +87,7 @@ pub fn draw(gauge: Gauge) -> Text {
 // A paint whose color depends on the level, with sharp changes at the tip and at the overflow.
 fn liquid_paint(gauge: Gauge, panel: Panel) -> Html {
   (bottom, top) = (panel.bounds.low.y, panel.bounds.high.y)
-  tip = ((gauge.dip.level_at(0.0) - bottom) / (top - bottom)).to_fixed(5)
+  tip = ((gauge.stick.level_at(0.0) - bottom) / (top - bottom)).to_fixed(5)
   spill = ((gauge.overflow_level() - bottom) / (top - bottom)).to_fixed(5)
 
   // A paint's end colors go on past its ends, where they'd tint the wall.
@@ -106,12 +106,12 @@ fn liquid_paint(gauge: Gauge, panel: Panel) -> Html {
 // Each wall is stroked first and filled afterward, which hides the seams between a tank's pieces.
 // Each view has its own clip, or an obstruction that sticks out of one would be drawn in the other.
 fn draw_panel(gauge: Gauge, panel: Panel, id: Literal, caption: Str) -> Html {
-  tank = gauge.dip.tank
+  tank = gauge.stick.tank
   walls = panel.path(tank.spaces.map(solid => panel.view.silhouette(solid)))
   cut_walls = panel.path(tank.spaces.map(solid => panel.view.cut(solid)))
   obstructions = panel.path(tank.obstructions.map(solid => panel.view.silhouette(solid)))
   cut_obstructions = panel.path(tank.obstructions.map(solid => panel.view.cut(solid)))
-  rim = panel.path([gauge.dip.rim.map(point => panel.view.spot(point))])
+  rim = panel.path([gauge.stick.rim.map(point => panel.view.spot(point))])
   middle = panel.x((panel.bounds.low.x + panel.bounds.high.x) / 2.0)
   """
     <clipPath id="{id}"><path d="{walls}"/></clipPath>
@@ -127,7 +127,7 @@ fn draw_panel(gauge: Gauge, panel: Panel, id: Literal, caption: Str) -> Html {
     </g>
     <path d="{rim}" fill="none" stroke="{overflow_color}" stroke-width="13"/>
     {draw_level(panel, gauge.overflow_level(), overflow_color, gauge.capacity())}
-    {draw_level(panel, gauge.dip.level_at(0.0), "#b85c00", gauge.undetected())}
+    {draw_level(panel, gauge.stick.level_at(0.0), "#b85c00", gauge.undetected())}
     {draw_stick(gauge, panel)}
     <text x="{middle}" y="{panel.y(panel.bounds.low.y, 90.0)}" font-size="32" text-anchor="middle">{caption}</text>
     </g>
@@ -148,9 +148,9 @@ fn draw_level(panel: Panel, level: F64, color: Str, volume: Milliliters) -> Html
 
 // Draws the stick with a handle above the rim, and a few of its marks.
 fn draw_stick(gauge: Gauge, panel: Panel) -> Html {
-  stick = gauge.dip.stick
+  stick = gauge.stick.line
   tip = panel.view.spot(stick.origin)
-  handle = panel.view.spot(stick.at(gauge.dip.length + 110.0 / panel.scale))
+  handle = panel.view.spot(stick.at(gauge.stick.length + 110.0 / panel.scale))
   line = "M{panel.x(tip.x)},{panel.y(tip.y)} {panel.x(handle.x)},{panel.y(handle.y)}"
   var numbers = List<Html>()
   gap = (number_gap * 10.0 / panel.scale).ceil().to_int() else panic("a tank has a size")
@@ -173,14 +173,14 @@ fn draw_stick(gauge: Gauge, panel: Panel) -> Html {
 }
 
 fn draw_legend(gauge: Gauge) -> Html {
-  rest = if gauge.dip.rests_on_obstruction { ", where it rests on an obstruction" } else { "" }
+  rest = if gauge.stick.rests_on_obstruction { ", where it rests on an obstruction" } else { "" }
   hidden = if gauge.undetected() == 0 {
     "The stick reaches the bottom, so there's no liquid that it can't detect."
   } else {
     "The stick can't detect the lowest {liters_text(gauge.undetected())}. With that much or less in the tank, it comes out dry."
   }
 
-  overflows = if gauge.stops_at_pipe() {
+  overflows = if gauge.stops_at_overflow_pipe() {
     "Any more runs out of the overflow pipe. The opening's rim is"
   } else {
     "Any more overflows at the opening. Its rim is"
@@ -192,7 +192,7 @@ fn draw_legend(gauge: Gauge) -> Html {
     (overflow_color, "{overflows} {mm_text(gauge.rim_at())} mm from the stick's tip{rest}."),
   ]
 
-  if not gauge.dip.tank.obstructions.is_empty() {
+  if not gauge.stick.tank.obstructions.is_empty() {
     rows.push((obstruction_color, "Obstructions, which hold no liquid."))
   }
 

@@ -356,11 +356,11 @@ test "on any body, what stood in the hole above its edge is gone, and nothing el
 
   // The edge's highest point may be between two points of a bare rim, so it's found from a flat
   // one.
-  edge = gauge_of("{holed} neck=1").dip.rim[0].z - 1.0
+  edge = gauge_of("{holed} neck=1").stick.rim[0].z - 1.0
   rim = edge + F64(neck else 0)
 
   // What's drawn in the hole goes as high as the rim, and no higher.
-  in_hole = gauge.dip.tank.spaces
+  in_hole = gauge.stick.tank.spaces
     .flat_map(solid => solid.surface())
     .filter(point => (point.x - x).hypot(point.y - y) < 200.1)
   if peak == :loose_extra and rim == edge {
@@ -375,7 +375,7 @@ test "on any body, what stood in the hole above its edge is gone, and nothing el
     for point in [vec3(0.0, 0.0, z), vec3(-50.0, 15.0, z), vec3(0.0, 310.0, z)] {
       is_left = described.any(solid => solid.has(point)) and (z < edge or point.y > 300.0)
       if not is_left and z < edge { continue }  // It may be in the neck.
-      expect gauge.dip.tank.spaces.any(solid => solid.has(point)) == is_left
+      expect gauge.stick.tank.spaces.any(solid => solid.has(point)) == is_left
       with_ball = "obstruction ball center={point.x},{point.y},{z} diameter=2\n{text}"
       if is_left {
         expect description.parse(with_ball) succeeds

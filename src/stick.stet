@@ -20,10 +20,10 @@ pub table Problem  | message: Str {
 }
 
 // A stick at rest in a tank.
-pub data Dip {
+pub data Stick {
   tank: Tank,      // The neck is one of its spaces.
   to_slice: Tank,  // It holds the same liquid, but may still have its peak.
-  stick: Line,     // From the tip, upward.
+  line: Line,      // From the tip, upward.
   length: F64,     // From the tip to the center of the rim.
   rim: List<Point>,
   spill_level: F64,  // The level of the rim's lowest point.
@@ -32,21 +32,21 @@ pub data Dip {
 }
 
 // Returns the level of the point that's this far up the stick.
-pub fn Dip.level_at(self, distance: F64) -> F64 { @tank.attitude.level(@stick.at(distance)) }
+pub fn Stick.level_at(self, distance: F64) -> F64 { @tank.attitude.level(@line.at(distance)) }
 
 // Returns how far up the stick a level is. That's negative if it's below the tip.
-fn Dip.distance_to(self, level: F64) -> F64 {
-  (level - @level_at(0.0)) / @stick.direction.dot(@tank.attitude.up)
+fn Stick.distance_to(self, level: F64) -> F64 {
+  (level - @level_at(0.0)) / @line.direction.dot(@tank.attitude.up)
 }
 
 // Returns how much of the stick is wet when the opening is about to overflow.
-pub fn Dip.wet_length(self) -> F64 { @distance_to(@spill_level) }
+pub fn Stick.wet_length(self) -> F64 { @distance_to(@spill_level) }
 
 // Returns how much of the stick is wet when the liquid is level with a point.
-pub fn Dip.wet_length_at(self, point: Point) -> F64 { @distance_to(@tank.attitude.level(point)) }
+pub fn Stick.wet_length_at(self, point: Point) -> F64 { @distance_to(@tank.attitude.level(point)) }
 
 // Lowers the stick through the center of the opening, until its tip touches something.
-pub fn Dip.of(body: Tank, opening: Opening, aim: Aim) -> Dip {
+pub fn Stick.of(body: Tank, opening: Opening, aim: Aim) -> Stick {
   mouth = Mouth(body, opening)
 
   // A peak is in the neck or above the overflow, so it adds nothing to any volume. But cutting it
@@ -79,20 +79,20 @@ pub fn Dip.of(body: Tank, opening: Opening, aim: Aim) -> Dip {
     tank.attitude.level(rim_point(body, opening, mouth.center.z, angle))
   })
 
-  stick = Line { origin: descent.at(length), direction: upward }
-  dip = Dip {
+  line = Line { origin: descent.at(length), direction: upward }
+  stick = Stick {
     tank,
     to_slice: Tank { ..body, spaces: mouth.with_neck(sliced_walls) },
-    stick,
+    line,
     length,
     rim: mouth.rim,
     spill_level,
     rests_on_obstruction,
-    stops_on_steep_wall: not rests_on_obstruction and may_slide(stick, tank.spaces),
+    stops_on_steep_wall: not rests_on_obstruction and may_slide(line, tank.spaces),
   }
 
-  if dip.wet_length() <= tolerance { fail Problem.always_dry }
-  dip
+  if stick.wet_length() <= tolerance { fail Problem.always_dry }
+  stick
 }
 
 // A wall is steep if it's less than this from the stick's own line.

@@ -24,36 +24,36 @@ fn shelf(top: F64) -> Solid {
 }
 
 test "in a level tank, the stick runs from the floor to the top of the neck" {
-  dip = Dip.of(cylinder(), hole(neck: 80.0), each(Aim.all))
-  expect is_close(dip.length, 1080.0) and is_close(dip.wet_length(), 1080.0)
-  expect not dip.rests_on_obstruction
+  stick = Stick.of(cylinder(), hole(neck: 80.0), each(Aim.all))
+  expect is_close(stick.length, 1080.0) and is_close(stick.wet_length(), 1080.0)
+  expect not stick.rests_on_obstruction
 }
 
 test "in a tilted tank, a plumb stick is longer than a square one, and lands nearer the drain" {
   tilt = 10.0.to_radians()
-  plumb = Dip.of(cylinder(10.0), hole(), :plumb)
+  plumb = Stick.of(cylinder(10.0), hole(), :plumb)
   expect is_close(plumb.length, 1000.0 / tilt.cos())
-  expect is_close(plumb.stick.origin.x, 1500.0 - 1000.0 * tilt.tan())
+  expect is_close(plumb.line.origin.x, 1500.0 - 1000.0 * tilt.tan())
 
-  square = Dip.of(cylinder(10.0), hole(), :square)
-  expect is_close(square.length, 1000.0) and is_close(square.stick.origin.x, 1500.0)
+  square = Stick.of(cylinder(10.0), hole(), :square)
+  expect is_close(square.length, 1000.0) and is_close(square.line.origin.x, 1500.0)
 }
 
 test "off center, the stick lands on the curve of the wall" {
-  expect is_close(Dip.of(cylinder(), hole(across: 300.0), :plumb).length, 800.0)
+  expect is_close(Stick.of(cylinder(), hole(across: 300.0), :plumb).length, 800.0)
 }
 
 test "the stick passes from an end into the body, and along the seam between them" {
   domes = End { shape: :dome, depth: 200.0 }
-  expect Dip.of(cylinder(10.0, ends: domes), hole(along: 2050.0), :plumb).stick.origin.x < 1900.0
+  expect Stick.of(cylinder(10.0, ends: domes), hole(along: 2050.0), :plumb).line.origin.x < 1900.0
 
   // The dome falls away from the seam, so the rim is highest across it, 50 to each side.
-  on_seam = Dip.of(cylinder(ends: domes), hole(along: 0.0), :plumb)
+  on_seam = Stick.of(cylinder(ends: domes), hole(along: 0.0), :plumb)
   expect is_close(on_seam.length, 500.0 + (500.0 * 500.0 - 50.0 * 50.0).sqrt())
 }
 
 test "a hole with no neck overflows at its sides" {
-  expect is_close(Dip.of(cylinder(), hole(diameter: 600.0), :plumb).wet_length(), 900.0)
+  expect is_close(Stick.of(cylinder(), hole(diameter: 600.0), :plumb).wet_length(), 900.0)
 }
 
 // The roof rises 400 in 1000, so a hole with a radius of 225 cuts off the top 90 of it. What's left
@@ -61,13 +61,13 @@ test "a hole with no neck overflows at its sides" {
 test "a hole in the peak of a roof has its rim where the roof is cut, and not at the peak" {
   tilt = each(0.0, 10.0)
   tank = silo(End { shape: :cone, depth: 400.0 }, tilt)
-  dip = Dip.of(tank, hole(along: 0.0, diameter: 450.0), :plumb)
-  expect is_close(dip.length, 2310.0 / tilt.to_radians().cos())
+  stick = Stick.of(tank, hole(along: 0.0, diameter: 450.0), :plumb)
+  expect is_close(stick.length, 2310.0 / tilt.to_radians().cos())
 }
 
 test "a tilted neck overflows at the low side of its rim" {
-  dip = Dip.of(cylinder(10.0), hole(diameter: 400.0, neck: 100.0), :square)
-  expect is_close(dip.wet_length(), 1100.0 - 200.0 * 10.0.to_radians().tan())
+  stick = Stick.of(cylinder(10.0), hole(diameter: 400.0, neck: 100.0), :square)
+  expect is_close(stick.wet_length(), 1100.0 - 200.0 * 10.0.to_radians().tan())
 }
 
 // The hole's edge is highest 110 from the top line. The tank leans that way, where the neck is
@@ -75,11 +75,11 @@ test "a tilted neck overflows at the low side of its rim" {
 test "a short neck on a sloping wall has a flat rim, and overflows at its low side" {
   neck = F64(each(1..=20))
   tank = Tank { ..cylinder(), attitude: tilted(0.0, -10.0) }
-  dip = Dip.of(tank, hole(across: 300.0, diameter: 380.0, neck: neck), :square)
+  stick = Stick.of(tank, hole(across: 300.0, diameter: 380.0, neck: neck), :square)
 
   above_axis = (500.0 * 500.0 - 110.0 * 110.0).sqrt() + neck
   wet = 400.0 + above_axis - 190.0 * 10.0.to_radians().tan()
-  expect (dip.wet_length() - wet).abs() < 1e-4
+  expect (stick.wet_length() - wet).abs() < 1e-4
 }
 
 type Percent = Int where 1 <= it <= 100
@@ -97,7 +97,7 @@ test "on any roof, a neck's rim is flat, is as high as a tape says, and is where
 ) {
   (depth, radius) = (10.0 * F64(rise), 5.0 * F64(width))
   opening = hole(F64(along), F64(across), 2.0 * radius, F64(neck))
-  dip = Dip.of(silo(End { shape, depth }, F64(tilt)), opening, :square)
+  stick = Stick.of(silo(End { shape, depth }, F64(tilt)), opening, :square)
 
   nearest = (opening.along.hypot(opening.across) - radius).abs()
   sphere = (1e6 + depth * depth) / (2.0 * depth)
@@ -107,8 +107,8 @@ test "on any roof, a neck's rim is flat, is as high as a tape says, and is where
     :dome => depth - sphere + (sphere * sphere - nearest * nearest).sqrt()
   }
 
-  expect (dip.length - rim).abs() < 1e-3 and dip.rim.all(point => (point.z - rim).abs() < 1e-3)
-  expect (dip.wet_length() - (rim - radius * F64(tilt).to_radians().tan().abs())).abs() < 1e-3
+  expect (stick.length - rim).abs() < 1e-3 and stick.rim.all(point => (point.z - rim).abs() < 1e-3)
+  expect (stick.wet_length() - (rim - radius * F64(tilt).to_radians().tan().abs())).abs() < 1e-3
 }
 
 // The roof is cut 2800 up. Its peak was at 3000, and the neck's rim is at 2950.
@@ -116,10 +116,10 @@ test "a stick that stops where the peak was hasn't got past the neck" {
   roof = End { shape: :cone, depth: 1000.0 }
   opening = hole(along: 0.0, diameter: 400.0, neck: 150.0)
   strainer = solid.box(vec3(-200.0, -200.0, 2850.0), vec3(200.0, 200.0, 2860.0))
-  expect Dip.of(silo(roof, 0.0, [strainer]), opening, :plumb) fails :blocked
+  expect Stick.of(silo(roof, 0.0, [strainer]), opening, :plumb) fails :blocked
 
   steep = Tank { ..silo(roof), attitude: tilted(45.0, 45.0) }
-  expect Dip.of(steep, opening, :plumb) fails :jammed_in_neck
+  expect Stick.of(steep, opening, :plumb) fails :jammed_in_neck
 }
 
 // The hatch's box stands 50 above the wall, and its edge crosses the hole 30 from the center.
@@ -127,13 +127,13 @@ test "a hole that crosses a step overflows at the foot of the step" {
   body = solid.box(vec3(0.0, -500.0, 0.0), vec3(2000.0, 500.0, 1000.0))
   hatch = solid.box(vec3(1000.0, -300.0, 900.0), vec3(1530.0, 300.0, 1050.0))
   tank = Tank { spaces: [body, hatch], obstructions: [], attitude: tilted(5.0, 0.0) }
-  dip = Dip.of(tank, hole(diameter: 400.0), :square)
-  expect (dip.wet_length() - (1000.0 + 30.0 * 5.0.to_radians().tan())).abs() < 1e-4
+  stick = Stick.of(tank, hole(diameter: 400.0), :square)
+  expect (stick.wet_length() - (1000.0 + 30.0 * 5.0.to_radians().tan())).abs() < 1e-4
 }
 
 test "the stick rests on an obstruction that's in its way" {
-  dip = Dip.of(cylinder(0.0, [shelf(250.0)]), hole(), :plumb)
-  expect is_close(dip.length, 750.0) and dip.rests_on_obstruction
+  stick = Stick.of(cylinder(0.0, [shelf(250.0)]), hole(), :plumb)
+  expect is_close(stick.length, 750.0) and stick.rests_on_obstruction
 }
 
 // Level directions that give the solids round measurements, as a user's have.
@@ -168,9 +168,11 @@ test "the tip is on a round side that's in its way, and on the floor if it only 
       half_chord = (overlap * (2.0 * radius - overlap)).sqrt()
       stretches = [1.0, 1.0, 5.0.sqrt(), 1.0]  // The stick meets the slanting pipe obliquely.
       for index, round in round_solids(center, radius, away, attitude.up) {
-        dip = Dip.of(Tank { spaces: [room], obstructions: [round], attitude }, hole(500.0), :plumb)
+        stick =
+          Stick.of(Tank { spaces: [room], obstructions: [round], attitude }, hole(500.0), :plumb)
         length = if overlap > 0.0 { down - half_chord * stretches[index] } else { to_floor }
-        expect (dip.length - length).abs() < 1e-3 and dip.rests_on_obstruction == (overlap > 0.0)
+        expect (stick.length - length).abs() < 1e-3
+          and stick.rests_on_obstruction == (overlap > 0.0)
       }
     }
   }
@@ -181,7 +183,7 @@ test "the stick doesn't go through the floor where it grazes a round sump" {
     for up in 0..radius by 25 {
       var tank = cylinder()
       tank.spaces.push(solid.ball(vec3(1500.0 + F64(radius), 0.0, F64(up)), F64(2 * radius)))
-      expect (Dip.of(tank, hole(), :plumb).length - 1000.0).abs() < 1e-3
+      expect (Stick.of(tank, hole(), :plumb).length - 1000.0).abs() < 1e-3
     }
   }
 }
@@ -192,14 +194,14 @@ test "the stick rests on an obstruction only if that's in the tank, and not just
   plate = solid.box(vec3(0.0, -50.0, -20.0), vec3(1800.0, 50.0, top))
   var tank = cylinder(0.0, [plate])
   tank.spaces.push(solid.box(vec3(100.0, -100.0, -200.0), vec3(300.0, 100.0, 100.0)))
-  expect Dip.of(tank, hole(along: along), :plumb).rests_on_obstruction == rests
+  expect Stick.of(tank, hole(along: along), :plumb).rests_on_obstruction == rests
 }
 
 test "a stick that can't measure anything is refused" {
-  expect Dip.of(cylinder(), hole(along: 2500.0), :plumb) fails :opening_off_tank
-  expect Dip.of(cylinder(), hole(across: 480.0), :plumb) fails :opening_off_tank
-  expect Dip.of(cylinder(0.0, [shelf(1100.0)]), hole(), :plumb) fails :blocked
-  expect Dip.of(cylinder(0.0, [shelf(1050.0)]), hole(neck: 100.0), :plumb) fails :blocked
-  expect Dip.of(cylinder(20.0), hole(neck: 300.0), :plumb) fails :jammed_in_neck
-  expect Dip.of(cylinder(0.0, [shelf(950.0)]), hole(diameter: 600.0), :plumb) fails :always_dry
+  expect Stick.of(cylinder(), hole(along: 2500.0), :plumb) fails :opening_off_tank
+  expect Stick.of(cylinder(), hole(across: 480.0), :plumb) fails :opening_off_tank
+  expect Stick.of(cylinder(0.0, [shelf(1100.0)]), hole(), :plumb) fails :blocked
+  expect Stick.of(cylinder(0.0, [shelf(1050.0)]), hole(neck: 100.0), :plumb) fails :blocked
+  expect Stick.of(cylinder(20.0), hole(neck: 300.0), :plumb) fails :jammed_in_neck
+  expect Stick.of(cylinder(0.0, [shelf(950.0)]), hole(diameter: 600.0), :plumb) fails :always_dry
 }
