@@ -1,5 +1,6 @@
 // Corrects the chart that a tank's shape gives, so that it agrees with a meter.
-import ./marks { Chart, Milliliters, Tenths }
+import ./marks { Chart }
+import ./units { Milliliters, Tenths }
 
 // How much of the stick is wet, or `empty`.
 pub type WetLength = Tenths

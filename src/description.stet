@@ -1,7 +1,7 @@
 // Reads the text that describes a tank. README.md gives the format.
 import ./bodies { Station }
 import ./contact
-import ./fields { Fields, Mistake, min_size_mm, mistake_on }
+import ./fields { Fields, Mistake, is_apart, mistake_on }
 import ./runs { Run }
 import ./solid { Point, Solid }
 import ./stick { Aim, Opening }
@@ -233,9 +233,6 @@ fn parse_solid(words: [Str]) -> Solid {
     else => fail Mistake { message: "expected box, pipe or ball" }
   }
 }
-
-// A difference of two numbers may be rounded to just under the smallest size.
-fn is_apart(distance: F64) -> Bool { distance >= min_size_mm / 2.0 }
 
 fn parse_tilt(words: [Str]) -> Attitude {
   if words.is_empty() {

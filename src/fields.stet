@@ -11,8 +11,11 @@ pub fn mistake_on(line_number: Int, message: Str) -> Mistake {
 }
 
 // These keep the arithmetic accurate, and the number of slices within reach.
-pub const min_size_mm = 0.1
+const min_size_mm = 0.1
 const max_size_mm = 100_000.0
+
+// A difference of two numbers may be rounded to just under the smallest size.
+pub fn is_apart(distance: F64) -> Bool { distance >= min_size_mm / 2.0 }
 
 // A tank that's tilted further is described as standing the other way.
 const max_tilt_degrees = 45.0
@@ -119,7 +122,7 @@ pub fn Fields.stations(self, name: Str, may_be_pointed: Bool) -> List<Station> {
       }
 
       is_valid = if stations.last() is some(below) {
-        station.height - below.height >= min_size_mm / 2.0 and station.width > 0.0
+        is_apart(station.height - below.height) and station.width > 0.0
       } else {
         station.height == 0.0 and (may_be_pointed or station.width > 0.0)
       }

@@ -2,11 +2,12 @@
 import ./correction { Leg, gain }
 import ./description { Description, OverflowPipe }
 import ./fields { Mistake, mistake_on }
-import ./marks { Chart, Mark, Milliliters, Step, Tenths, is_readable, is_true, liters_text }
+import ./marks { Chart, Mark, Step, is_readable, is_true }
 import ./runs
 import ./slices { Grade, Slices }
 import ./stick { Aim, Stick }
 import ./tank { tolerance }
+import ./units { Milliliters, Tenths, liters_text }
 
 // Marks this far apart all have room for their numbers.
 pub const label_gap: Tenths = 50

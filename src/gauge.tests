@@ -228,13 +228,11 @@ test "the example hopper's neck is measured from the high side of its hole" {
   expect gauge_of(hopper.utf8_lossy()).rim_at() == 20_322
 }
 
-test "the rim and the volumes are given to the nearest tenth" {
+test "the rim is given to the nearest tenth" {
   for (height, rim) in [("400.04", 4000), ("400.06", 4001)] {
     tank = "body box length=100 width=100 height={height}\nopening along=50 diameter=20"
     expect gauge_of(tank).rim_at() == rim
   }
-
-  expect liters_text(1_204_449) == "1,204.4 L" and liters_text(1_204_950) == "1,205.0 L"
 }
 
 const whole_format = """

@@ -1,10 +1,6 @@
 // Decides where each round volume falls on the stick. From here on, everything is in whole numbers.
+import ./units { Milliliters, Tenths }
 
-// A distance in tenths of a millimeter.
-pub type Tenths = Int
-
-// These are far beyond the largest tank that can be described.
-pub type Milliliters = Int where 0 <= it <= 1_000_000_000_000_000
 pub type Step = Int where 1 <= it <= 1_000_000_000_000  // In liters.
 
 // Item i is what the tank holds when i tenths of a millimeter of the stick are wet. So the first is
@@ -102,17 +98,4 @@ pub fn most_held_in(chart: Chart, gap: Tenths) -> Int {
   }
 
   most
-}
-
-// Returns a distance in millimeters, such as "1,204.5".
-pub fn mm_text(distance: Tenths) -> Text {
-  require distance >= 0
-
-  "{(distance / 10).with_commas()}.{distance % 10}"
-}
-
-// Returns a volume to the nearest tenth of a liter, such as "1,204.5 L".
-pub fn liters_text(volume: Milliliters) -> Text {
-  tenths = (volume + 50) / 100
-  "{(tenths / 10).with_commas()}.{tenths % 10} L"
 }

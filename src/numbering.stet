@@ -1,5 +1,6 @@
 // Chooses which marks get a number, where there isn't room for all of them.
-import ./marks { Mark, Step, Tenths }
+import ./marks { Mark, Step }
+import ./units { Tenths }
 
 // Returns the largest of 1, 5, 10, 50, 100 and so on that divides the mark's count of steps.
 pub fn rank(mark: Mark, step: Step) -> Int {

@@ -1,7 +1,8 @@
 // What the command says about a gauge.
 import ./gauge { Gauge, legible_gap }
-import ./marks { liters_text, mm_text }
+import ./marks
 import ./runs { doubtful_percent, leg_text }
+import ./units { liters_text, mm_text }
 
 // Returns a summary and a table of the marks, which is enough to mark a stick with a tape measure.
 pub fn table_of(gauge: Gauge) -> Text {
@@ -22,6 +23,7 @@ pub fn table_of(gauge: Gauge) -> Text {
   text.add("\n")
   text.add(row("Liters", "mm from tip"))
   for mark in gauge.marks { text.add(row(mark.liters.with_commas(), mm_text(mark.at))) }
+
   text
 }
 

@@ -1,7 +1,8 @@
 // Reads runs of metered dips, and fits them to a tank.
 import ./correction { Leg, WetLength, empty, gain, held_at }
 import ./fields { Fields, Mistake, mistake_on }
-import ./marks { Chart, Milliliters, Tenths, liters_text, mm_text }
+import ./marks { Chart }
+import ./units { Milliliters, Tenths, liters_text, mm_text }
 
 const max_number = 10_000_000_000
 

@@ -3,10 +3,10 @@
 import markup
 import vectors { vec2 }
 import ./gauge { Gauge }
-import ./marks { Milliliters, Tenths, liters_text, mm_text }
 import ./numbering
 import ./outlines { Bounds, Outline, Spot, View }
 import ./svg { margin }
+import ./units { Milliliters, Tenths, liters_text, mm_text }
 
 // The page is A4, on its side.
 const page_width: Tenths = 2970

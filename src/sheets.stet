@@ -1,10 +1,11 @@
 // Draws the strips, at full size, on sheets of paper.
 import markup
 import ./gauge { Gauge, label_gap }
-import ./marks { Tenths }
+import ./marks
 import ./numbering
 import ./strips { Bar, Strip, Tick, joined_below, shows, tab }
 import ./svg { margin }
+import ./units { Tenths }
 
 // A roll is as long as it needs to be, and so has one strip with no joints.
 pub table Paper | width: Tenths | height: Tenths? {

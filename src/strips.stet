@@ -1,6 +1,7 @@
 // Cuts the length of a stick into strips that fit on paper.
 import ./correction { Leg, is_covered }
-import ./marks { Mark, Tenths }
+import ./marks { Mark }
+import ./units { Tenths }
 
 // Each strip but the last goes on past its top joint by this much, as a tab to glue the next one
 // on.

@@ -1,6 +1,6 @@
 // What the strips and the section share. One unit in a picture is a tenth of a millimeter on paper.
 import markup
-import ./marks { Tenths }
+import ./units { Tenths }
 
 // The margin that printers may not reach.
 pub const margin: Tenths = 150
