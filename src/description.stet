@@ -2,9 +2,10 @@
 import ./bodies { Station }
 import ./contact
 import ./fields { Fields, Mistake, is_apart, mistake_on }
+import ./opening { Hole, Opening }
 import ./runs { Run }
 import ./solid { Point, Solid }
-import ./stick { Aim, Opening }
+import ./stick { Aim }
 import ./tank { Attitude, Tank, tilted }
 
 pub data Description {
@@ -91,7 +92,8 @@ fn first_stray(body: [Solid], extras: [Listed]) -> Int? {
 // Returns the line of the first obstruction that doesn't reach into the body, an extra or the neck.
 fn first_outside(tank: Tank, opening: Opening, obstructions: [Listed]) -> Int? {
   if obstructions.is_empty() { return none }
-  room = stick.room_in(tank, opening) catch problem { fail Mistake { message: problem.message } }
+  hole = Hole.of(tank, opening) catch problem { fail Mistake { message: problem.message } }
+  room = hole.tank().spaces
   obstructions.first_where(listed => not contact.reaches_into(listed.solid, room))?.line_number
 }
 

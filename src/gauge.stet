@@ -3,10 +3,11 @@ import ./correction { Leg, gain }
 import ./description { Description, OverflowPipe }
 import ./fields { Mistake, mistake_on }
 import ./marks { Chart, Mark, Step, is_readable, is_true }
+import ./opening { Hole }
 import ./runs
 import ./slices { Grade, Slices }
 import ./stick { Aim, Stick }
-import ./tank { tolerance }
+import ./tank { Tank, tolerance }
 import ./units { Milliliters, Tenths, liters_text }
 
 // Marks this far apart all have room for their numbers.
@@ -84,9 +85,15 @@ pub fn Gauge.of(description: Description, chosen_step: Step?) -> Gauge {
     every run in description.runs { run.agrees_with(result.chart) }
   }
 
-  stick = Stick.of(description.tank, description.opening, description.aim) catch problem {
+  hole = Hole.of(description.tank, description.opening) catch problem {
     fail Mistake { message: problem.message }
   }
+
+  stick = Stick.of(hole, description.aim) catch problem {
+    fail Mistake { message: problem.message }
+  }
+
+  tank = hole.tank_to_slice()
 
   overflow_pipe = description.overflow_pipe
   if overflow_pipe is some(given) and stick.wet_length_at(given.at) <= tolerance {
@@ -94,13 +101,13 @@ pub fn Gauge.of(description: Description, chosen_step: Step?) -> Gauge {
     fail mistake_on(given.line_number, message)
   }
 
-  var (legs, chart) = measure(description, stick, :ordinary)
+  var (legs, chart) = measure(description, tank, stick, :ordinary)
   step = chosen_step else marks.step_for_gap(chart, label_gap)
 
   // Fine slices could shift the marks of a stick that's in use, so they're only used if they add or
   // remove one.
   if ends_near_multiple(chart, step) {
-    (fine_legs, fine_chart) = measure(description, stick, :fine)
+    (fine_legs, fine_chart) = measure(description, tank, stick, :fine)
     if steps_held(fine_chart, step) != steps_held(chart, step) {
       legs = fine_legs
       chart = fine_chart
@@ -130,7 +137,7 @@ pub fn Gauge.of(description: Description, chosen_step: Step?) -> Gauge {
 }
 
 // Returns the legs of the description's runs, and the chart as they correct it.
-fn measure(description: Description, stick: Stick, grade: Grade) -> (List<Leg>, Chart) {
+fn measure(description: Description, tank: Tank, stick: Stick, grade: Grade) -> (List<Leg>, Chart) {
   require stick.wet_length() >= 0.0
   require if description.overflow_pipe is some(given) { stick.wet_length_at(given.at) >= 0.0 }
   claim if succeeds { ends_at_overflow(result.1, stick, description.overflow_pipe) }
@@ -150,7 +157,7 @@ fn measure(description: Description, stick: Stick, grade: Grade) -> (List<Leg>, 
     every run in description.runs { run.agrees_with(result.1) }
   }
 
-  shape = chart_of(stick, description.overflow_pipe, grade)
+  shape = chart_of(tank, stick, description.overflow_pipe, grade)
   legs = runs.legs_of(description.runs, shape)
   chart = correction.apply(shape, legs)
   prove every run in description.runs { run.agrees_with(chart) } by {
@@ -171,7 +178,7 @@ fn ends_near_multiple(chart: Chart, step: Step) -> Bool {
   min(over, step * 1000 - over) <= doubt
 }
 
-fn chart_of(stick: Stick, overflow_pipe: OverflowPipe?, grade: Grade) -> Chart {
+fn chart_of(tank: Tank, stick: Stick, overflow_pipe: OverflowPipe?, grade: Grade) -> Chart {
   require stick.wet_length() >= 0.0
   require if overflow_pipe is some(given) { stick.wet_length_at(given.at) >= 0.0 }
   claim ends_at_overflow(result, stick, overflow_pipe)
@@ -180,7 +187,7 @@ fn chart_of(stick: Stick, overflow_pipe: OverflowPipe?, grade: Grade) -> Chart {
     every at in 1..result.size { is_at_or_below(at, stick.wet_length_at(given.at)) }
   }
 
-  slices = Slices.of(stick.to_slice, grade)
+  slices = Slices.of(tank, grade)
 
   // The liquid leaves by whichever is lower, so a pipe can't take the chart past the opening.
   var wet_length = stick.wet_length()

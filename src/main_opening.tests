@@ -105,6 +105,14 @@ test "a lying tank whose peak is in the hole is sliced whole" with scenarios {
     """)
 }
 
+// The neck's cut takes just a rounding error off this roof. Without it, the section would change.
+test "a flat roof under a neck gives the same table and pictures as ever" with scenarios {
+  body = "body upright height=426.7 diameter=1201 bottom=dome:326"
+  output = output_of("{body}\nopening along=0 diameter=450 neck=150")
+  hash = codec.hex(sha256.sha256(output.stdout + output.pictures.join("")))
+  expect hash.starts_with("74967ffab42a135f")
+}
+
 test "a plumb stick that hits the neck is refused" with scenarios {
   tank = """
     body cylinder length=2000 diameter=1000
