@@ -4,7 +4,7 @@ import ./description { Description, OverflowPipe }
 import ./fields { Mistake, mistake_on }
 import ./marks { Chart, Mark, Step, is_readable, is_true }
 import ./opening { Hole }
-import ./runs
+import ./runs { Run }
 import ./slices { Grade, Slices }
 import ./stick { Aim, Stick }
 import ./tank { Tank, tolerance }
@@ -21,12 +21,13 @@ pub type Gauge {
   pub readonly aim: Aim,
   pub readonly stick: Stick,
   pub readonly overflow_pipe: OverflowPipe?,
-  pub readonly legs: List<Leg>,  // Lowest first.
-  pub readonly chart: Chart,     // Corrected by the legs.
+  pub readonly stops_at_overflow_pipe: Bool,  // Otherwise it stops at the opening.
+  pub readonly legs: List<Leg>,               // Lowest first.
+  pub readonly chart: Chart,                  // Corrected by the legs.
   pub readonly step: Step,
   pub readonly marks: List<Mark>,
 }
-  claim ends_at_overflow(@chart, @stick, @overflow_pipe)
+  claim ends_at_overflow(@chart.size - 1, @stick, @overflow_pipe)
 
   // Each leg holds exactly what the meter counted.
   claim every leg in @legs { gain(@chart, leg.from, leg.to) == leg.metered }
@@ -46,21 +47,33 @@ pub type Gauge {
     }
   }
 
-// Whether the chart's last reading is the last whole tenth of a millimeter before the opening
-// overflows or the pipe runs, give or take 0.0001 mm for rounding. No tank that can be described
-// needs a kilometer of stick.
-spec fn ends_at_overflow(chart: [Milliliters], stick: Stick, overflow_pipe: OverflowPipe?) -> Bool {
+// Whether a chart's last reading is the last whole tenth of a millimeter before the opening
+// overflows or the pipe runs, give or take rounding of 0.0001 mm at most. No tank that can be
+// described needs a kilometer of stick.
+spec fn ends_at_overflow(last: Tenths, stick: Stick, overflow_pipe: OverflowPipe?) -> Bool {
   wet_mm = match overflow_pipe {
     some(given) => min(stick.wet_length(), stick.wet_length_at(given.at))
     none => stick.wet_length()
   }
 
-  if 0.0 <= wet_mm <= 1e6 { -0.0001 <= wet_mm - F64(chart.size - 1) / 10.0 <= 0.1001 } else { true }
+  if 0.0 <= wet_mm <= 1e6 { -0.00005 <= wet_mm - F64(last) / 10.0 <= 0.1001 } else { true }
 }
 
-// Whether a reading is no further up the stick than `wet_mm`, with the same allowances.
+// Whether a reading is no further up the stick than `wet_mm`, give or take 0.0001 mm. That's a
+// little more than `ends_at_overflow` allows, so that it follows from that however floats round.
 spec fn is_at_or_below(at: Tenths, wet_mm: F64) -> Bool {
   if 0.0 <= wet_mm <= 1e6 { F64(at) / 10.0 - wet_mm <= 0.0001 } else { true }
+}
+
+// A chart that ends at the lower of the opening and the overflow pipe has no reading above either.
+proof fn none_overflows(chart: Chart, stick: Stick, overflow_pipe: OverflowPipe?) {
+  require ends_at_overflow(chart.size - 1, stick, overflow_pipe)
+  require stick.wet_length() >= 0.0
+  require if overflow_pipe is some(given) { stick.wet_length_at(given.at) > 0.0 }
+  claim every at in 1..chart.size { is_at_or_below(at, stick.wet_length()) }
+  claim if overflow_pipe is some(given) {
+    every at in 1..chart.size { is_at_or_below(at, stick.wet_length_at(given.at)) }
+  }
 }
 
 // If no step is chosen, this picks one that gives every mark room for its number.
@@ -93,27 +106,23 @@ pub fn Gauge.of(description: Description, chosen_step: Step?) -> Gauge {
     fail Mistake { message: problem.message }
   }
 
+  overflow = Overflow.of(stick, description.overflow_pipe)
+
   tank = hole.tank_to_slice()
-
-  overflow_pipe = description.overflow_pipe
-  if overflow_pipe is some(given) and stick.wet_length_at(given.at) <= tolerance {
-    message = "the overflow pipe is at or below the level of the stick's tip"
-    fail mistake_on(given.line_number, message)
-  }
-
-  var (legs, chart) = measure(description, tank, stick, :ordinary)
+  var (legs, chart) = measure(description.runs, tank, stick, overflow.at, :ordinary)
   step = chosen_step else marks.step_for_gap(chart, label_gap)
 
   // Fine slices could shift the marks of a stick that's in use, so they're only used if they add or
   // remove one.
   if ends_near_multiple(chart, step) {
-    (fine_legs, fine_chart) = measure(description, tank, stick, :fine)
+    (fine_legs, fine_chart) = measure(description.runs, tank, stick, overflow.at, :fine)
     if steps_held(fine_chart, step) != steps_held(chart, step) {
       legs = fine_legs
       chart = fine_chart
     }
   }
 
+  proof none_overflows(chart, stick, description.overflow_pipe)
   placed = marks.place(chart, step) else {
     advice = "try --step {marks.step_for_gap(chart, legible_gap)}"
     fail Mistake { message: "with a step of {step} L, two marks would be in one place; {advice}" }
@@ -128,7 +137,8 @@ pub fn Gauge.of(description: Description, chosen_step: Step?) -> Gauge {
     name: description.name,
     aim: description.aim,
     stick,
-    overflow_pipe,
+    overflow_pipe: description.overflow_pipe,
+    stops_at_overflow_pipe: overflow.is_down_pipe,
     legs,
     chart,
     step,
@@ -136,33 +146,58 @@ pub fn Gauge.of(description: Description, chosen_step: Step?) -> Gauge {
   }
 }
 
-// Returns the legs of the description's runs, and the chart as they correct it.
-fn measure(description: Description, tank: Tank, stick: Stick, grade: Grade) -> (List<Leg>, Chart) {
+// Where a gauge ends: at its last reading before the liquid runs away, by whichever way is lower.
+type Overflow { at: Tenths, is_down_pipe: Bool }
+
+// If the overflow pipe and the opening are in the same tenth of a millimeter, it's the pipe that
+// runs.
+fn Overflow.of(stick: Stick, overflow_pipe: OverflowPipe?) -> Overflow {
   require stick.wet_length() >= 0.0
-  require if description.overflow_pipe is some(given) { stick.wet_length_at(given.at) >= 0.0 }
-  claim if succeeds { ends_at_overflow(result.1, stick, description.overflow_pipe) }
-  claim if succeeds {
-    every at in 1..result.1.size { is_at_or_below(at, stick.wet_length()) }
+  claim if succeeds { ends_at_overflow(result.at, stick, overflow_pipe) }
+  claim if succeeds and overflow_pipe is some(given) { stick.wet_length_at(given.at) > 0.0 }
+
+  to_opening = stick.wet_length()
+  given = overflow_pipe else return Overflow { at: last_tenth(to_opening), is_down_pipe: false }
+  to_pipe = stick.wet_length_at(given.at)
+  if not (to_pipe > tolerance) {
+    message = "the overflow pipe is at or below the level of the stick's tip"
+    fail mistake_on(given.line_number, message)
   }
 
-  claim if succeeds and description.overflow_pipe is some(given) {
-    every at in 1..result.1.size { is_at_or_below(at, stick.wet_length_at(given.at)) }
+  at = last_tenth(min(to_opening, to_pipe))
+  Overflow { at, is_down_pipe: last_tenth(to_pipe) == at }
+}
+
+// This rounds down, so that no reading is above the level where the tank overflows.
+fn last_tenth(wet_length: F64) -> Tenths {
+  claim if 0.0 <= wet_length <= 1e6 {
+    0 <= result <= 10_000_001 and -0.00002 <= wet_length - F64(result) / 10.0 <= 0.10002
   }
 
+  ((wet_length + tolerance) * 10.0).floor().to_int() else panic("a stick is finite")
+}
+
+// Returns the legs of the runs, and the chart up to `last` as they correct it.
+fn measure(
+  metered: [Run],
+  tank: Tank,
+  stick: Stick,
+  last: Tenths,
+  grade: Grade,
+) -> (List<Leg>, Chart) {
+  claim if succeeds { result.1.size - 1 == last }
   claim if succeeds {
     every leg in result.0 { gain(result.1, leg.from, leg.to) == leg.metered }
   }
 
   claim if succeeds {
-    every run in description.runs { run.agrees_with(result.1) }
+    every run in metered { run.agrees_with(result.1) }
   }
 
-  shape = chart_of(tank, stick, description.overflow_pipe, grade)
-  legs = runs.legs_of(description.runs, shape)
+  shape = chart_of(tank, stick, last, grade)
+  legs = runs.legs_of(metered, shape)
   chart = correction.apply(shape, legs)
-  prove every run in description.runs { run.agrees_with(chart) } by {
-    runs.legs_add_up(run, legs, chart)
-  }
+  prove every run in metered { run.agrees_with(chart) } by { runs.legs_add_up(run, legs, chart) }
 
   (legs, chart)
 }
@@ -178,38 +213,12 @@ fn ends_near_multiple(chart: Chart, step: Step) -> Bool {
   min(over, step * 1000 - over) <= doubt
 }
 
-fn chart_of(tank: Tank, stick: Stick, overflow_pipe: OverflowPipe?, grade: Grade) -> Chart {
-  require stick.wet_length() >= 0.0
-  require if overflow_pipe is some(given) { stick.wet_length_at(given.at) >= 0.0 }
-  claim ends_at_overflow(result, stick, overflow_pipe)
-  claim every at in 1..result.size { is_at_or_below(at, stick.wet_length()) }
-  claim if overflow_pipe is some(given) {
-    every at in 1..result.size { is_at_or_below(at, stick.wet_length_at(given.at)) }
-  }
-
+fn chart_of(tank: Tank, stick: Stick, last: Tenths, grade: Grade) -> Chart {
   slices = Slices.of(tank, grade)
-
-  // The liquid leaves by whichever is lower, so a pipe can't take the chart past the opening.
-  var wet_length = stick.wet_length()
-  if overflow_pipe is some(given) { wet_length = min(wet_length, stick.wet_length_at(given.at)) }
-  List.filled_by(last_tenth(wet_length) + 1, at => {
+  List.filled_by(last + 1, at => {
     cubic_mm = slices.volume_at(stick.level_at(F64(at) / 10.0))
     Milliliters((cubic_mm / 1000.0).round().to_int() else panic("a tank is finite"))
   })
-}
-
-// This rounds down, so that no reading is above the level where the tank overflows.
-fn last_tenth(wet_length: F64) -> Tenths {
-  claim if 0.0 <= wet_length <= 1e6 {
-    0 <= result <= 10_000_001 and -0.00002 <= wet_length - F64(result) / 10.0 <= 0.10002
-  }
-
-  ((wet_length + tolerance) * 10.0).floor().to_int() else panic("a stick is finite")
-}
-
-// Whether there's an overflow pipe, and the opening doesn't overflow at a lower reading.
-pub fn Gauge.stops_at_overflow_pipe(self) -> Bool {
-  @overflow_pipe is some(given) and last_tenth(@stick.wet_length_at(given.at)) == @overflow_at()
 }
 
 pub fn Gauge.is_corrected(self) -> Bool { not @legs.is_empty() }
@@ -224,7 +233,7 @@ pub fn Gauge.overflow_at(self) -> Tenths { @chart.size - 1 }
 
 // Returns the level that the section shows the tank overflowing at.
 pub fn Gauge.overflow_level(self) -> F64 {
-  if @stops_at_overflow_pipe() {
+  if @stops_at_overflow_pipe {
     @stick.level_at(F64(@overflow_at()) / 10.0)
   } else {
     @stick.spill_level

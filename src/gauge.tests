@@ -119,7 +119,7 @@ test "each mark holds its volume with an overflow pipe, unless that's too low fo
   }
 
   expect up >= 0
-  if up < 100 { expect gauge.stops_at_overflow_pipe() }
+  if up < 100 { expect gauge.stops_at_overflow_pipe }
   expect_true_gauge(sample, outlet)
 }
 

@@ -6,7 +6,7 @@ import ./units { liters_text, mm_text }
 
 // Returns a summary and a table of the marks, which is enough to mark a stick with a tape measure.
 pub fn table_of(gauge: Gauge) -> Text {
-  overflows = if gauge.stops_at_overflow_pipe() {
+  overflows = if gauge.stops_at_overflow_pipe {
     "The overflow pipe runs"
   } else {
     "The opening overflows"
@@ -40,7 +40,7 @@ pub fn warnings(gauge: Gauge) -> List<Text> {
     found.push("the stick stops on a steep wall, and may slide down it")
   }
 
-  if gauge.overflow_pipe is some(given) and not gauge.stops_at_overflow_pipe() {
+  if gauge.overflow_pipe is some(given) and not gauge.stops_at_overflow_pipe {
     reason = "the opening overflows before the liquid reaches the overflow pipe"
     found.push("line {given.line_number}: {reason}, so the gauge stops at the opening")
   }

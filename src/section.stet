@@ -180,7 +180,7 @@ fn draw_legend(gauge: Gauge) -> Html {
     "The stick can't detect the lowest {liters_text(gauge.undetected())}. With that much or less in the tank, it comes out dry."
   }
 
-  overflows = if gauge.stops_at_overflow_pipe() {
+  overflows = if gauge.stops_at_overflow_pipe {
     "Any more runs out of the overflow pipe. The opening's rim is"
   } else {
     "Any more overflows at the opening. Its rim is"
