@@ -4,10 +4,9 @@ import ./description { Description, OverflowPipe }
 import ./fields { Mistake, mistake_on }
 import ./marks { Chart, Mark, Step, is_readable, is_true }
 import ./opening { Hole }
-import ./runs { Run }
-import ./slices { Grade, Slices }
 import ./stick { Aim, Stick }
-import ./tank { Tank, tolerance }
+import ./survey { Measurement, Survey }
+import ./tank { tolerance }
 import ./units { Milliliters, Tenths, liters_text }
 
 // Marks this far apart all have room for their numbers.
@@ -108,21 +107,12 @@ pub fn Gauge.of(description: Description, chosen_step: Step?) -> Gauge {
 
   overflow = Overflow.of(stick, description.overflow_pipe)
 
-  tank = hole.tank_to_slice()
-  var (legs, chart) = measure(description.runs, tank, stick, overflow.at, :ordinary)
-  step = chosen_step else marks.step_for_gap(chart, label_gap)
-
-  // Fine slices could shift the marks of a stick that's in use, so they're only used if they add or
-  // remove one.
-  if ends_near_multiple(chart, step) {
-    (fine_legs, fine_chart) = measure(description.runs, tank, stick, overflow.at, :fine)
-    if steps_held(fine_chart, step) != steps_held(chart, step) {
-      legs = fine_legs
-      chart = fine_chart
-    }
-  }
-
+  survey = Survey { tank: hole.tank_to_slice(), stick, last: overflow.at, runs: description.runs }
+  ordinary = survey.measure(:ordinary)
+  step = chosen_step else marks.step_for_gap(ordinary.chart, label_gap)
+  Measurement { legs, chart } = survey.settle_last_mark(ordinary, step)
   proof none_overflows(chart, stick, description.overflow_pipe)
+
   placed = marks.place(chart, step) else {
     advice = "try --step {marks.step_for_gap(chart, legible_gap)}"
     fail Mistake { message: "with a step of {step} L, two marks would be in one place; {advice}" }
@@ -175,50 +165,6 @@ fn last_tenth(wet_length: F64) -> Tenths {
   }
 
   ((wet_length + tolerance) * 10.0).floor().to_int() else panic("a stick is finite")
-}
-
-// Returns the legs of the runs, and the chart up to `last` as they correct it.
-fn measure(
-  metered: [Run],
-  tank: Tank,
-  stick: Stick,
-  last: Tenths,
-  grade: Grade,
-) -> (List<Leg>, Chart) {
-  claim if succeeds { result.1.size - 1 == last }
-  claim if succeeds {
-    every leg in result.0 { gain(result.1, leg.from, leg.to) == leg.metered }
-  }
-
-  claim if succeeds {
-    every run in metered { run.agrees_with(result.1) }
-  }
-
-  shape = chart_of(tank, stick, last, grade)
-  legs = runs.legs_of(metered, shape)
-  chart = correction.apply(shape, legs)
-  prove every run in metered { run.agrees_with(chart) } by { runs.legs_add_up(run, legs, chart) }
-
-  (legs, chart)
-}
-
-fn steps_held(chart: Chart, step: Step) -> Int { chart[chart.size - 1] / (step * 1000) }
-
-// Whether ordinary slices may have put the chart's end on the wrong side of a round volume. Beyond
-// their 0.01%, a sharp change in area can cost as much as the widest tenth of a millimeter holds.
-fn ends_near_multiple(chart: Chart, step: Step) -> Bool {
-  capacity = chart[chart.size - 1]
-  doubt = capacity / 10_000 + marks.most_held_in(chart, 1)
-  over = capacity % (step * 1000)
-  min(over, step * 1000 - over) <= doubt
-}
-
-fn chart_of(tank: Tank, stick: Stick, last: Tenths, grade: Grade) -> Chart {
-  slices = Slices.of(tank, grade)
-  List.filled_by(last + 1, at => {
-    cubic_mm = slices.volume_at(stick.level_at(F64(at) / 10.0))
-    Milliliters((cubic_mm / 1000.0).round().to_int() else panic("a tank is finite"))
-  })
 }
 
 pub fn Gauge.is_corrected(self) -> Bool { not @legs.is_empty() }
