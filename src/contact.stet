@@ -1,7 +1,9 @@
 // Finds whether two solids touch or overlap. They're convex, so they do unless a plane parts them.
 // Also finds whether one is wholly inside a tank's body.
 import vectors { vec3 }
-import ./solid { Point, Solid, Span, passing, vertical }
+import ./geometry { Point, passing, vertical }
+import ./solid { Solid }
+import ./spans { Span }
 
 // In millimeters. It's well under the smallest size that a description can give.
 const least_gap = 0.01

@@ -2,9 +2,10 @@
 import ./bodies { Station }
 import ./contact
 import ./fields { Fields, Mistake, is_apart, mistake_on }
+import ./geometry { Point }
 import ./opening { Hole, Opening }
 import ./runs { Run }
-import ./solid { Point, Solid }
+import ./solid { Solid }
 import ./stick { Aim }
 import ./tank { Attitude, Tank, tilted }
 

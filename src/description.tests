@@ -1,8 +1,9 @@
 import vectors { vec3 }
 import ./bodies { End }
+import ./geometry { Line }
 import ./model { Offset, Place, Sample }
 import ./runs { Dip }
-import ./solid { Line, Point }
+import ./solid
 
 const opening_line = "opening along=0 diameter=50\n"
 

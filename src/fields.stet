@@ -1,7 +1,7 @@
 // Reads the `name=value` words on one line of a description, and checks each value's range.
 import vectors { vec3 }
 import ./bodies { End, EndShape, Station }
-import ./solid { Point }
+import ./geometry { Point }
 
 // What's wrong with a description, in words for whoever wrote it.
 pub data Mistake { message: Text }

@@ -2,11 +2,11 @@
 import ./correction { Leg, gain }
 import ./description { Description, OverflowPipe }
 import ./fields { Mistake, mistake_on }
+import ./geometry { tolerance }
 import ./marks { Chart, Mark, Step, is_readable, is_true }
 import ./opening { Hole }
 import ./stick { Aim, Stick }
 import ./survey { Measurement, Survey }
-import ./tank { tolerance }
 import ./units { Milliliters, Tenths, liters_text }
 
 // Marks this far apart all have room for their numbers.

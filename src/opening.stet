@@ -1,8 +1,9 @@
 // Fits an opening to a tank: cuts its hole, adds its neck, and finds its rim.
 import math { tau }
 import vectors { vec3 }
-import ./solid { Line, Point, Solid, vertical }
-import ./tank { Tank, spans_inside, tolerance }
+import ./geometry { Line, Point, tolerance, vertical }
+import ./solid { Solid }
+import ./tank { Tank, spans_inside }
 
 // A round hole in the top of the tank. If `neck` isn't 0, the rim is flat, and is that far above
 // the highest point of the hole's edge.

@@ -1,6 +1,7 @@
 // Flattens solids into the outlines that a section is drawn from.
 import vectors { Vec2, vec2 }
-import ./solid { Line, Point, Solid }
+import ./geometry { Line, Point }
+import ./solid { Solid }
 
 // A place in a view, in the tank's millimeters. x is to the right, and y is the level.
 pub type Spot = Vec2<F64>

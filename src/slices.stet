@@ -1,11 +1,12 @@
 // Finds the volume below any level, by adding up thin level slices.
-import math { pi }
-import ./solid { Line, Point, Quadratic, Solid, Span, center_of }
-import ./tank { Attitude, Tank, tolerance }
+import ./curves { Accuracy, Quadratic, Sample, integrate, parabola }
+import ./geometry { Line, Point, center_of, tolerance }
+import ./solid { Solid }
+import ./spans { Span, cosine_share, split_at_ends }
+import ./tank { Attitude, Tank }
 
 const mean_slice_mm = 0.5
 const min_slices_per_layer = 16
-const cell_error = 1e-5  // As a share of the band's area.
 
 // Ordinary slices are good to 0.01%, and fine ones to a fraction of a milliliter.
 pub type Grade = ordinary | fine
@@ -16,10 +17,6 @@ const fine_resolution = tolerance / 1000.0
 // A layer is first cut about this thin, so that fine slices don't miss where two solids cross.
 const mean_stretch_mm = 16.0
 const max_stretches_per_layer = 64
-
-// An area's edges are found to within `resolution`, and each of its cells to `max_cell_error`.
-// `shares` are how far across a band the ends and middles of its cells are.
-type Accuracy { resolution: F64, max_cell_error: F64, shares: List<F64> }
 
 const even_cells: List<F64> = [0.0, 0.125, 0.25, 0.375, 0.5, 0.625, 0.75, 0.875, 1.0]
 
@@ -115,44 +112,13 @@ fn Slices.follow(edit self, levels: Span, sample_at: fn(F64) -> Sample) {
   }
 }
 
-// Returns the parabola through evenly spaced samples, by the distance from the first. If it would
-// sag so far that it might go below 0, it's held up, since the volume would then fall.
-fn parabola(first: Sample, middle: Sample, last: Sample) -> Quadratic {
-  // As in a Bézier curve.
-  control = max(2.0 * middle.value - (first.value + last.value) / 2.0, 0.0)
-  length = last.at - first.at
-  Quadratic {
-    constant: first.value,
-    linear: 2.0 * (control - first.value) / length,
-    square: (first.value - 2.0 * control + last.value) / (length * length),
-  }
-}
-
 fn parts_in(layer: Span, height: F64) -> Int {
   (layer.length() / height).ceil().to_int() else panic("a tank's size is finite")
 }
 
-fn slice_of(layer: Span, index: Int, count: Int) -> Span {
-  Span { from: slice_edge(layer, index, count), to: slice_edge(layer, index + 1, count) }
-}
-
 // Slices are thinnest at a layer's top and bottom, where a round wall turns fastest.
-fn slice_edge(layer: Span, index: Int, count: Int) -> F64 {
-  part_way(layer, (1.0 - (pi * F64(index) / F64(count)).cos()) / 2.0)
-}
-
-fn part_way(span: Span, share: F64) -> F64 { span.from + span.length() * share }
-
-// Returns the stretches between one end of any span and the next, in order.
-fn split_at_ends(spans: [Span], resolution: F64) -> List<Span> {
-  var ends = spans.map(span => span.from) + spans.map(span => span.to), parts = List<Span>()
-  ends.sort_by(end => end)
-  for index in 1..ends.size {
-    part = Span { from: ends[index - 1], to: ends[index] }
-    if part.length() > resolution { parts.push(part) }
-  }
-
-  parts
+fn slice_of(layer: Span, index: Int, count: Int) -> Span {
+  Span { from: layer.at(cosine_share(index, count)), to: layer.at(cosine_share(index + 1, count)) }
 }
 
 // A solid, with what's needed to find it in a slice.
@@ -235,54 +201,4 @@ fn area_at(pieces: [Piece], attitude: Attitude, level: F64, accuracy: Accuracy) 
   }
 
   area
-}
-
-type Sample { at: F64, value: F64 }
-
-// Integrates by Simpson's rule, with more samples wherever the function bends or has a corner.
-fn integrate(band: Span, accuracy: Accuracy, f: fn(F64) -> F64) -> F64 {
-  // The function may jump at the band's edges, so they're sampled from just inside.
-  margin = accuracy.resolution / 4.0
-  inner = Span { from: band.from + margin, to: band.to - margin }
-  samples = accuracy.shares.map(share => {
-    at = part_way(inner, share)
-    Sample { at, value: f(at) }
-  })
-
-  mean = samples.sum(sample => sample.value) / F64(samples.size)
-  allowed_error = min(cell_error * max(mean, 1.0) * band.length(), accuracy.max_cell_error)
-  var total = 0.0
-  for index in 0..samples.size / 2 {
-    total += refine(
-      samples[2 * index],
-      samples[2 * index + 1],
-      samples[2 * index + 2],
-      allowed_error,
-      f,
-    )
-  }
-
-  total * band.length() / inner.length()
-}
-
-fn simpson(first: Sample, middle: Sample, last: Sample) -> F64 {
-  (last.at - first.at) * (first.value + 4.0 * middle.value + last.value) / 6.0
-}
-
-// Halves a cell until that no longer changes its integral by more than the allowed error.
-fn refine(
-  first: Sample,
-  middle: Sample,
-  last: Sample,
-  allowed_error: F64,
-  f: fn(F64) -> F64,
-) -> F64 {
-  left_at = (first.at + middle.at) / 2.0
-  right_at = (middle.at + last.at) / 2.0
-  left = Sample { at: left_at, value: f(left_at) }
-  right = Sample { at: right_at, value: f(right_at) }
-  halves = simpson(first, left, middle) + simpson(middle, right, last)
-  change = (halves - simpson(first, middle, last)).abs()
-  if change <= allowed_error or last.at - first.at < tolerance { return halves }
-  refine(first, left, middle, allowed_error, f) + refine(middle, right, last, allowed_error, f)
 }

@@ -1,4 +1,5 @@
 // Each volume is compared with a formula from geometry.
+import math { pi }
 import vectors { vec3 }
 import ./helpers { is_close }
 import ./solid { ball, box, pipe }

@@ -1,74 +1,9 @@
 // The convex pieces that tanks and obstructions are built from. Lengths are in millimeters.
-//
-// Points are in the tank's own frame: x runs along it from the drain end, y across it, and z up.
 import math { pi, tau }
-import vectors { Vec3, vec3 }
-
-pub type Point = Vec3<F64>
-
-pub const vertical: Point = vec3(0.0, 0.0, 1.0)
-
-pub fn center_of(points: [Point]) -> Point {
-  var total = Point.zero()
-  for point in points { total += point }
-  total.scale(1.0 / F64(points.size))
-}
-
-// Returns where the straight way between two points passes a height, if it does.
-pub fn passing(from: Point, to: Point, height: F64) -> Point? {
-  share = (height - from.z) / (to.z - from.z)
-  if 0.0 < share < 1.0 { from.mix(to, share) } else { none }
-}
-
-// `direction` has length 1, so a distance along the line is in millimeters.
-pub data Line { origin: Point, direction: Point }
-
-pub fn Line.at(self, distance: F64) -> Point { @origin + @direction.scale(distance) }
-
-// A stretch of a line, or any other range of numbers.
-pub data Span { from: F64, to: F64 }
-
-pub fn Span.length(self) -> F64 { @to - @from }
-
-pub fn Span.middle(self) -> F64 { (@from + @to) / 2.0 }
-
-pub fn Span.has(self, value: F64) -> Bool { @from <= value <= @to }
-
-// Each round leaves two thirds of the range, so this is enough for the largest solids.
-const search_rounds = 50
-
-// Returns the highest value that a concave function has in the span.
-pub fn Span.peak(self, f: fn(F64) -> F64) -> F64 {
-  var low = @from, high = @to
-  for _ in 0..search_rounds {
-    third = (high - low) / 3.0
-    if f(low + third) < f(high - third) { low += third } else { high -= third }
-  }
-
-  f((low + high) / 2.0)
-}
-
-// Narrows a span to where `start + rate * distance` is at most `limit`.
-fn Span.where_at_most(self, start: F64, rate: F64, limit: F64) -> Span? {
-  if rate == 0.0 {
-    return if start <= limit { self } else { none }
-  }
-
-  crossing = (limit - start) / rate
-  narrowed = if rate > 0.0 {
-    Span { from: @from, to: min(@to, crossing) }
-  } else {
-    Span { from: max(@from, crossing), to: @to }
-  }
-
-  if narrowed.from < narrowed.to { narrowed } else { none }
-}
-
-// Narrows a span to where `start + rate * distance` is in `range`.
-fn Span.where_within(self, start: F64, rate: F64, range: Span) -> Span? {
-  below_top = try @where_at_most(start, rate, range.to)
-  below_top.where_at_most(-start, -rate, -range.from)
-}
+import vectors { vec3 }
+import ./curves { Quadratic }
+import ./geometry { Line, Point, center_of, passing, vertical }
+import ./spans { Span, cosine_share }
 
 // Far longer than any tank. It's finite so that every part of it has a middle.
 const whole_line = Span { from: -1e9, to: 1e9 }
@@ -188,26 +123,6 @@ fn Block.corners(self) -> List<Point> {
   }
 
   corners
-}
-
-// The polynomial `constant + linear * t + square * t * t`.
-pub data Quadratic { constant: F64, linear: F64, square: F64 }
-
-pub fn Quadratic.at(self, t: F64) -> F64 { @constant + t * (@linear + t * @square) }
-
-// Returns the integral from 0 to t.
-pub fn Quadratic.integral(self, t: F64) -> F64 {
-  t * (@constant + t * (@linear / 2.0 + t * @square / 3.0))
-}
-
-// Returns where the sign changes, in order. Those that don't exist are infinite or not a number.
-fn Quadratic.roots(self) -> (F64, F64) {
-  // This form stays accurate when `square` is at or near zero, as it is for a line along a pipe.
-  root = (@linear * @linear - 4.0 * @square * @constant).sqrt()
-  half_sum = -(@linear + root.copysign(@linear)) / 2.0
-  first = half_sum / @square
-  second = @constant / half_sum
-  if second < first { (second, first) } else { (first, second) }
 }
 
 // A round or oval solid, such as a cylinder, a cone or a dome. It's a stack of rings, from `base`
@@ -364,10 +279,9 @@ const rings_per_curve = 48
 const max_sag = 0.25  // In millimeters.
 
 // Returns t for each of some rings. Only a profile that bulges needs rings between its ends.
-// They're closest near the ends.
 fn Turned.ring_places(self, gaps_per_curve: Int) -> List<F64> {
   gaps = if @profile.square < 0.0 { gaps_per_curve } else { 1 }
-  List.filled_by(gaps + 1, ring => (1.0 - (pi * F64(ring) / F64(gaps)).cos()) / 2.0)
+  List.filled_by(gaps + 1, ring => cosine_share(ring, gaps))
 }
 
 // Returns the ways from the center of a full-sized ring to points that are spread around it.

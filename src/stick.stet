@@ -1,8 +1,9 @@
 // Lowers a stick into a tank, and finds where it comes to rest.
 import ./contact
+import ./geometry { Line, Point, tolerance, vertical }
 import ./opening { Hole, Problem, rim_angles }
-import ./solid { Line, Point, Solid, vertical }
-import ./tank { Tank, spans_inside, tolerance }
+import ./solid { Solid }
+import ./tank { Tank, spans_inside }
 
 // A plumb stick hangs straight down. A square one is held at right angles to the tank's floor.
 pub type Aim = plumb | square

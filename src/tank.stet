@@ -1,6 +1,8 @@
 // A tank as it stands: the room inside it, what's in the way, and which way is up.
 import vectors { vec3 }
-import ./solid { Line, Point, Solid, Span }
+import ./geometry { Line, Point, tolerance }
+import ./solid { Solid }
+import ./spans { Span }
 
 // The world's directions, in the tank's frame. `lengthwise` and `sideways` are level.
 pub data Attitude { lengthwise: Point, sideways: Point, up: Point }
@@ -23,9 +25,6 @@ pub fn Attitude.level(self, point: Point) -> F64 { point.dot(@up) }
 
 // Liquid can be wherever there's a space and no obstruction. Any of them may overlap.
 pub data Tank { spaces: List<Solid>, obstructions: List<Solid>, attitude: Attitude }
-
-// Distances that are closer than this, in millimeters, differ only by rounding.
-pub const tolerance = 1e-5
 
 // Returns the stretches of a line that are inside any of the solids, in order and apart.
 pub fn spans_inside(solids: [Solid], line: Line) -> List<Span> {
