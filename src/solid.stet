@@ -8,13 +8,14 @@ import ./spans { Span, cosine_share }
 // Far longer than any tank. It's finite so that every part of it has a middle.
 const whole_line = Span { from: -1e9, to: 1e9 }
 
-pub type Solid = block(Block) | turned(Turned)
+pub type Solid = block(Block) | turned(Turned) | stump(Stump)
 
 // Returns the stretch of the line that's inside the solid.
 pub fn Solid.span(self, line: Line) -> Span? {
   match self {
     :block(block) => block.span(line)
     :turned(turned) => turned.span(line)
+    :stump(stump) => stump.span(line)
   }
 }
 
@@ -28,6 +29,7 @@ pub fn Solid.is_grazed_by(self, line: Line, depth: F64) -> Bool {
   match self {
     :block(_) => false
     :turned(turned) => turned.is_grazed_by(line, depth)
+    :stump(stump) => stump.span(line) is not none and stump.whole.is_grazed_by(line, depth)
   }
 }
 
@@ -36,16 +38,18 @@ pub fn Solid.surface(self) -> List<Point> {
   match self {
     :block(block) => block.corners()
     :turned(turned) => turned.surface()
+    :stump(stump) => stump.surface()
   }
 }
 
 // Whether `test` holds for the two ends of every rib. Ribs are straight lines that run along a
 // solid's side, and make a cage that a box, a pipe or a ball stands out of by `max_sag` at most.
+// A stump has none, since only a solid that the user described is ever tested this way.
 pub fn Solid.all_ribs(self, test: fn(Point, Point) -> Bool) -> Bool {
   match self {
-    :block(block) =>
-      block.corners().chunks(4).all(end => { test(end[0], end[2]) and test(end[1], end[3]) })
+    :block(block) => block.all_ribs(test)
     :turned(turned) => turned.all_ribs(test)
+    :stump(_) => panic("an extra's ribs are tested before the hole is cut")
   }
 }
 
@@ -54,22 +58,28 @@ pub fn Solid.reach(self, direction: Point) -> F64 {
   match self {
     :block(block) => block.reach(direction)
     :turned(turned) => turned.reach(direction)
+    :stump(stump) => stump.reach(direction)
   }
 }
 
 // Returns a point that's well inside the solid.
 pub fn Solid.middle(self) -> Point {
   match self {
-    :block(block) => vec3(block.along.middle(), block.center_across, block.up.middle())
+    :block(block) => block.middle()
     :turned(turned) => turned.middle()
+    :stump(stump) => stump.middle()
   }
 }
 
 // Returns the part of the solid that's no higher than this, if there is any.
 pub fn Solid.up_to(self, height: F64) -> Solid? {
   match self {
-    :block(block) => block.up_to(height)
-    :turned(turned) => turned.up_to(height)
+    :block(block) => :block(try block.up_to(height))
+
+    // A level cut runs along the rings of a solid that stands on end, and so only shortens it.
+    :turned(turned) if turned.stands_on_end() => :turned(try turned.shortened_to(height))
+    :turned(turned) => :stump(try Stump.of(turned, height))
+    :stump(stump) => :stump(try Stump.of(stump.whole, min(height, stump.ceiling)))
   }
 }
 
@@ -108,10 +118,16 @@ fn Block.reach(self, direction: Point) -> F64 {
   lengthwise + direction.y * @center_across + max(bottom, top)
 }
 
-fn Block.up_to(self, height: F64) -> Solid? {
+fn Block.up_to(self, height: F64) -> Block? {
   up = try @up.where_at_most(0.0, 1.0, height)
   top_width = @bottom_width + (@top_width - @bottom_width) * up.length() / @up.length()
-  :block(Block { ..self, up, top_width })
+  Block { ..self, up, top_width }
+}
+
+fn Block.middle(self) -> Point { vec3(@along.middle(), @center_across, @up.middle()) }
+
+fn Block.all_ribs(self, test: fn(Point, Point) -> Bool) -> Bool {
+  @corners().chunks(4).all(end => { test(end[0], end[2]) and test(end[1], end[3]) })
 }
 
 fn Block.corners(self) -> List<Point> {
@@ -128,14 +144,7 @@ fn Block.corners(self) -> List<Point> {
 // A round or oval solid, such as a cylinder, a cone or a dome. It's a stack of rings, from `base`
 // at t = 0 to `base + axis` at t = 1. A ring's half-axes are `first` and `second`, both scaled by
 // the square root of `profile` at t. The three vectors are at right angles to each other.
-pub data Turned {
-  base: Point,
-  axis: Point,
-  first: Point,
-  second: Point,
-  profile: Quadratic,
-  ceiling: F64? = none,  // The height at which its top has been cut off, across the rings.
-}
+pub data Turned { base: Point, axis: Point, first: Point, second: Point, profile: Quadratic }
 
 // Returns a cylinder between two points, or a cone's frustum if the diameters differ.
 pub fn pipe(from: Point, to: Point, from_diameter: F64, to_diameter: F64) -> Solid {
@@ -165,14 +174,9 @@ pub fn ball(center: Point, diameter: F64) -> Solid {
 
 pub fn Turned.stands_on_end(self) -> Bool { @axis.x == 0.0 and @axis.y == 0.0 }
 
-// In millimeters. Anything thinner that's left under a ceiling can't be measured or drawn.
-const least_stump = 0.01
-
-fn Turned.up_to(self, height: F64) -> Solid? {
-  if not @stands_on_end() {
-    if @surface().all(point => point.z > height - least_stump) { return none }
-    return :turned(Turned { ..self, ceiling: height })
-  }
+// Returns the part that's no higher than this, if there is any.
+fn Turned.shortened_to(self, height: F64) -> Turned? {
+  require @stands_on_end()
 
   kept = try Span { from: 0.0, to: 1.0 }.where_at_most(@base.z, @axis.z, height)
   share = kept.length()
@@ -182,12 +186,7 @@ fn Turned.up_to(self, height: F64) -> Solid? {
     square: @profile.square * share * share,
   }
 
-  :turned(Turned {
-    ..self,
-    base: @base + @axis.scale(kept.from),
-    axis: @axis.scale(share),
-    profile,
-  })
+  Turned { ..self, base: @base + @axis.scale(kept.from), axis: @axis.scale(share), profile }
 }
 
 // Returns a vector's parts as multiples of `first`, `second` and `axis`.
@@ -210,15 +209,11 @@ fn Turned.excess(self, start: Point, rate: Point) -> Quadratic {
   }
 }
 
-fn Turned.span(self, line: Line) -> Span? {
+// Only the stretch of the line that's `within` is looked at.
+fn Turned.span(self, line: Line, within: Span = whole_line) -> Span? {
   start = @local(line.origin - @base)
   rate = @local(line.direction)
-  var uncut = whole_line
-  if @ceiling is some(height) {
-    uncut = try uncut.where_at_most(line.origin.z, line.direction.z, height)
-  }
-
-  between_ends = try uncut.where_within(start.z, rate.z, Span { from: 0.0, to: 1.0 })
+  between_ends = try within.where_within(start.z, rate.z, Span { from: 0.0, to: 1.0 })
   excess = @excess(start, rate)
   (low_root, high_root) = excess.roots()
 
@@ -251,16 +246,6 @@ fn Turned.is_grazed_by(self, line: Line, depth: F64) -> Bool {
 fn Turned.ring_size(self, t: F64) -> F64 { max(@profile.at(t), 0.0).sqrt() }
 
 fn Turned.reach(self, direction: Point) -> F64 {
-  height = @ceiling else return @uncut_reach(direction)
-
-  // Leaning the direction down, and adding back what that costs at the ceiling, can only overstate
-  // the reach of a point below it. The least such bound is exact (Lagrange duality).
-  breadth = @uncut_reach(direction) + @uncut_reach(-direction)
-  leans = Span { from: 0.0, to: breadth / (height + @uncut_reach(-vertical)) }
-  -leans.peak(lean => -@uncut_reach(direction - vertical.scale(lean)) - lean * height)
-}
-
-fn Turned.uncut_reach(self, direction: Point) -> F64 {
   rise = direction.dot(@axis)
   spread = direction.dot(@first).hypot(direction.dot(@second))
   ends = max(spread * @ring_size(0.0), rise + spread * @ring_size(1.0))
@@ -296,27 +281,13 @@ fn Turned.point_at(self, t: F64, spoke: Point) -> Point {
   @base + @axis.scale(t) + spoke.scale(@ring_size(t))
 }
 
+// The points come ring by ring, with `points_per_ring` in each.
 fn Turned.surface(self) -> List<Point> {
   spokes = @spokes(points_per_ring)
-  points = @ring_places(rings_per_curve).flat_map(t => spokes.map(spoke => @point_at(t, spoke)))
-  height = @ceiling else return points
-
-  // The cut's edge is wherever the ceiling passes between a point and the next, around or along.
-  var kept = points.filter(point => point.z <= height)
-  for index, point in points {
-    around = index - index % points_per_ring + (index + 1) % points_per_ring
-    for neighbor in [around, index + points_per_ring] {
-      next = points.get(neighbor) else continue
-      if passing(point, next, height) is some(on_edge) { kept.push(on_edge) }
-    }
-  }
-
-  kept
+  @ring_places(rings_per_curve).flat_map(t => spokes.map(spoke => @point_at(t, spoke)))
 }
 
-fn Turned.middle(self) -> Point {
-  if @ceiling is none { @base + @axis.scale(0.5) } else { center_of(@surface()) }
-}
+fn Turned.middle(self) -> Point { @base + @axis.scale(0.5) }
 
 fn Turned.all_ribs(self, test: fn(Point, Point) -> Bool) -> Bool {
   widest = max(@ring_size(0.5), max(@ring_size(0.0), @ring_size(1.0)))
@@ -329,3 +300,46 @@ fn Turned.all_ribs(self, test: fn(Point, Point) -> Bool) -> Bool {
     every i in 1..rib.size { test(rib[i - 1], rib[i]) }
   })
 }
+
+// What's left of a round solid that lies or leans, once it's cut off level at `ceiling`.
+pub data Stump { whole: Turned, ceiling: F64 }
+
+// In millimeters. Anything thinner that's left under a ceiling can't be measured or drawn.
+const least_stump = 0.01
+
+// Returns none if nothing is left.
+fn Stump.of(whole: Turned, ceiling: F64) -> Stump? {
+  if whole.surface().all(point => point.z > ceiling - least_stump) { return none }
+  Stump { whole, ceiling }
+}
+
+fn Stump.span(self, line: Line) -> Span? {
+  below_ceiling = try whole_line.where_at_most(line.origin.z, line.direction.z, @ceiling)
+  @whole.span(line, within: below_ceiling)
+}
+
+fn Stump.reach(self, direction: Point) -> F64 {
+  // Leaning the direction down, and adding back what that costs at the ceiling, can only overstate
+  // the reach of a point below it. The least such bound is exact (Lagrange duality).
+  breadth = @whole.reach(direction) + @whole.reach(-direction)
+  leans = Span { from: 0.0, to: breadth / (@ceiling + @whole.reach(-vertical)) }
+  -leans.peak(lean => -@whole.reach(direction - vertical.scale(lean)) - lean * @ceiling)
+}
+
+fn Stump.surface(self) -> List<Point> {
+  points = @whole.surface()
+
+  // The cut's edge is wherever the ceiling passes between a point and the next, around or along.
+  var kept = points.filter(point => point.z <= @ceiling)
+  for index, point in points {
+    around = index - index % points_per_ring + (index + 1) % points_per_ring
+    for neighbor in [around, index + points_per_ring] {
+      next = points.get(neighbor) else continue
+      if passing(point, next, @ceiling) is some(on_edge) { kept.push(on_edge) }
+    }
+  }
+
+  kept
+}
+
+fn Stump.middle(self) -> Point { center_of(@surface()) }

@@ -61,8 +61,7 @@ test "a line from inside leaves at each point of the surface" {
 
 test "a cone that's cut off keeps its lower part, whichever end it was given from" {
   (floor, tip) = (Point.zero(), vec3(0.0, 0.0, 100.0))
-  :turned(cone) =
-    each(pipe(floor, tip, 100.0, 0.0), pipe(tip, floor, 0.0, 100.0)) else panic("a pipe is turned")
+  cone = each(pipe(floor, tip, 100.0, 0.0), pipe(tip, floor, 0.0, 100.0))
   stump = cone.up_to(60.0) else panic("it begins below that")
   expect is_span(stump.span(Line { origin: floor, direction: vec3(0.0, 0.0, 1.0) }), 0.0, 60.0)
   for z in [10.0, 30.0, 50.0] {
