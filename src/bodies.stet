@@ -1,9 +1,11 @@
 // The usual shapes of tank, as lists of solids. Each body's floor is at z = 0, and its center line
 // at y = 0.
 import vectors { vec3 }
+import ./blocks { Block }
 import ./curves { Quadratic }
 import ./geometry { Point }
-import ./solid { Block, Solid, Turned }
+import ./rounds { Turned }
+import ./solid { Solid }
 import ./spans { Span }
 
 // A dome is part of a sphere. An ellipsoid is half of one that's been squashed or stretched.

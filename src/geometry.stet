@@ -2,6 +2,7 @@
 //
 // Points are in the tank's own frame: x runs along it from the drain end, y across it, and z up.
 import vectors { Vec3, vec3 }
+import ./spans { Span }
 
 // Distances that are closer than this, in millimeters, differ only by rounding.
 pub const tolerance = 1e-5
@@ -26,3 +27,7 @@ pub fn passing(from: Point, to: Point, height: F64) -> Point? {
 pub data Line { origin: Point, direction: Point }
 
 pub fn Line.at(self, distance: F64) -> Point { @origin + @direction.scale(distance) }
+
+// Every distance along a line. It's far longer than any tank, but finite, so that every part of it
+// has a middle.
+pub const whole_line = Span { from: -1e9, to: 1e9 }
