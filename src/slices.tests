@@ -1,8 +1,9 @@
 // Each volume is compared with a formula from geometry.
 import math { pi }
 import vectors { vec3 }
+import ./geometry { Point }
 import ./helpers { is_close }
-import ./solid { ball, box, pipe }
+import ./solid { Solid, ball, box, pipe }
 import ./tank { tilted }
 
 const full = 1e6  // A level above any tank.
