@@ -1,26 +1,56 @@
 # Dipstick for Any Tank
 
-Prints a full-length gauge strip for a tilted or oddly shaped tank. You describe the tank in a few
-lines. It adds up thin slices to find the volume at every depth, and marks each round number of
-liters.
+This program makes a dipstick that reads in liters, for a tank that's tilted or oddly shaped. In such
+a tank, half the depth isn't half the volume. You describe the tank in a few lines of text, and the
+program works out where each round number of liters falls on a stick. It prints those distances, and
+draws full-size paper strips from which you can copy the marks onto the stick.
+
+## Making a stick
+
+The file examples/paddock.tank describes a farm's water tank, which lies on its side, has domed ends
+and slopes toward its drain. From the top of this project, build the program, and ask it for a mark
+every 500 liters:
 
     stet build
-    tmp/main examples/paddock.tank tmp/paddock --step 100
+    tmp/main examples/paddock.tank tmp/paddock --step 500
 
-That prints a table of the marks, and saves these in the folder that you named:
+It prints a summary, and how far each mark is from the stick's tip:
 
-- `strips-1.svg`, `strips-2.svg` and so on. Print them at 100%, and check a strip with a ruler. Cut
-  each strip along its lower line and glue it over the tab of the one before. Lay the whole strip on
-  the stick, with 0 mm at the tip, and copy the marks across. Then put the stick in the tank: the
-  rim of the opening should be at the red arrow. If it isn't, check your measurements.
-- `section.svg`, the tank cut through the stick, with the liquid that it can't detect in orange.
+    Top paddock water tank
+    The stick is 1,321.8 mm from its tip to the rim of the opening.
+    It can't detect the lowest 27.4 L.
+    The opening overflows above 2,990.5 L, at 1,311.3 mm.
 
-`--step` is in whole liters. Without it, you get the smallest round step that leaves room to number
-every mark. `--paper` is `a4`, `letter`, or `roll` for one strip with no joints. A run replaces
-`section.svg` and all the `strips-N.svg` files in its folder. It exits with 1 if it can't gauge the
-tank, 2 for a wrong command line or an unreadable file, and 3 if it can't write.
+        Liters  mm from tip
+           500        249.2
+         1,000        418.2
+         1,500        572.2
+         2,000        730.4
+         2,500        902.3
+
+It also saves pictures in the folder that you named, tmp/paddock. The file `section.svg` shows the tank
+cut through the stick, with the liquid that the stick can't detect in orange. The files `strips-1.svg`,
+`strips-2.svg` and so on hold the strips, which you use like this:
+
+1. Print them at 100%, and check a strip with a ruler.
+2. Cut each strip along its lower line, and glue it over the tab of the one before.
+3. Lay the whole strip on the stick, with 0 mm at the tip, and copy the marks across.
+4. Put the stick in the tank. The rim of the opening should be at the red arrow. If it isn't, check
+   your measurements.
+
+The command has two options:
+
+- `--step` or `-s` gives the whole liters from one mark to the next. Without it, the program chooses a
+  round step that leaves room to number every mark.
+- `--paper` or `-p` is `a4`, which is the default, `letter`, or `roll` for one strip with no joints.
+
+A run replaces `section.svg` and all the `strips-N.svg` files in its folder. The program exits with 1 if
+it can't gauge the tank, with 2 for a wrong command line or an unreadable file, and with 3 if it can't
+write.
 
 ## Describing a tank
+
+A description is a text file with one line for each fact about the tank, such as this:
 
     name     Top paddock water tank
     body     cylinder length=2400 diameter=1200 ends=dome:250
@@ -28,8 +58,8 @@ tank, 2 for a wrong command line or an unreadable file, and 3 if it can't write.
     opening  along=1900 diameter=400 neck=120
     obstruction  box from=350,-120,0 to=700,120,320  # a pump
 
-Only `body` and `opening` are required. Lengths are in millimeters, from 0.1 to 100000, measured
-inside the tank. A point is `along,across,up`, measured as if the tank stood level:
+Only `body` and `opening` are required. Lengths are in millimeters, measured inside the tank. A point
+is `along,across,up`, measured as if the tank stood level:
 
 - `along` is from the drain end of the body's straight part, or from the center of an upright or a barrel.
 - `across` is from the center line, to your right as you look from the drain end.
@@ -43,7 +73,7 @@ inside the tank. A point is `along,across,up`, measured as if the tank stood lev
 | `body trough length= widths=0:400,300:900,1000:900` | Flat ends, and a width at each height. |
 | `body upright height= diameter=` | A round tank that stands on end. `height` leaves out the ends. |
 | `body barrel diameters=0:600,450:720,900:600` | The same, with a diameter at each height. |
-| `tilt toward-drain= to-right=` | Which way it slopes down, in degrees (`2`) or as fall over level distance (`35/1000`). Each is optional, may be negative, and is 45 degrees at most. With both, `to-right` is a roll about the tank's own length. |
+| `tilt toward-drain= to-right=` | Which way it slopes down, in degrees (`2`) or as fall over level distance (`35/1000`). Each is optional, and may be negative. With both, `to-right` is a roll about the tank's own length. |
 | `opening along= diameter= across= neck=` | A round hole in the top. What stood inside it, above the highest point of its edge, is cut away. `neck` is the height of its flat rim above the highest point of the hole's edge, so measure the neck's shortest side. The last two are optional. |
 | `overflow at=POINT` | Where the liquid starts to run away down an overflow pipe, as described below. |
 | `stick plumb` or `stick square` | The stick hangs straight down (the default), or is square to the tank's floor. |
@@ -58,13 +88,7 @@ of a sphere), `ellipsoid:300` or `cone:400`.
 
 A SOLID is `box from=POINT to=POINT`, `ball center=POINT diameter=`, or `pipe from=POINT to=POINT
 diameter=`, which tapers if you add `to-diameter=`. Solids may overlap each other and the walls.
-The tank is taken to be vented, and its liquid to find one level throughout. A wall across it isn't
-refused, but the marks can't be trusted below the top of that wall, where the stick only sees its own
-side. See examples/ for a hopper and a boat's tank.
-
-The stick is taken to stay where its tip first touches. You get a warning if that's on an obstruction,
-or on a wall that's less than 30 degrees from the stick's own line. A real stick may slide down such a
-wall, and would then read too much.
+The folder examples/ also has a hopper and a boat's tank.
 
 ## An overflow pipe
 
@@ -100,10 +124,9 @@ These are one tank's fill, and another's draw-off:
     metered dips=900:48210.5,700:48414.5
 
 Each line is a run of two or more dips. The meter may start anywhere, and has to rise at each dip.
-The wet lengths have to all rise or all fall. Numbers are from 0 to 10000000000, with one decimal at
-most. `empty` means no liquid at all, and may only come first. A dry stick isn't enough, since there
-may be liquid that it can't detect. `full` is the overflow's distance, as it's printed, so with an
-overflow pipe, fill the tank until the pipe runs.
+The wet lengths have to all rise or all fall. `empty` means no liquid at all, and may only come first.
+A dry stick isn't enough, since there may be liquid that it can't detect. `full` is the overflow's
+distance, as it's printed, so with an overflow pipe, fill the tank until the pipe runs.
 
 Two neighboring dips make a leg, which holds exactly the metered liters, shared out in proportion to
 what the shape holds at each level. Every other stretch holds what the shape says, so the volumes
@@ -121,12 +144,25 @@ A leg that's more than 5% from the shape is used, with a warning. A line is refu
 half or over twice what the shape gives, as when gallons are typed for liters, if a dip is above the
 overflow, or if it overlaps an earlier run on the stick. Runs may share an end.
 
-The correction has limits:
+## Limits
 
-- **Short legs magnify a misread dip.** Being 2 mm out changes a leg of 20 mm by about 10%, and one
+- A size is from 0.1 mm to 100,000 mm, and a position is within 100,000 mm either way. Each tilt is 45
+  degrees at most. A dip's numbers are from 0 to 10,000,000,000, with one decimal at most.
+- The tank is taken to be vented, and its liquid to find one level throughout. A wall across it isn't
+  refused, but the marks can't be trusted below the top of that wall, where the stick only sees its own
+  side.
+- The stick is taken to stay where its tip first touches. You get a warning if that's on an obstruction,
+  or on a wall that's less than 30 degrees from the stick's own line. A real stick may slide down such a
+  wall, and would then read too much.
+- At an extreme tilt on a peaked roof, a stick whose tip is against the neck's wall may be gauged and not
+  refused.
+- The automatic step always leaves room for every number, but may be one size larger than it needs to be.
+- Short metered legs magnify a misread dip. Being 2 mm out changes a leg of 20 mm by about 10%, and one
   of 200 mm by about 1%.
-- **A run that doesn't start from `empty` can't correct what lies beneath it.** Its marks are the
-  right number of liters apart, but any error in the shape below the run is in all of them.
+- A run that doesn't start from `empty` can't correct what lies beneath it. Its marks are the right
+  number of liters apart, but any error in the shape below the run is in all of them.
+- The program can't check your tank or your printer. Checking the print with a ruler, and the rim's arrow
+  against the tank, is up to you.
 
 ## What's proved, and what's tested
 
@@ -158,39 +194,24 @@ These are proved of the correction by a meter, taking its legs as right:
 The proofs stop before anything is drawn or printed. They don't say which tanks are accepted, which
 step is chosen if you give none, or that the program can't crash. The rest is only tested:
 
-- **The volumes, the tip, the rim and the overflow.** Volumes are compared with formulas, to 0.01%.
-  Whole gauges are compared, to 0.15 L, with a separate model that counts points. Its tanks are
-  about half a meter across, and have every body and end, a sump, a ball, a slanting or tapered
-  pipe, and tilts up to 45 degrees. The model also says which of them have to be refused, and
-  whether the stick rests on an obstruction. A neck's rim and overflow are compared with formulas, on
-  cones, domes and ellipsoids.
-- **The last mark.** A round volume exactly at the pipe or the brim is marked, and one that's 2 mL more
-  than the tank holds isn't. That's compared with formulas for troughs, with and without a meter, and
-  for boxes at any tilt.
-- **A graze, and a steep wall.** The tip is compared with formulas beside balls and pipes that the stick
-  just misses, grazes or just hits. The warning is tried on flat, conical and round walls, down to half a
-  degree either side of its limit.
-- **The overflow pipe.** Its distance up the stick is compared with the same model, for pipes inside
-  and outside the tank, below the tip and above the opening. Its wording, its warning, and how the
-  strips and the section show it are checked on tanks worked out by hand.
-- **The strips as drawn.** The tests read the SVG files back, join the strips and measure what can
-  be seen: each tick and its number, the rim arrow, the overflow shading, the green bar, the 100 mm
-  bar, and the instructions. They assume Helvetica's size of digit. Each file asks a browser for its
-  own size of page. That was tried by hand in Chromium, printing to PDF, but never on a real
-  printer.
-- **The section.** Its colors are compared with the same model, point by point in both views, as are
-  its levels and the numbers on its stick. Its volumes are checked on tanks worked out by hand. That
-  the hole cuts off a peak, and nothing else, is tried on standing and lying bodies and on extras.
-- **Descriptions.** For every shape and field, the tests misspell each word and spoil each number.
-  They put extras and obstructions at the wall of each body and just beyond it, to see which are
-  refused, and obstructions in and around a sump and a neck. They also put extras flush with the walls
-  from inside, and 1 mm out.
-- **Metered lines.** Reading them, which are refused or warned of, and that the legs are only those
-  of your dips. With no `metered` or `overflow` line, two of the examples are compared byte for byte
-  with what the program gave before it had them.
-- **The table and the files.** That includes a power cut during a run, which may leave pictures
-  missing but never leaves those of two tanks together, and two runs at once in one folder, which
-  take turns.
+- The volumes are compared with formulas from geometry, to 0.01%. Whole gauges are compared, to 0.15 L,
+  with a separate model that counts points in tanks about half a meter across. Those have every kind of
+  body and end, sumps, obstructions, necks, overflow pipes and tilts.
+- Where the stick stops, where the tank overflows, and whether the last round volume is marked are
+  compared with formulas or with that model.
+- The pictures are read back from their SVG and measured, as someone with a ruler would measure them.
+  Printing was tried by hand in Chromium, to PDF, but never on a real printer.
+- Refusals and warnings are tried with misspelled words, impossible numbers, misplaced solids and
+  metered runs that don't fit.
+- The whole command is run to check its table, its files and its exit codes. Two runs at once in one
+  folder take turns. A power cut may leave pictures missing, but never leaves those of two tanks together.
 
-While it runs, the program doesn't check a gauge again. Checking the print with a ruler, and the rim
-arrow against the tank, is up to you.
+## Working on the program
+
+`stet prove` proves the claims, and `stet test --scripts` runs the tests. NOTES.md has the rules that the
+program has to keep.
+
+A run goes through the files in src/ in this order. description.stet reads the tank as a list of solids.
+opening.stet cuts the hole, and stick.stet lowers the stick. survey.stet charts the volumes, from
+slices.stet and any metered runs. gauge.stet finds where the gauge ends and places its marks. Then
+sheets.stet and section.stet draw the pictures, and report.stet writes the table.

@@ -100,6 +100,23 @@ test "the files are the pictures for this tank, step and paper, in order" with s
   }
 }
 
+test "the README's first example prints the table that it shows" with scenarios {
+  expect_table(paddock.utf8_lossy(), 500, """
+    Top paddock water tank
+    The stick is 1,321.8 mm from its tip to the rim of the opening.
+    It can't detect the lowest 27.4 L.
+    The opening overflows above 2,990.5 L, at 1,311.3 mm.
+
+        Liters  mm from tip
+           500        249.2
+         1,000        418.2
+         1,500        572.2
+         2,000        730.4
+         2,500        902.3
+
+    """)
+}
+
 // The hashes are of the table and all the pictures, so that nothing in them changes by accident.
 test "the examples give the same table and pictures as ever, byte for byte" with scenarios {
   (text, paper, hash) = each(
