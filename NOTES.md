@@ -1,5 +1,11 @@
 # Notes
 
+## Open questions about the spec
+- Should a steeply tilted box be measured more accurately, though that would move some of its marks?
+  With `to-right=45`, about one box in eight that was tried had its last mark 0.1 to 0.4 mm too low, and
+  held up to 0.02% less than its summary said. At other tilts, one in 7,000 was 0.1 mm low. For now the
+  answers stay as they are, and README.md gives this as a limit.
+
 ## Rules that must always hold
 They hold whether or not a meter has corrected the gauge.
 

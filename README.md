@@ -148,6 +148,8 @@ overflow, or if it overlaps an earlier run on the stick. Runs may share an end.
 
 - A size is from 0.1 mm to 100,000 mm, and a position is within 100,000 mm either way. Each tilt is 45
   degrees at most. A dip's numbers are from 0 to 10,000,000,000, with one decimal at most.
+- Volumes come from thin slices, and are usually right to 0.01%. A box that's tilted steeply to one side
+  has been seen to come out 0.02% too large, which put a mark 0.4 mm too low.
 - The tank is taken to be vented, and its liquid to find one level throughout. A wall across it isn't
   refused, but the marks can't be trusted below the top of that wall, where the stick only sees its own
   side.

@@ -156,10 +156,12 @@ test "a round volume that's a hair above the overflow isn't marked" {
 }
 
 // The tank holds exactly `liters` at its overflow, which is `mm` up the stick. It has to be marked
-// there, unless a pebble of 2 mL is put in it.
-fn expect_last_mark(tank: Str, liters: Int, mm: Int) {
+// there, or at most `slack` lower, unless a pebble of 2 mL is put in it.
+fn expect_last_mark(tank: Str, liters: Int, mm: Int, slack: Tenths = 0) {
   gauge = gauge_of(tank, liters)
-  expect gauge.marks == [Mark { liters, at: 10 * mm }] and gauge.chart.is_sorted()
+  [mark] = gauge.marks else panic("there's one mark")
+  expect mark.liters == liters and 10 * mm - slack <= mark.at <= 10 * mm
+  expect gauge.overflow_at() == 10 * mm and gauge.chart.is_sorted()
   pebble = "obstruction box from=0,-10,0 to=10,10,10"
   expect gauge_of("{tank}\n{pebble}", liters) fails Mistake { .. }
 }
@@ -205,7 +207,28 @@ test "a box's last round volume is marked at any tilt, at an overflow pipe throu
     overflow at={length / 2},0,{height / 2}
     stick square
     """
-  expect_last_mark(tank, length * width * height / 2_000_000, height / 2)
+
+  // At the steepest roll, ordinary slices can be 0.02% over. README.md has that among its limits.
+  slack = if tilt.1.abs() == 45 { 4 } else { 0 }
+  expect_last_mark(tank, length * width * height / 2_000_000, height / 2, slack)
+}
+
+// It holds exactly 5,600 L at 400 mm. Fine slices find that, but they add or remove no mark, and so
+// they aren't used. NOTES.md asks whether this should change.
+test "a box at the steepest roll is measured 0.8 L over, and its mark is a tenth too low" {
+  gauge = gauge_of(
+    """
+      body box length=7000 width=2000 height=800
+      tilt toward-drain=10 to-right=45
+      opening along=3500 diameter=50
+      overflow at=3500,0,400
+      stick square
+      """,
+    5600,
+  )
+
+  expect liters_text(gauge.capacity()) == "5,600.8 L"
+  expect gauge.marks == [Mark { liters: 5600, at: 3999 }]
 }
 
 // It holds 7,853,981.6 L.

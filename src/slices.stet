@@ -8,7 +8,8 @@ import ./tank { Attitude, Tank }
 const mean_slice_mm = 0.5
 const min_slices_per_layer = 16
 
-// Ordinary slices are good to 0.01%, and fine ones to a fraction of a milliliter.
+// Ordinary slices are good to 0.01%, or to 0.02% in a box that's rolled by 45 degrees. Fine ones
+// are good to a fraction of a milliliter.
 pub type Grade = ordinary | fine
 
 const fine_error = 5.0  // In cubic millimeters, for each fine slice or cell.
